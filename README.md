@@ -1,0 +1,3 @@
+# blazon
+
+Reads blazons, the descriptions of coats of arms, and tells whether two of them mean the same shield.
