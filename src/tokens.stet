@@ -1,0 +1,95 @@
+// Splits a blazon into tokens. A token may take several words, as "per bend sinister" does.
+import unicode
+import ./problems { Refusal, Span }
+import ./vocabulary { Color, Division, Line }
+
+pub type Meaning =
+  | color(Color)
+  | division(Division)
+  | line(Line)
+  | party
+  | conjunction
+  | comma
+  | end
+
+pub data Token { meaning: Meaning, span: Span }
+
+// `text` is in lower case.
+data Word { text: Text, span: Span }
+
+const phrases: Map<Text, Meaning> = Map.of_pairs(list_phrases())
+const longest_phrase: Int = phrases.keys().map(phrase => phrase.count(" ") + 1).max() else 0
+
+fn list_phrases() -> List<(Text, Meaning)> {
+  var all = List<(Text, Meaning)>()
+  for color in Color.all {
+    define(edit all, :color(color), [color.term, color.synonyms])
+  }
+
+  for line in Line.all { define(edit all, :line(line), [line.term, line.synonyms]) }
+  for division in Division.all {
+    define(edit all, :division(division), [division.term, division.synonyms])
+  }
+
+  define(edit all, :party, ["party, parted"])
+  define(edit all, :conjunction, ["and, &"])
+  all.push((",", :comma))
+  all.push((";", :comma))
+  all
+}
+
+// Each of `lists` has phrases with commas between them.
+fn define(edit all: List<(Text, Meaning)>, meaning: Meaning, lists: [Str]) {
+  for list in lists {
+    for phrase in list.split(',') {
+      if not phrase.is_blank() { all.push((phrase.trim().lower_ascii(), meaning)) }
+    }
+  }
+}
+
+fn is_punctuation(c: Char) -> Bool { c is ',' | ';' | '&' }
+fn is_gap(c: Char) -> Bool { c.is_space() or c is '.' | '(' | ')' }
+
+// Punctuation is a word by itself. A hyphen that follows a word only ends it, as a space would.
+fn split_words(blazon: Str) -> List<Word> {
+  var words = List<Word>(), start = 0
+  for (at, c) in unicode.char_indices(blazon) {
+    if not (is_gap(c) or is_punctuation(c) or (c == '-' and at > start)) { continue }
+
+    if at > start { words.push(word_at(blazon, start, at)) }
+    start = at + c.utf8_size()
+    if is_punctuation(c) { words.push(word_at(blazon, at, start)) }
+  }
+
+  if blazon.size > start { words.push(word_at(blazon, start, blazon.size)) }
+  words
+}
+
+fn word_at(blazon: Str, start: Size, end: Size) -> Word {
+  Word { text: blazon[start..end].lower_ascii(), span: Span { start, end } }
+}
+
+// Returns the meaning of the longest phrase that `words` begins with, and its number of words.
+fn first_phrase(words: [Word]) -> (Meaning, Size) {
+  for size in reverse 1..=min(longest_phrase, words.size) {
+    phrase = words[..size].map(word => word.text).join(" ")
+    if phrases.get(phrase) is some(meaning) { return (meaning, size) }
+  }
+
+  fail Refusal { span: words[0].span, problem: :unknown_word }
+}
+
+// The last token is always `:end`.
+pub fn tokenize(blazon: Str) -> List<Token> {
+  words = split_words(blazon)
+  var tokens = List<Token>(), at = 0
+  while at < words.size {
+    (meaning, size) = first_phrase(words[at..])
+    span = Span { start: words[at].span.start, end: words[at + size - 1].span.end }
+    tokens.push(Token { meaning, span })
+    at += size
+  }
+
+  tokens.push(Token { meaning: :end, span: Span { start: blazon.size, end: blazon.size } })
+  tokens
+}

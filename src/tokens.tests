@@ -1,0 +1,24 @@
+fn meanings(blazon: Str) -> List<Meaning> { tokenize(blazon).map(token => token.meaning) }
+
+test "no phrase has two meanings" { expect phrases.size == list_phrases().size }
+
+test "the longest phrase wins" {
+  expect meanings("per bend sinister") == [:division(:per_bend_sinister), :end]
+  expect meanings("per bend Sable") == [:division(:per_bend), :color(:black), :end]
+}
+
+test "case, spaces, periods and hyphens don't matter" {
+  blazon = each("Per pale Or", "PER  PALE\nOR.", " per-pale (or)", "per\u{a0}pale gold")
+  expect meanings(blazon) == [:division(:per_pale), :color(:gold), :end]
+}
+
+test "punctuation needs no spaces" {
+  expect meanings("Or&Vert;") == [:color(:gold), :conjunction, :color(:green), :comma, :end]
+}
+
+test "an unknown word is refused whole" {
+  expect tokenize("Or écu") fails Refusal {
+    span: Span { start: 3, end: 7 },
+    problem: :unknown_word,
+  }
+}
