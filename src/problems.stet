@@ -10,8 +10,18 @@ pub type Problem =
   | expected_field
   | expected_color
   | expected_and
-  | expected_end
+  | expected_count
+  | expected_figure
+  | expected_bordure
+  | bad_number
   | same_colors
+  | no_color
+  | nothing_waiting
+  | not_repeatable
+  | unplaced
+  | place_taken
+  | edge_band_moved
+  | between_one
 
 pub fn Problem.message(self) -> Text {
   match self {
@@ -19,8 +29,18 @@ pub fn Problem.message(self) -> Text {
     :expected_field => "a blazon begins with a color or a division, such as Azure or Per pale"
     :expected_color => "expected a color"
     :expected_and => "expected \"and\", and then the field's second color"
-    :expected_end => "expected the end of the blazon"
+    :expected_count => "expected a band or an emblem with its number, as in \"a bend\""
+    :expected_figure => "expected the name of a band or an emblem"
+    :expected_bordure => "expected a bordure"
+    :bad_number => "a number has to be from 1 to {Int.max_value()}"
     :same_colors => "a divided field needs two different colors"
+    :no_color => "this is never given a color"
+    :nothing_waiting => "nothing is waiting for this color"
+    :not_repeatable => "there can be only one such band"
+    :unplaced => "only the first figure lies in the middle, so say where this one goes"
+    :place_taken => "something else already lies in this place"
+    :edge_band_moved => "a chief, a canton or a bordure can only lie at the shield's edge"
+    :between_one => "nothing can lie between just one figure"
   }
 }
 

@@ -1,13 +1,39 @@
 // Writes a shield as a blazon, in the one standard wording that it has.
-import ./shield { Field, Shield }
-import ./vocabulary { Line }
+import ./shield { Field, Piece, Place, Shield }
+import ./vocabulary { Line, counted }
 
-pub fn wording(shield: Shield) -> Text { field_wording(shield.field) }
+pub fn wording(shield: Shield) -> Text {
+  clauses = Place.all.filter_map(place => clause(shield, place))
+  ([field_wording(shield.field)] + clauses).join(", ")
+}
 
 fn field_wording(field: Field) -> Text {
   partition = field.partition else return field.color.term
   division = with_line(partition.division.term, partition.line)
   "{division} {field.color.term} and {partition.second_color.term}"
+}
+
+// Returns none if the place is empty, or if another place's clause covers it.
+fn clause(shield: Shield, place: Place) -> Text? {
+  piece = try shield.pieces.get(place)
+  match place {
+    :middle => with_surroundings(piece, shield.pieces.get(:around))
+    :around => none
+    :chief | :canton | :bordure => colored(piece)
+  }
+}
+
+// A color that the two pieces share is named once, after both.
+fn with_surroundings(piece: Piece, surroundings: Piece?) -> Text {
+  around = surroundings else return colored(piece)
+  middle = if piece.color == around.color { uncolored(piece) } else { colored(piece) }
+  "{middle} between {colored(around)}"
+}
+
+fn colored(piece: Piece) -> Text { "{uncolored(piece)} {piece.color.term}" }
+
+fn uncolored(piece: Piece) -> Text {
+  with_line(counted(piece.count, piece.figure.term(piece.count > 1)), piece.line)
 }
 
 fn with_line(term: Str, line: Line?) -> Text {

@@ -1,12 +1,17 @@
 // Splits a blazon into tokens. A token may take several words, as "per bend sinister" does.
 import unicode
 import ./problems { Refusal, Span }
-import ./vocabulary { Color, Division, Line }
+import ./vocabulary { Band, Color, Count, Division, Emblem, Figure, Line, number_words }
 
 pub type Meaning =
   | color(Color)
   | division(Division)
   | line(Line)
+  | figure(Figure)
+  | number(Count)
+  | article
+  | between
+  | within
   | party
   | conjunction
   | comma
@@ -31,6 +36,19 @@ fn list_phrases() -> List<(Text, Meaning)> {
     define(edit all, :division(division), [division.term, division.synonyms])
   }
 
+  for band in Band.all {
+    define(edit all, :figure(:band(band)), [band.term, band.plural, band.synonyms])
+  }
+
+  for emblem in Emblem.all {
+    define(edit all, :figure(:emblem(emblem)), [emblem.term, emblem.plural, emblem.synonyms])
+  }
+
+  for index, word in number_words { define(edit all, :number(index + 1), [word]) }
+
+  define(edit all, :article, ["a, an"])
+  define(edit all, :between, ["between"])
+  define(edit all, :within, ["within, all within"])
   define(edit all, :party, ["party, parted"])
   define(edit all, :conjunction, ["and, &"])
   all.push((",", :comma))
@@ -42,7 +60,9 @@ fn list_phrases() -> List<(Text, Meaning)> {
 fn define(edit all: List<(Text, Meaning)>, meaning: Meaning, lists: [Str]) {
   for list in lists {
     for phrase in list.split(',') {
-      if not phrase.is_blank() { all.push((phrase.trim().lower_ascii(), meaning)) }
+      if not phrase.is_blank() {
+        all.push((phrase.trim().lower_ascii().replace("-", " "), meaning))
+      }
     }
   }
 }
@@ -76,7 +96,16 @@ fn first_phrase(words: [Word]) -> (Meaning, Size) {
     if phrases.get(phrase) is some(meaning) { return (meaning, size) }
   }
 
-  fail Refusal { span: words[0].span, problem: :unknown_word }
+  (:number(read_digits(words[0])), 1)
+}
+
+fn read_digits(word: Word) -> Count {
+  if not word.text.bytes.all(byte => byte.is_digit()) {
+    fail Refusal { span: word.span, problem: :unknown_word }
+  }
+
+  if word.text.to_int() is some(number) and number >= 1 { return number }
+  fail Refusal { span: word.span, problem: :bad_number }
 }
 
 // The last token is always `:end`.

@@ -32,3 +32,85 @@ pub table Line | term: Str   | synonyms: Str = "" {
   invected     | "invected"
   embattled    | "embattled" | "crenelly"
 }
+
+// The geometric figures, which heralds call ordinaries.
+pub table Band     | term: Str          | plural: Str | synonyms: Str = "" {
+  fess             | "fess"             | "fesses"    | "fesse"
+  bar              | "bar"              | "bars"
+  pale             | "pale"             | "pales"
+  pallet           | "pallet"           | "pallets"   | "palet, palets"
+  bend             | "bend"             | "bends"
+  bendlet          | "bendlet"          | "bendlets"
+  bend_sinister    | "bend sinister"    | "bends sinister"
+  bendlet_sinister | "bendlet sinister" | "bendlets sinister"
+  chevron          | "chevron"          | "chevrons"  | "cheveron, cheverons"
+  chevronel        | "chevronel"        | "chevronels"
+  cross            | "cross"            | "crosses"
+  saltire          | "saltire"          | "saltires"
+  chief            | "chief"            | "chiefs"
+  canton           | "canton"           | "cantons"
+  bordure          | "bordure"          | "bordures"  | "border"
+}
+
+// Bands are narrow when there are several, so "three chevrons" are three chevronels. This is none
+// for a band that can't be repeated.
+pub table repeated_form(band: Band) -> Band? {
+  :fess or :bar                                       => :bar
+  :pale or :pallet                                    => :pallet
+  :bend or :bendlet                                   => :bendlet
+  :bend_sinister or :bendlet_sinister                 => :bendlet_sinister
+  :chevron or :chevronel                              => :chevronel
+  :cross or :saltire or :chief or :canton or :bordure => none
+}
+
+// The pictures, which heralds call charges. A beast in another posture is another emblem.
+pub table Emblem        | term: Str = name        | plural: Str              | synonyms: Str = "" {
+  annulet               | _                       | "annulets"
+  billet                | _                       | "billets"
+  cinquefoil            | _                       | "cinquefoils"
+  crescent              | _                       | "crescents"
+  crosslet              | "cross crosslet"        | "crosses crosslet"       | "cross crosslets, crosslet, crosslets"
+  crown                 | _                       | "crowns"
+  eagle                 | "eagle displayed"       | "eagles displayed"       | "eagle, eagles"
+  escallop              | _                       | "escallops"              | "scallop, scallops"
+  fleur_de_lis          | "fleur-de-lis"          | "fleurs-de-lis"          | "fleur-de-lys, fleurs-de-lys"
+  garb                  | _                       | "garbs"
+  heart                 | _                       | "hearts"
+  lion_rampant          | "lion rampant"          | "lions rampant"          | "lion, lions"
+  lion_passant          | "lion passant"          | "lions passant"
+  lion_passant_guardant | "lion passant guardant" | "lions passant guardant" | "leopard, leopards"
+  lozenge               | _                       | "lozenges"
+  martlet               | _                       | "martlets"
+  mullet                | _                       | "mullets"                | "molet, molets"
+  rose                  | _                       | "roses"
+  roundel               | _                       | "roundels"
+  sword                 | _                       | "swords"
+  tower                 | _                       | "towers"
+}
+
+pub type Figure = band(Band) | emblem(Emblem)
+
+pub fn Figure.term(self, is_plural: Bool = false) -> Str {
+  match self {
+    :band(band) => if is_plural { band.plural } else { band.term }
+    :emblem(emblem) => if is_plural { emblem.plural } else { emblem.term }
+  }
+}
+
+pub type Count = Int where it >= 1
+
+// These begin at one. Larger numbers are written in digits.
+pub const number_words: List<Text> = [
+  "one", "two", "three", "four", "five", "six", "seven", "eight", "nine", "ten", "eleven", "twelve",
+  "thirteen", "fourteen", "fifteen", "sixteen", "seventeen", "eighteen", "nineteen", "twenty",
+]
+
+pub fn number_word(number: Count) -> Text {
+  if number <= number_words.size { number_words[number - 1] } else { "{number}" }
+}
+
+// Puts the number before a noun, as in "a rose", "an eagle" or "three roses".
+pub fn counted(count: Count, noun: Str) -> Text {
+  if count > 1 { return "{number_word(count)} {noun}" }
+  if noun.get(0) is some('a' | 'e' | 'i' | 'o' | 'u') { "an {noun}" } else { "a {noun}" }
+}
