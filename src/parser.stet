@@ -1,12 +1,13 @@
 // Reads a blazon, by this grammar:
 //
-//     blazon = field {clause}
-//     field  = color | ["party"] division [line] color "and" color
-//     clause = ["and"] ["within"] piece ["between" piece]
-//     piece  = count figure [line] [color]
+//     blazon       = field {["and"] ["within"] [place] clause}
+//     field        = color | ["party"] division [line] color "and" color
+//     clause       = piece [surroundings | "charged with" piece] | "on" piece [surroundings] piece
+//     surroundings = "between" [place] piece {"and" [place] piece}
+//     piece        = count figure [line] {color | place}
 import ./drafts { Draft, finish, paint }
 import ./problems { Problem, Refusal, Span }
-import ./shield { Field, Partition, Place, Shield, edge_place }
+import ./shield { Field, Partition, Place, Shield, edge_place, place_upon }
 import ./tokens { Meaning, Token, tokenize }
 import ./vocabulary { Color, Count, Line, repeated_form }
 
@@ -74,16 +75,57 @@ fn Parser.read_clause(edit self) {
   if is_within and @peek(1) != :figure(:band(:bordure)) { fail @refusal(:expected_bordure) }
 
   is_first = @drafts.is_empty()
-  host = @read_piece(none)
-  if host.place is :middle {
-    if not is_first { fail Refusal { span: host.span, problem: :unplaced } }
-    if @accept(:between) { @read_surroundings() }
+  place = @read_place()
+  is_bearing = @accept(:upon)
+  host = @read_piece(place)
+
+  // A later figure might be meant to share the place before it, as in "on a chief a lion and a
+  // rose", so the middle would only be a guess.
+  if host.place is :middle and not is_first { fail Refusal { span: host.span, problem: :unplaced } }
+
+  is_surrounded = host.place is :middle and @accept(:between)
+  if is_surrounded { @read_surroundings() }
+  if is_bearing or (not is_surrounded and @accept(:charged_with)) { @read_borne_piece(host) }
+  if @peek() is :between { fail @refusal(:stray_between) }
+  if @peek() is :charged_with { fail @refusal(:stray_charged_with) }
+}
+
+fn Parser.read_place(edit self) -> Place? {
+  :place(place) = @peek() else return none
+  @at += 1
+  @skip_commas()
+  place
+}
+
+fn Parser.read_borne_piece(edit self, host: Draft) {
+  if host.count == 1 and place_upon(host.place) is some(place) {
+    _ = @read_piece(place)
+  } else {
+    fail Refusal { span: host.span, problem: :cannot_bear }
   }
 }
 
+// Reads one piece that lies all around, or a list of pieces that each name their place.
 fn Parser.read_surroundings(edit self) {
-  piece = @read_piece(:around)
-  if piece.count == 1 { fail Refusal { span: piece.span, problem: :between_one } }
+  place = @read_place()
+  first = @read_piece(place else :around)
+  if first.place is :around {
+    if first.count == 1 { fail Refusal { span: first.span, problem: :between_one } }
+    return
+  }
+
+  while @peek() is :conjunction and (@peek(1) is :place(_) or @has_free_piece(1)) {
+    @at += 1
+    next_place = @read_place()
+    next = @read_piece(next_place)
+    if next.place is :middle { fail Refusal { span: next.span, problem: :unplaced } }
+  }
+}
+
+// Whether a piece begins `ahead` tokens on, and could lie anywhere.
+fn Parser.has_free_piece(self, ahead: Size) -> Bool {
+  :figure(figure) = @peek(ahead + 1) else return false
+  @peek(ahead) is :article | :number(_) and edge_place(figure) is none
 }
 
 // Adds a draft, and returns it. `place` is where the words before it put it, if they did.
@@ -98,8 +140,10 @@ fn Parser.read_piece(edit self, place: Place?) -> Draft {
   if draft.figure is :band(_) { draft.line = @read_line() }
   @drafts.push(draft)
   @read_details()
-  draft
+  @last_draft()
 }
+
+fn Parser.last_draft(self) -> edit Draft { @drafts[@drafts.size - 1] }
 
 fn Parser.read_counted_figure(edit self) -> Draft {
   start = @span().start
@@ -131,10 +175,30 @@ fn Parser.read_count(edit self) -> Count {
 fn Parser.read_details(edit self) {
   loop {
     @skip_commas()
-    if @peek() is not :color(_) { return }
-
-    span = @span()
-    color = @read_color()
-    if paint(edit @drafts, color) == 0 { fail Refusal { span, problem: :nothing_waiting } }
+    match @peek() {
+      :color(_) => @read_paint()
+      :place(place) if not @is_next_piece_placed() => @move_last_draft(place)
+      else => return
+    }
   }
+}
+
+fn Parser.read_paint(edit self) {
+  span = @span()
+  color = @read_color()
+  if paint(edit @drafts, color) == 0 { fail Refusal { span, problem: :nothing_waiting } }
+}
+
+// A place can come before its piece or after it. This says whether the one that's next is for the
+// piece that follows, as in "a fess, in chief two roses" but not "two roses in chief, a canton".
+fn Parser.is_next_piece_placed(self) -> Bool {
+  is_set_off = @tokens[@at - 1].meaning is :comma and @peek(1) is :comma
+  ahead = if is_set_off { 2 } else { 1 }
+  @peek() == :place(:over_all) or @peek(ahead) is :upon or @has_free_piece(ahead)
+}
+
+fn Parser.move_last_draft(edit self, place: Place) {
+  if @last_draft().place is not :middle | :around { fail @refusal(:two_places) }
+  @last_draft().place = place
+  @at += 1
 }

@@ -67,3 +67,55 @@ test "a figure needs a place of its own" {
   expect parse("Or, a fess between a chief Gules") fails Refusal { problem: :edge_band_moved, .. }
   expect parse("Or, a fess within a chief Gules") fails Refusal { problem: :expected_bordure, .. }
 }
+
+test "a figure can bear another" {
+  blazon =
+    each("Azure, on a bend Or three roses Gules", "Azure a bend Or charged with 3 roses Gules")
+  expect read(blazon) == "Azure, on a bend Or three roses Gules"
+  expect read("Or, on a fess between three roses Gules, two lions and on a chief Azure a crown Or")
+    == "Or, on a fess between three roses Gules two lions rampant Azure, on a chief Azure a crown Or"
+  expect read("Or, a lion Vert, over all on a bend Gules three roses Or")
+    == "Or, a lion rampant Vert, over all on a bend Gules three roses Or"
+}
+
+test "a place can come before its figure or after it" {
+  blazon = each(
+    "Or, a fess Gules, in chief two roses Vert",
+    "Or a fess Gules in chief two roses Vert",
+    "Or, a fess Gules, in chief, two roses Vert",
+    "Or, a fess Gules and two roses in chief Vert",
+    "Or, a fess Gules and two roses Vert, in chief",
+  )
+  expect read(blazon) == "Or, a fess Gules, in chief two roses Vert"
+  expect read("Or, two roses in base a bordure Vert")
+    == "Or, in base two roses Vert, a bordure Vert"
+}
+
+test "surroundings can each name their place" {
+  blazon = each(
+    "Or, on a fess between two roses in chief and a heart in base Gules a crown Or",
+    "Or, on a fess between in base a heart and in chief two roses Gules a crown Or",
+  )
+  expect read(blazon)
+    == "Or, on a fess Gules a crown Or, in chief two roses Gules, in base a heart Gules"
+}
+
+table Misplaced    | clauses: Str                                         | problem: Problem {
+  shared_band      | "on a chief Vert a lion and a rose Or"               | :unplaced
+  half_placed      | "a fess between a rose in chief and two hearts Vert" | :unplaced
+  flanked_on_band  | "a fess Vert charged with a lion between two roses Or" | :stray_between
+  flanked_in_chief | "in chief a lion between two roses Vert"             | :stray_between
+  which_is_charged | "a fess between two roses Vert charged with a heart Or" | :stray_charged_with
+  placed_twice     | "in chief a rose in base Vert"                       | :two_places
+  placed_on_band   | "on a pale Vert a rose in chief Or"                  | :two_places
+  several_bear     | "on two bars Vert three roses Or"                    | :cannot_bear
+  placed_bears     | "in chief on a roundel Vert a rose Or"               | :cannot_bear
+  bears_nothing    | "on a bend Vert"                                     | :expected_count
+  chief_in_base    | "in base a chief Vert"                               | :edge_band_moved
+  crowded          | "in chief a rose and in chief a heart Vert"          | :place_taken
+}
+
+test "a placement that would be a guess is refused" {
+  case = each(Misplaced.all)
+  expect read("Or, {case.clauses}").ends_with(case.problem.message())
+}

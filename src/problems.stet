@@ -22,6 +22,10 @@ pub type Problem =
   | place_taken
   | edge_band_moved
   | between_one
+  | stray_between
+  | stray_charged_with
+  | two_places
+  | cannot_bear
 
 pub fn Problem.message(self) -> Text {
   match self {
@@ -41,6 +45,10 @@ pub fn Problem.message(self) -> Text {
     :place_taken => "something else already lies in this place"
     :edge_band_moved => "a chief, a canton or a bordure can only lie at the shield's edge"
     :between_one => "nothing can lie between just one figure"
+    :stray_between => "\"between\" has to come straight after the figure in the middle"
+    :stray_charged_with => "it isn't clear what is charged, so write \"on\" before that figure"
+    :two_places => "the figure before this already has a place"
+    :cannot_bear => "only a single figure in the middle, at the edge or over all can bear another"
   }
 }
 

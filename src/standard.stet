@@ -1,5 +1,5 @@
 // Writes a shield as a blazon, in the one standard wording that it has.
-import ./shield { Field, Piece, Place, Shield }
+import ./shield { Field, Piece, Place, Shield, place_upon }
 import ./vocabulary { Line, counted }
 
 pub fn wording(shield: Shield) -> Text {
@@ -16,11 +16,17 @@ fn field_wording(field: Field) -> Text {
 // Returns none if the place is empty, or if another place's clause covers it.
 fn clause(shield: Shield, place: Place) -> Text? {
   piece = try shield.pieces.get(place)
-  match place {
+  var text = match place {
+    :around | :on_middle | :on_chief | :on_canton | :on_bordure | :on_over_all => return none
     :middle => with_surroundings(piece, shield.pieces.get(:around))
-    :around => none
-    :chief | :canton | :bordure => colored(piece)
+    else => colored(piece)
   }
+
+  if place_upon(place) is some(upon) and shield.pieces.get(upon) is some(borne) {
+    text = "on {text} {colored(borne)}"
+  }
+
+  if place.prefix.is_empty() { text } else { "{place.prefix} {text}" }
 }
 
 // A color that the two pieces share is named once, after both.

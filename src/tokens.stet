@@ -1,6 +1,7 @@
 // Splits a blazon into tokens. A token may take several words, as "per bend sinister" does.
 import unicode
 import ./problems { Refusal, Span }
+import ./shield { Place }
 import ./vocabulary { Band, Color, Count, Division, Emblem, Figure, Line, number_words }
 
 pub type Meaning =
@@ -10,6 +11,9 @@ pub type Meaning =
   | figure(Figure)
   | number(Count)
   | article
+  | place(Place)
+  | upon
+  | charged_with
   | between
   | within
   | party
@@ -44,9 +48,15 @@ fn list_phrases() -> List<(Text, Meaning)> {
     define(edit all, :figure(:emblem(emblem)), [emblem.term, emblem.plural, emblem.synonyms])
   }
 
+  for place in Place.all {
+    define(edit all, :place(place), [place.prefix, place.synonyms])
+  }
+
   for index, word in number_words { define(edit all, :number(index + 1), [word]) }
 
   define(edit all, :article, ["a, an"])
+  define(edit all, :upon, ["on, upon"])
+  define(edit all, :charged_with, ["charged with"])
   define(edit all, :between, ["between"])
   define(edit all, :within, ["within, all within"])
   define(edit all, :party, ["party, parted"])
