@@ -4,17 +4,18 @@
 //     field        = color | ["party"] division [line] color "and" color
 //     clause       = piece [surroundings | "charged with" piece] | "on" piece [surroundings] piece
 //     surroundings = "between" [place] piece {"and" [place] piece}
-//     piece        = count figure [line] {color | place}
+//     piece        = count figure [line] {color | reference | place}
 import ./drafts { Draft, finish, paint }
+import ./palette { Palette, Reference }
 import ./problems { Problem, Refusal, Span }
 import ./shield { Field, Partition, Place, Shield, edge_place, place_upon }
 import ./tokens { Meaning, Token, tokenize }
 import ./vocabulary { Color, Count, Line, repeated_form }
 
-type Parser { tokens: List<Token>, at: Size = 0, drafts: List<Draft> = [] }
+type Parser { tokens: List<Token>, at: Size = 0, drafts: List<Draft> = [], palette: Palette }
 
 pub fn parse(blazon: Str) -> Shield {
-  var parser = Parser { tokens: tokenize(blazon) }
+  var parser = Parser { tokens: tokenize(blazon), palette: Palette() }
   field = parser.read_field()
   loop {
     parser.skip_commas()
@@ -41,7 +42,11 @@ fn Parser.skip_commas(edit self) {
 }
 
 fn Parser.read_field(edit self) -> Field {
-  if @peek() is :color(_) { return Field { color: @read_color() } }
+  if @peek() is :color(_) {
+    plain = @read_color()
+    @palette.set_plain_field(plain)
+    return Field { color: plain }
+  }
 
   _ = @accept(:party)
   :division(division) = @peek() else fail @refusal(:expected_field)
@@ -64,9 +69,20 @@ fn Parser.read_line(edit self) -> Line? {
 }
 
 fn Parser.read_color(edit self) -> Color {
-  :color(color) = @peek() else fail @refusal(:expected_color)
+  color = match @peek() {
+    :color(named) => named
+    :reference(reference) => @resolve(reference)
+    else => fail @refusal(:expected_color)
+  }
+
   @at += 1
+  @palette.note(color)
   color
+}
+
+fn Parser.resolve(self, reference: Reference) -> Color {
+  problem: Problem = if reference is :field { :divided_field } else { :too_few_colors }
+  @palette.resolve(reference) else fail @refusal(problem)
 }
 
 fn Parser.read_clause(edit self) {
@@ -124,8 +140,8 @@ fn Parser.read_surroundings(edit self) {
 
 // Whether a piece begins `ahead` tokens on, and could lie anywhere.
 fn Parser.has_free_piece(self, ahead: Size) -> Bool {
-  :figure(figure) = @peek(ahead + 1) else return false
-  @peek(ahead) is :article | :number(_) and edge_place(figure) is none
+  figure = @peek(ahead + 1).named_figure() else return false
+  @peek(ahead) is :article | :number(_) | :as_many and edge_place(figure) is none
 }
 
 // Adds a draft, and returns it. `place` is where the words before it put it, if they did.
@@ -148,9 +164,15 @@ fn Parser.last_draft(self) -> edit Draft { @drafts[@drafts.size - 1] }
 fn Parser.read_counted_figure(edit self) -> Draft {
   start = @span().start
   count = @read_count()
-  :figure(figure) = @peek() else fail @refusal(:expected_figure)
+  name = @peek()
+  figure = name.named_figure() else fail @refusal(:expected_figure)
   span = Span { start, end: @span().end }
   @at += 1
+
+  if name is :roundel(roundel) {
+    @palette.note(roundel.color)
+    return Draft { span, count, figure, color: roundel.color }
+  }
 
   if count > 1 and figure is :band(band) {
     narrow = repeated_form(band) else fail Refusal { span, problem: :not_repeatable }
@@ -164,6 +186,8 @@ fn Parser.read_count(edit self) -> Count {
   count: Count = match @peek() {
     :article => 1
     :number(number) => number
+    :as_many =>
+      @drafts.last_where(draft => draft.count > 1)?.count else fail @refusal(:no_earlier_count)
     else => fail @refusal(:expected_count)
   }
 
@@ -176,7 +200,7 @@ fn Parser.read_details(edit self) {
   loop {
     @skip_commas()
     match @peek() {
-      :color(_) => @read_paint()
+      :color(_) | :reference(_) => @read_paint()
       :place(place) if not @is_next_piece_placed() => @move_last_draft(place)
       else => return
     }
@@ -194,7 +218,7 @@ fn Parser.read_paint(edit self) {
 fn Parser.is_next_piece_placed(self) -> Bool {
   is_set_off = @tokens[@at - 1].meaning is :comma and @peek(1) is :comma
   ahead = if is_set_off { 2 } else { 1 }
-  @peek() == :place(:over_all) or @peek(ahead) is :upon or @has_free_piece(ahead)
+  @peek() == :place(:over_all) or @has_free_piece(ahead)
 }
 
 fn Parser.move_last_draft(edit self, place: Place) {

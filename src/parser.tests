@@ -119,3 +119,48 @@ test "a placement that would be a guess is refused" {
   case = each(Misplaced.all)
   expect read("Or, {case.clauses}").ends_with(case.problem.message())
 }
+
+test "references are resolved" {
+  expect read("Azure, on a bend Or three mullets of the field")
+    == "Azure, on a bend Or three mullets Azure"
+  expect read("Per pale Or and Vert, a fess of the first and a chief of the second")
+    == "Per pale Or and Vert, a fess Or, a chief Vert"
+  expect read("Or, on a fess Vert a rose of the field, a bordure of the last")
+    == "Or, on a fess Vert a rose Or, a bordure Or"
+}
+
+test "an ordinal counts each color once" {
+  expect read("Or, on a fess Vert a rose Or, on a chief Sable a crown Or, a bordure of the third")
+    == "Or, on a fess Vert a rose Or, on a chief Sable a crown Or, a bordure Sable"
+}
+
+test "a reference colors all that are waiting" {
+  expect read("Az., a chief Or, in base a rose and a bord. of the same")
+    == "Azure, in base a rose Or, a chief Or, a bordure Or"
+}
+
+test "a reference to no one color is refused" {
+  expect parse("Or, a fess of the second Vert") fails Refusal { problem: :too_few_colors, .. }
+  expect parse("Per pale Or and Vert, a fess of the field") fails Refusal {
+    problem: :divided_field,
+    ..,
+  }
+
+  expect parse("Per pale Or and of the first") fails Refusal { problem: :same_colors, .. }
+}
+
+test "a named roundel has its own color, and gives it to nothing else" {
+  expect read("Gules, a fess between three bezants Argent")
+    == "Gules, a fess Argent between three roundels Or"
+  expect read("Gules, a plate, a chief of the second") == "Gules, a roundel Argent, a chief Argent"
+  expect parse("Gules, a fess between three bezants") fails Refusal { problem: :no_color, .. }
+}
+
+test "as many repeats the last number above one" {
+  expect read("Or, three roses Vert, on a chief Gules as many plates")
+    == "Or, three roses Vert, on a chief Gules three roundels Argent"
+  expect parse("Or, on a chief Gules as many plates") fails Refusal {
+    problem: :no_earlier_count,
+    ..,
+  }
+}

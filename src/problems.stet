@@ -17,6 +17,9 @@ pub type Problem =
   | same_colors
   | no_color
   | nothing_waiting
+  | divided_field
+  | too_few_colors
+  | no_earlier_count
   | not_repeatable
   | unplaced
   | place_taken
@@ -40,6 +43,9 @@ pub fn Problem.message(self) -> Text {
     :same_colors => "a divided field needs two different colors"
     :no_color => "this is never given a color"
     :nothing_waiting => "nothing is waiting for this color"
+    :divided_field => "the field has two colors, so say \"of the first\" or \"of the second\""
+    :too_few_colors => "not that many different colors have been named yet"
+    :no_earlier_count => "no number above one comes before this"
     :not_repeatable => "there can be only one such band"
     :unplaced => "only the first figure lies in the middle, so say where this one goes"
     :place_taken => "something else already lies in this place"

@@ -1,15 +1,19 @@
 // Splits a blazon into tokens. A token may take several words, as "per bend sinister" does.
 import unicode
+import ./palette { Reference }
 import ./problems { Refusal, Span }
 import ./shield { Place }
-import ./vocabulary { Band, Color, Count, Division, Emblem, Figure, Line, number_words }
+import ./vocabulary { Band, Color, Count, Division, Emblem, Figure, Line, Roundel }
 
 pub type Meaning =
   | color(Color)
+  | reference(Reference)
   | division(Division)
   | line(Line)
   | figure(Figure)
+  | roundel(Roundel)
   | number(Count)
+  | as_many
   | article
   | place(Place)
   | upon
@@ -21,9 +25,17 @@ pub type Meaning =
   | comma
   | end
 
+pub fn Meaning.named_figure(self) -> Figure? {
+  match self {
+    :figure(figure) => figure
+    :roundel(_) => :emblem(:roundel)
+    else => none
+  }
+}
+
 pub data Token { meaning: Meaning, span: Span }
 
-// `text` is in lower case.
+// `text` is in lower case, and is spelled out if it was abbreviated.
 data Word { text: Text, span: Span }
 
 const phrases: Map<Text, Meaning> = Map.of_pairs(list_phrases())
@@ -48,12 +60,23 @@ fn list_phrases() -> List<(Text, Meaning)> {
     define(edit all, :figure(:emblem(emblem)), [emblem.term, emblem.plural, emblem.synonyms])
   }
 
+  for roundel in Roundel.all {
+    define(edit all, :roundel(roundel), [roundel.name, roundel.plural, roundel.synonyms])
+  }
+
+  for index, word in vocabulary.ordinals {
+    define(edit all, :reference(:ordinal(index + 1)), ["of the {word}"])
+  }
+
   for place in Place.all {
     define(edit all, :place(place), [place.prefix, place.synonyms])
   }
 
-  for index, word in number_words { define(edit all, :number(index + 1), [word]) }
+  for index, word in vocabulary.number_words { define(edit all, :number(index + 1), [word]) }
 
+  define(edit all, :reference(:field), ["of the field"])
+  define(edit all, :reference(:last), ["of the last, of the same"])
+  define(edit all, :as_many, ["as many"])
   define(edit all, :article, ["a, an"])
   define(edit all, :upon, ["on, upon"])
   define(edit all, :charged_with, ["charged with"])
@@ -96,7 +119,8 @@ fn split_words(blazon: Str) -> List<Word> {
 }
 
 fn word_at(blazon: Str, start: Size, end: Size) -> Word {
-  Word { text: blazon[start..end].lower_ascii(), span: Span { start, end } }
+  typed = blazon[start..end].lower_ascii()
+  Word { text: vocabulary.abbreviations.get(typed) else typed, span: Span { start, end } }
 }
 
 // Returns the meaning of the longest phrase that `words` begins with, and its number of words.

@@ -22,3 +22,19 @@ test "an unknown word is refused whole" {
     problem: :unknown_word,
   }
 }
+
+test "abbreviations work alone and inside phrases" {
+  expect meanings("Az. per chev. lion pass. guard. of the 2nd") == [
+    :color(:blue),
+    :division(:per_chevron),
+    :figure(:emblem(:lion_passant_guardant)),
+    :reference(:ordinal(2)),
+    :end,
+  ]
+}
+
+test "each abbreviation stands for a known word, and hides none" {
+  known = phrases.keys().flat_map(phrase => phrase.split(' ').map(word => "{word}"))
+  for short, long in vocabulary.abbreviations { expect known.has(long) and not known.has(short) }
+  expect vocabulary.ordinals.size == Color.all.size
+}

@@ -78,7 +78,7 @@ pub table Emblem        | term: Str = name        | plural: Str              | s
   heart                 | _                       | "hearts"
   lion_rampant          | "lion rampant"          | "lions rampant"          | "lion, lions"
   lion_passant          | "lion passant"          | "lions passant"
-  lion_passant_guardant | "lion passant guardant" | "lions passant guardant" | "leopard, leopards"
+  lion_passant_guardant | "lion passant guardant" | "lions passant guardant" | "leopard, leopards, lion passant gardant, lions passant gardant"
   lozenge               | _                       | "lozenges"
   martlet               | _                       | "martlets"
   mullet                | _                       | "mullets"                | "molet, molets"
@@ -86,6 +86,17 @@ pub table Emblem        | term: Str = name        | plural: Str              | s
   roundel               | _                       | "roundels"
   sword                 | _                       | "swords"
   tower                 | _                       | "towers"
+}
+
+// Roundels that are named for their color.
+pub table Roundel | color: Color | plural: Str | synonyms: Str = "" {
+  bezant          | :gold        | "bezants"
+  plate           | :silver      | "plates"
+  torteau         | :red         | "torteaux"  | "torteaus"
+  hurt            | :blue        | "hurts"
+  pomme           | :green       | "pommes"    | "pomeis"
+  pellet          | :black       | "pellets"   | "ogress, ogresses, gunstone, gunstones"
+  golpe           | :purple      | "golpes"
 }
 
 pub type Figure = band(Band) | emblem(Emblem)
@@ -104,6 +115,48 @@ pub const number_words: List<Text> = [
   "one", "two", "three", "four", "five", "six", "seven", "eight", "nine", "ten", "eleven", "twelve",
   "thirteen", "fourteen", "fifteen", "sixteen", "seventeen", "eighteen", "nineteen", "twenty",
 ]
+
+// There are as many of these as there are colors.
+pub const ordinals: List<Text> = [
+  "first", "second", "third", "fourth", "fifth", "sixth", "seventh", "eighth", "ninth",
+]
+
+// Each stands for one word, so they work inside a phrase too, as in "per chev." or "of the 2nd".
+pub const abbreviations: Map<Text, Text> = Map.of_pairs([
+  ("ar", "argent"),
+  ("arg", "argent"),
+  ("gu", "gules"),
+  ("az", "azure"),
+  ("vt", "vert"),
+  ("sa", "sable"),
+  ("purp", "purpure"),
+  ("erm", "ermine"),
+  ("qly", "quarterly"),
+  ("qtly", "quarterly"),
+  ("chev", "chevron"),
+  ("chevs", "chevrons"),
+  ("bord", "bordure"),
+  ("engr", "engrailed"),
+  ("ind", "indented"),
+  ("emb", "embattled"),
+  ("ramp", "rampant"),
+  ("pass", "passant"),
+  ("guard", "guardant"),
+  ("gard", "guardant"),
+  ("displ", "displayed"),
+  ("dex", "dexter"),
+  ("sin", "sinister"),
+  ("betw", "between"),
+  ("1st", "first"),
+  ("2nd", "second"),
+  ("3rd", "third"),
+  ("4th", "fourth"),
+  ("5th", "fifth"),
+  ("6th", "sixth"),
+  ("7th", "seventh"),
+  ("8th", "eighth"),
+  ("9th", "ninth"),
+])
 
 pub fn number_word(number: Count) -> Text {
   if number <= number_words.size { number_words[number - 1] } else { "{number}" }
