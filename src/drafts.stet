@@ -1,15 +1,22 @@
 // The pieces of a shield while its blazon is being read, when some may not have a color yet.
-import ./problems { Refusal, Span }
+import ./group { Arrangement, Group }
+import ./problems { Problem, Refusal, Span }
 import ./shield { Piece, Place }
-import ./vocabulary { Color, Count, Figure, Line }
+import ./vocabulary { Color, Figure, Line }
 
 pub data Draft {
   span: Span,  // its count and its name
-  count: Count,
+  group: Group,
   figure: Figure,
   line: Line? = none,
   color: Color? = none,
   place: Place = :middle,
+}
+
+pub fn Draft.arrange(edit self, arrangement: Arrangement) {
+  if @group.count == 1 or @figure is :band(_) { fail Problem.not_arrangeable }
+  if @group.arrangement is not none { fail Problem.two_arrangements }
+  @group = Group.arranged(@group.count, arrangement)
 }
 
 // Gives the color to the drafts that are waiting for one, and returns how many there were.
@@ -31,7 +38,7 @@ pub fn finish(drafts: [Draft]) -> Map<Place, Piece> {
     color = draft.color else fail Refusal { span: draft.span, problem: :no_color }
     if pieces.has(draft.place) { fail Refusal { span: draft.span, problem: :place_taken } }
     pieces[draft.place] = Piece {
-      count: draft.count,
+      group: draft.group,
       figure: draft.figure,
       line: draft.line,
       color,

@@ -4,8 +4,11 @@
 //     field        = color | ["party"] division [line] color "and" color
 //     clause       = piece [surroundings | "charged with" piece] | "on" piece [surroundings] piece
 //     surroundings = "between" [place] piece {"and" [place] piece}
-//     piece        = count figure [line] {color | reference | place}
+//     piece        = count figure [line] {color | reference | place | formation | rows}
+//     rows         = number ["and"] number {["and"] number}
+import ./custom
 import ./drafts { Draft, finish, paint }
+import ./group { Arrangement, Group }
 import ./palette { Palette, Reference }
 import ./problems { Problem, Refusal, Span }
 import ./shield { Field, Partition, Place, Shield, edge_place, place_upon }
@@ -17,11 +20,12 @@ type Parser { tokens: List<Token>, at: Size = 0, drafts: List<Draft> = [], palet
 pub fn parse(blazon: Str) -> Shield {
   var parser = Parser { tokens: tokenize(blazon), palette: Palette() }
   field = parser.read_field()
-  loop {
-    parser.skip_commas()
-    if parser.peek() is :end { return Shield { field, pieces: finish(parser.drafts) } }
-    parser.read_clause()
-  }
+  parser.skip_commas()
+  while parser.peek() is not :end { parser.read_clause() }
+
+  var shield = Shield { field, pieces: finish(parser.drafts) }
+  custom.fill_in_arrangements(edit shield)
+  shield
 }
 
 // Looks `ahead` tokens past the next one.
@@ -114,7 +118,7 @@ fn Parser.read_place(edit self) -> Place? {
 }
 
 fn Parser.read_borne_piece(edit self, host: Draft) {
-  if host.count == 1 and place_upon(host.place) is some(place) {
+  if host.group.count == 1 and place_upon(host.place) is some(place) {
     _ = @read_piece(place)
   } else {
     fail Refusal { span: host.span, problem: :cannot_bear }
@@ -126,7 +130,7 @@ fn Parser.read_surroundings(edit self) {
   place = @read_place()
   first = @read_piece(place else :around)
   if first.place is :around {
-    if first.count == 1 { fail Refusal { span: first.span, problem: :between_one } }
+    if first.group.count == 1 { fail Refusal { span: first.span, problem: :between_one } }
     return
   }
 
@@ -163,7 +167,7 @@ fn Parser.last_draft(self) -> edit Draft { @drafts[@drafts.size - 1] }
 
 fn Parser.read_counted_figure(edit self) -> Draft {
   start = @span().start
-  count = @read_count()
+  group = Group.unarranged(@read_count())
   name = @peek()
   figure = name.named_figure() else fail @refusal(:expected_figure)
   span = Span { start, end: @span().end }
@@ -171,23 +175,23 @@ fn Parser.read_counted_figure(edit self) -> Draft {
 
   if name is :roundel(roundel) {
     @palette.note(roundel.color)
-    return Draft { span, count, figure, color: roundel.color }
+    return Draft { span, group, figure, color: roundel.color }
   }
 
-  if count > 1 and figure is :band(band) {
+  if group.count > 1 and figure is :band(band) {
     narrow = repeated_form(band) else fail Refusal { span, problem: :not_repeatable }
-    return Draft { span, count, figure: :band(narrow) }
+    return Draft { span, group, figure: :band(narrow) }
   }
 
-  Draft { span, count, figure }
+  Draft { span, group, figure }
 }
 
 fn Parser.read_count(edit self) -> Count {
   count: Count = match @peek() {
     :article => 1
     :number(number) => number
-    :as_many =>
-      @drafts.last_where(draft => draft.count > 1)?.count else fail @refusal(:no_earlier_count)
+    :as_many => @drafts.last_where(draft => draft.group.count > 1)?.group.count
+      else fail @refusal(:no_earlier_count)
     else => fail @refusal(:expected_count)
   }
 
@@ -202,7 +206,11 @@ fn Parser.read_details(edit self) {
     match @peek() {
       :color(_) | :reference(_) => @read_paint()
       :place(place) if not @is_next_piece_placed() => @move_last_draft(place)
-      else => return
+      :formation(formation) => @arrange_last_draft(:formation(formation), 1)
+      else => {
+        (rows, size) = @peek_rows() else return
+        @arrange_last_draft(:rows(rows), size)
+      }
     }
   }
 }
@@ -225,4 +233,25 @@ fn Parser.move_last_draft(edit self, place: Place) {
   if @last_draft().place is not :middle | :around { fail @refusal(:two_places) }
   @last_draft().place = place
   @at += 1
+}
+
+// If two or more rows come next, returns them and their number of tokens. A number that's followed
+// by a figure is that figure's count, and not a row.
+fn Parser.peek_rows(self) -> (List<Count>, Size)? {
+  var rows = List<Count>(), size = 0, ahead = 0
+  while @peek(ahead) is :number(row) and @peek(ahead + 1).named_figure() is none {
+    rows.push(row)
+    ahead += 1
+    size = ahead
+    while @peek(ahead) is :comma | :conjunction { ahead += 1 }
+  }
+
+  if rows.size >= 2 { (rows, size) } else { none }
+}
+
+// The next `size` tokens give the arrangement.
+fn Parser.arrange_last_draft(edit self, arrangement: Arrangement, size: Size) {
+  span = Span { start: @span().start, end: @tokens[@at + size - 1].span.end }
+  @last_draft().arrange(arrangement) catch problem { fail Refusal { span, problem } }
+  @at += size
 }

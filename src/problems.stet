@@ -1,4 +1,5 @@
 // Why a blazon is refused, and where.
+import ./vocabulary { Formation }
 
 // The bytes of the blazon from `start` up to `end`.
 pub data Span { start: Size, end: Size }
@@ -29,6 +30,10 @@ pub type Problem =
   | stray_charged_with
   | two_places
   | cannot_bear
+  | not_arrangeable
+  | two_arrangements
+  | too_few(Formation)
+  | wrong_total(total: i128, count: Int)
 
 pub fn Problem.message(self) -> Text {
   match self {
@@ -55,6 +60,10 @@ pub fn Problem.message(self) -> Text {
     :stray_charged_with => "it isn't clear what is charged, so write \"on\" before that figure"
     :two_places => "the figure before this already has a place"
     :cannot_bear => "only a single figure in the middle, at the edge or over all can bear another"
+    :not_arrangeable => "only two or more emblems can have an arrangement"
+    :two_arrangements => "the emblems before this already have an arrangement"
+    :too_few(formation) => "it takes at least {formation.fewest} emblems to be {formation.term}"
+    :wrong_total(total, count) => "these rows add up to {total}, but there are {count} emblems"
   }
 }
 

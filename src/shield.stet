@@ -1,5 +1,6 @@
 // What a blazon means, with nothing left of how it was worded.
-import ./vocabulary { Color, Count, Division, Figure, Line }
+import ./group { Group }
+import ./vocabulary { Color, Division, Figure, Line }
 
 pub data Partition { division: Division, line: Line?, second_color: Color }
 
@@ -7,7 +8,7 @@ pub data Partition { division: Division, line: Line?, second_color: Color }
 pub data Field { color: Color, partition: Partition? = none }
 
 // One band or emblem, or several that are alike. Only a band has a `line`.
-pub data Piece { count: Count, figure: Figure, line: Line?, color: Color }
+pub data Piece { group: Group, figure: Figure, line: Line?, color: Color }
 
 // Where a piece can lie. Each place holds at most one piece. `prefix` is the words that a blazon
 // uses to put one there, if there are any.
@@ -37,6 +38,10 @@ pub table place_upon(place: Place) -> Place? {
   :bordure  => :on_bordure
   :over_all => :on_over_all
   else      => none
+}
+
+pub fn place_beneath(place: Place) -> Place? {
+  Place.all.first_where(beneath => place_upon(beneath) == place)
 }
 
 // The bands at the shield's edge each have a place of their own, and can lie nowhere else.

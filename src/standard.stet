@@ -1,6 +1,8 @@
 // Writes a shield as a blazon, in the one standard wording that it has.
-import ./shield { Field, Piece, Place, Shield, place_upon }
-import ./vocabulary { Line, counted }
+import ./custom { usual_group }
+import ./group { Arrangement }
+import ./shield { Field, Piece, Place, Shield, place_beneath, place_upon }
+import ./vocabulary { Line, counted, listed, number_word }
 
 pub fn wording(shield: Shield) -> Text {
   clauses = Place.all.filter_map(place => clause(shield, place))
@@ -15,31 +17,41 @@ fn field_wording(field: Field) -> Text {
 
 // Returns none if the place is empty, or if another place's clause covers it.
 fn clause(shield: Shield, place: Place) -> Text? {
+  if place is :around or place_beneath(place) is not none { return none }
+
   piece = try shield.pieces.get(place)
-  var text = match place {
-    :around | :on_middle | :on_chief | :on_canton | :on_bordure | :on_over_all => return none
-    :middle => with_surroundings(piece, shield.pieces.get(:around))
-    else => colored(piece)
+  var text = colored(shield, place, piece)
+  if place is :middle and shield.pieces.get(:around) is some(around) {
+    // A color that the two share is named once, after both.
+    if around.color == piece.color { text = uncolored(shield, place, piece) }
+    text += " between {colored(shield, :around, around)}"
   }
 
   if place_upon(place) is some(upon) and shield.pieces.get(upon) is some(borne) {
-    text = "on {text} {colored(borne)}"
+    text = "on {text} {colored(shield, upon, borne)}"
   }
 
   if place.prefix.is_empty() { text } else { "{place.prefix} {text}" }
 }
 
-// A color that the two pieces share is named once, after both.
-fn with_surroundings(piece: Piece, surroundings: Piece?) -> Text {
-  around = surroundings else return colored(piece)
-  middle = if piece.color == around.color { uncolored(piece) } else { colored(piece) }
-  "{middle} between {colored(around)}"
+fn colored(shield: Shield, place: Place, piece: Piece) -> Text {
+  "{uncolored(shield, place, piece)} {piece.color.term}"
 }
 
-fn colored(piece: Piece) -> Text { "{uncolored(piece)} {piece.color.term}" }
+// The usual arrangement goes without saying.
+fn uncolored(shield: Shield, place: Place, piece: Piece) -> Text {
+  count = piece.group.count
+  name = with_line(counted(count, piece.figure.term(count > 1)), piece.line)
+  arrangement = piece.group.arrangement else return name
+  if piece.group == usual_group(shield, place, piece) { return name }
+  "{name} {arrangement_wording(arrangement)}"
+}
 
-fn uncolored(piece: Piece) -> Text {
-  with_line(counted(piece.count, piece.figure.term(piece.count > 1)), piece.line)
+fn arrangement_wording(arrangement: Arrangement) -> Text {
+  match arrangement {
+    :formation(formation) => formation.term
+    :rows(rows) => listed(rows.map(row => number_word(row)))
+  }
 }
 
 fn with_line(term: Str, line: Line?) -> Text {

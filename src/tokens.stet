@@ -3,7 +3,7 @@ import unicode
 import ./palette { Reference }
 import ./problems { Refusal, Span }
 import ./shield { Place }
-import ./vocabulary { Band, Color, Count, Division, Emblem, Figure, Line, Roundel }
+import ./vocabulary { Band, Color, Count, Division, Emblem, Figure, Formation, Line, Roundel }
 
 pub type Meaning =
   | color(Color)
@@ -16,6 +16,7 @@ pub type Meaning =
   | as_many
   | article
   | place(Place)
+  | formation(Formation)
   | upon
   | charged_with
   | between
@@ -58,6 +59,10 @@ fn list_phrases() -> List<(Text, Meaning)> {
 
   for emblem in Emblem.all {
     define(edit all, :figure(:emblem(emblem)), [emblem.term, emblem.plural, emblem.synonyms])
+  }
+
+  for formation in Formation.all {
+    define(edit all, :formation(formation), [formation.term, formation.synonyms])
   }
 
   for roundel in Roundel.all {

@@ -108,6 +108,18 @@ pub fn Figure.term(self, is_plural: Bool = false) -> Str {
   }
 }
 
+// The arrangements that have a name, and the fewest emblems that can form each.
+pub table Formation | term: Str    | fewest: Int = 2 | synonyms: Str = "" {
+  in_fess           | "in fess"    | _               | "in fesse"
+  in_pale           | "in pale"
+  in_bend           | "in bend"
+  in_bend_sinister  | "in bend sinister"
+  in_chevron        | "in chevron"
+  in_cross          | "in cross"   | 4
+  in_saltire        | "in saltire" | 4
+  in_orle           | "in orle"    | 3
+}
+
 pub type Count = Int where it >= 1
 
 // These begin at one. Larger numbers are written in digits.
@@ -166,4 +178,10 @@ pub fn number_word(number: Count) -> Text {
 pub fn counted(count: Count, noun: Str) -> Text {
   if count > 1 { return "{number_word(count)} {noun}" }
   if noun.get(0) is some('a' | 'e' | 'i' | 'o' | 'u') { "an {noun}" } else { "a {noun}" }
+}
+
+// Joins items as in "three, two and one".
+pub fn listed(items: [Text]) -> Text {
+  if items.size <= 1 { return items.join("") }
+  "{items[..items.size - 1].join(", ")} and {items[items.size - 1]}"
 }
