@@ -16,3 +16,15 @@ test "a refusal goes to standard error, and exits with 2" with scenarios {
       == CommandResult { exit_code: 2, stderr: "blazon: at the end: expected a color\n" }
   })
 }
+
+test "explain prints the spec's example" with scenarios {
+  with_tool(() => {
+    stdout = """
+      English:  A blue shield with a gold diagonal band bearing three blue stars.
+      Standard: Azure, on a bend Or three mullets Azure
+
+      """
+    expect run_command("explain 'Azure, on a bend Or three mullets of the field'")
+      == CommandResult { stdout }
+  })
+}

@@ -1,0 +1,170 @@
+// Describes a shield in plain English. Left and right are the viewer's.
+import ./custom { formation_of_host }
+import ./group { Arrangement }
+import ./shield { Field, Piece, Place, Shield, place_upon }
+import ./vocabulary {
+  Band, Color, Division, Emblem, Figure, Formation, Line, counted, listed, number_word,
+}
+
+pub fn describe(shield: Shield) -> Text {
+  var text = describe_field(shield.field)
+  if with_load(shield, :middle) is some(middle) {
+    text += if shield.field.partition is none { " with {middle}" } else { ", with {middle}" }
+  }
+
+  if describe_piece(shield, :around) is some(around) { text += ", between {around}" }
+  text += "."
+
+  for place in Place.all {
+    if shield.pieces.get(place) is some(piece)
+        and opening(place, piece.group.count > 1) is some(words)
+        and with_load(shield, place) is some(rest) {
+      text += " {words} {rest}."
+    }
+  }
+
+  text
+}
+
+// The start of a place's sentence, or none if another sentence covers it.
+fn opening(place: Place, is_plural: Bool) -> Text? {
+  verb = if is_plural { "are" } else { "is" }
+  match place {
+    :in_chief => "At the top {verb}"
+    :in_dexter_chief => "At the top left {verb}"
+    :in_sinister_chief => "At the top right {verb}"
+    :in_base => "At the bottom {verb}"
+    :chief | :canton | :bordure => "It has"
+    :over_all => "Over everything {verb}"
+    :middle | :around | :on_middle | :on_chief | :on_canton | :on_bordure | :on_over_all => none
+  }
+}
+
+fn describe_field(field: Field) -> Text {
+  first = color_name(field.color)
+  partition = field.partition else return "A{counted(1, first)[1..]} shield"
+  (how, first_part, second_part) = division_words(partition.division)
+  line = if partition.line is some(shape) { " by {counted(1, line_name(shape))} line" } else { "" }
+  second = color_name(partition.second_color)
+  "A shield divided {how}{line}, {first} {first_part} and {second} {second_part}"
+}
+
+// Describes the piece at `place`, and whatever it bears.
+fn with_load(shield: Shield, place: Place) -> Text? {
+  host = try describe_piece(shield, place)
+  upon = place_upon(place) else return host
+  if describe_piece(shield, upon) is some(borne) { "{host} bearing {borne}" } else { host }
+}
+
+fn describe_piece(shield: Shield, place: Place) -> Text? {
+  piece = try shield.pieces.get(place)
+  name = piece_name(piece)
+  arrangement = piece.group.arrangement else return name
+
+  // A reader assumes that emblems on a band follow it.
+  if arrangement is :formation(formation) and formation == formation_of_host(shield, place) {
+    return name
+  }
+
+  "{name} {arrangement_name(arrangement)}"
+}
+
+fn piece_name(piece: Piece) -> Text {
+  noun = figure_name(piece.figure)
+  var words = "{color_name(piece.color)} {if piece.group.count > 1 { plural(noun) } else { noun }}"
+  if piece.line is some(line) { words = "{line_name(line)} {words}" }
+  counted(piece.group.count, words)
+}
+
+fn plural(noun: Str) -> Text {
+  if noun.strip_suffix("y") is some(stem) { return "{stem}ies" }
+  if noun.strip_suffix("f") is some(stem) { return "{stem}ves" }
+  if noun.ends_with("s") { "{noun}es" } else { "{noun}s" }
+}
+
+pub fn figure_name(figure: Figure) -> Str {
+  match figure {
+    :band(band) => band_name(band)
+    :emblem(emblem) => emblem_name(emblem)
+  }
+}
+
+pub fn arrangement_name(arrangement: Arrangement) -> Text {
+  match arrangement {
+    :formation(formation) => formation_name(formation)
+    :rows(rows) => "in rows of {listed(rows.map(row => number_word(row)))}"
+  }
+}
+
+pub table color_name(color: Color) -> Str {
+  :ermine => "ermine-fur"
+  :vair   => "squirrel-fur"
+  :gold or :silver or :red or :blue or :green or :black or :purple => color.name
+}
+
+// How the field is divided, and where its first and second colors lie.
+pub table division_words(division: Division) -> (Str, Str, Str) {
+  :per_pale          => ("down the middle", "on the left", "on the right")
+  :per_fess          => ("across the middle", "above", "below")
+  :per_bend          => ("diagonally from the top left", "above", "below")
+  :per_bend_sinister => ("diagonally from the top right", "above", "below")
+  :per_chevron       => ("in an upside-down V", "above", "below")
+  :per_saltire       => ("in an X", "at the top and bottom", "at the sides")
+  :quarterly         => ("into quarters", "at the top left and bottom right", "in the other two")
+}
+
+pub table line_name(line: Line) -> Str {
+  :wavy      => "wavy"
+  :indented  => "zigzag"
+  :engrailed => "scalloped"
+  :invected  => "lobed"
+  :embattled => "battlemented"
+}
+
+table band_name(band: Band) -> Str {
+  :fess             => "horizontal band"
+  :bar              => "horizontal stripe"
+  :pale             => "vertical band"
+  :pallet           => "vertical stripe"
+  :bend             => "diagonal band"
+  :bendlet          => "diagonal stripe"
+  :bend_sinister    => "reversed diagonal band"
+  :bendlet_sinister => "reversed diagonal stripe"
+  :chevron          => "upside-down V"
+  :chevronel        => "narrow upside-down V"
+  :cross            => "cross"
+  :saltire          => "diagonal cross"
+  :chief            => "top band"
+  :canton           => "top-left square"
+  :bordure          => "border"
+}
+
+table emblem_name(emblem: Emblem) -> Str {
+  :annulet               => "ring"
+  :billet                => "upright rectangle"
+  :cinquefoil            => "five-petaled flower"
+  :crosslet              => "crossed cross"
+  :eagle                 => "spread eagle"
+  :escallop              => "scallop shell"
+  :fleur_de_lis          => "lily"
+  :garb                  => "wheat sheaf"
+  :lion_rampant          => "rearing lion"
+  :lion_passant          => "walking lion"
+  :lion_passant_guardant => "full-faced walking lion"
+  :lozenge               => "diamond"
+  :martlet               => "footless bird"
+  :mullet                => "star"
+  :roundel               => "disc"
+  :crescent or :crown or :heart or :rose or :sword or :tower => emblem.term
+}
+
+table formation_name(formation: Formation) -> Str {
+  :in_fess          => "side by side"
+  :in_pale          => "one above another"
+  :in_bend          => "in a diagonal line from the top left"
+  :in_bend_sinister => "in a diagonal line from the top right"
+  :in_chevron       => "in an upside-down V"
+  :in_cross         => "in the shape of a cross"
+  :in_saltire       => "in the shape of an X"
+  :in_orle          => "around the edge"
+}
