@@ -28,3 +28,24 @@ test "explain prints the spec's example" with scenarios {
       == CommandResult { stdout }
   })
 }
+
+test "compare exits with 0 for a match, 1 for a difference and 2 for a refusal" with scenarios {
+  with_tool(() => {
+    expect run_command("compare 'Or, a lion Gules' 'or a lion ramp. gu.'")
+      == CommandResult { stdout: "Same shield: Or, a lion rampant Gules\n" }
+
+    stdout = """
+      First:  Or, a fess Gules
+      Second: Or, a fess Vert
+      1 difference:
+      - main figure, color: Gules (red) vs. Vert (green)
+
+      """
+    expect run_command("compare 'Or a fess gu.' 'Or a fess vt.'")
+      == CommandResult { exit_code: 1, stdout }
+
+    stderr = "blazon: second blazon, column 5, at \"a fess\": this is never given a color\n"
+    expect run_command("compare Or 'Or, a fess'") == CommandResult { exit_code: 2, stderr }
+    expect run_command("compare Or").exit_code == 2
+  })
+}

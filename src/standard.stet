@@ -34,7 +34,7 @@ fn clause(shield: Shield, place: Place) -> Text? {
   if place.prefix.is_empty() { text } else { "{place.prefix} {text}" }
 }
 
-fn colored(shield: Shield, place: Place, piece: Piece) -> Text {
+pub fn colored(shield: Shield, place: Place, piece: Piece) -> Text {
   "{uncolored(shield, place, piece)} {piece.color.term}"
 }
 
@@ -47,7 +47,7 @@ fn uncolored(shield: Shield, place: Place, piece: Piece) -> Text {
   "{name} {arrangement_wording(arrangement)}"
 }
 
-fn arrangement_wording(arrangement: Arrangement) -> Text {
+pub fn arrangement_wording(arrangement: Arrangement) -> Text {
   match arrangement {
     :formation(formation) => formation.term
     :rows(rows) => listed(rows.map(row => number_word(row)))

@@ -1,0 +1,57 @@
+// Finds where two shields differ.
+import ./shield { Field, Piece, Place, Shield }
+
+pub type FieldAspect = division | line | colors
+pub type PieceAspect = figure | line | count | color | arrangement
+
+pub type Difference =
+  | field(FieldAspect)
+  | presence(Place)  // only one of the shields has a piece there
+  | piece(Place, PieceAspect)
+
+// The shields match if this is empty.
+pub fn differences(first: Shield, second: Shield) -> List<Difference> {
+  every_difference().filter(difference => differs(first, second, difference))
+}
+
+// This is the order in which they're reported.
+fn every_difference() -> List<Difference> {
+  var all = FieldAspect.all.map(aspect => Difference.field(aspect))
+  for place in Place.all {
+    all.push(:presence(place))
+    for aspect in PieceAspect.all { all.push(:piece(place, aspect)) }
+  }
+
+  all
+}
+
+fn differs(first: Shield, second: Shield, difference: Difference) -> Bool {
+  match difference {
+    :field(aspect) => fields_differ(first.field, second.field, aspect)
+    :presence(place) => first.pieces.has(place) != second.pieces.has(place)
+    :piece(place, aspect) => first.pieces.get(place) is some(a)
+      and second.pieces.get(place) is some(b)
+      and pieces_differ(a, b, aspect)
+  }
+}
+
+fn fields_differ(a: Field, b: Field, aspect: FieldAspect) -> Bool {
+  match aspect {
+    :division => a.partition?.division != b.partition?.division
+    :line => a.partition is some(x) and b.partition is some(y) and x.line != y.line
+    :colors => a.color != b.color or a.partition?.second_color != b.partition?.second_color
+  }
+}
+
+fn pieces_differ(a: Piece, b: Piece, aspect: PieceAspect) -> Bool {
+  match aspect {
+    :figure => a.figure != b.figure
+    :line => a.line != b.line
+    :count => a.group.count != b.group.count
+    :color => a.color != b.color
+
+    // One figure has no arrangement to compare with that of several.
+    :arrangement =>
+      (a.group.count == 1) == (b.group.count == 1) and a.group.arrangement != b.group.arrangement
+  }
+}

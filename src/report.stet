@@ -1,0 +1,87 @@
+// Words the result of a comparison.
+import ./compare { Difference, FieldAspect, PieceAspect }
+import ./english
+import ./shield { Field, Piece, Place, Shield }
+import ./standard
+import ./vocabulary { Color, Line, number_word }
+
+pub fn comparison(first: Shield, second: Shield, differences: [Difference]) -> List<Text> {
+  if differences.is_empty() { return ["Same shield: {standard.wording(first)}"] }
+
+  heading: List<Text> = [
+    "First:  {standard.wording(first)}",
+    "Second: {standard.wording(second)}",
+    "{differences.size.with_noun("difference")}:",
+  ]
+
+  heading + differences.map(difference => {
+    "- {subject(difference)}: {value(first, difference)} vs. {value(second, difference)}"
+  })
+}
+
+fn subject(difference: Difference) -> Text {
+  match difference {
+    :field(aspect) => "field, {aspect.name}"
+    :presence(place) => place_name(place)
+    :piece(place, aspect) => "{place_name(place)}, {aspect.name}"
+  }
+}
+
+// What one shield has in the part that differs.
+fn value(shield: Shield, difference: Difference) -> Text {
+  match difference {
+    :field(aspect) => field_value(shield.field, aspect)
+    :presence(place) => {
+      piece = shield.pieces.get(place) else return "nothing"
+      standard.colored(shield, place, piece)
+    }
+    :piece(place, aspect) => piece_value(shield.pieces[place], aspect)
+  }
+}
+
+fn field_value(field: Field, aspect: FieldAspect) -> Text {
+  partition = field.partition else {
+    return if aspect is :colors { color_value(field.color) } else { "undivided" }
+  }
+
+  match aspect {
+    :division => partition.division.term.lower_ascii()
+    :line => line_value(partition.line)
+    :colors => "{color_value(field.color)} and {color_value(partition.second_color)}"
+  }
+}
+
+fn piece_value(piece: Piece, aspect: PieceAspect) -> Text {
+  match aspect {
+    :figure => glossed(piece.figure.term(), english.figure_name(piece.figure))
+    :line => line_value(piece.line)
+    :count => number_word(piece.group.count)
+    :color => color_value(piece.color)
+    :arrangement => {
+      arrangement = piece.group.arrangement else return "not given"
+      standard.arrangement_wording(arrangement)
+    }
+  }
+}
+
+fn color_value(color: Color) -> Text { glossed(color.term, english.color_name(color)) }
+
+fn line_value(line: Line?) -> Text {
+  if line is some(shape) { glossed(shape.term, english.line_name(shape)) } else { "plain" }
+}
+
+fn glossed(term: Str, plain: Str) -> Text {
+  if term == plain { term } else { "{term} ({plain})" }
+}
+
+table place_name(place: Place) -> Str {
+  :middle                       => "main figure"
+  :on_middle                    => "on the main figure"
+  :around                       => "around the main figure"
+  :in_chief or :in_dexter_chief or :in_sinister_chief or :in_base or :over_all => place.prefix
+  :chief or :canton or :bordure => place.name
+  :on_chief                     => "on the chief"
+  :on_canton                    => "on the canton"
+  :on_bordure                   => "on the bordure"
+  :on_over_all                  => "on the figure over all"
+}
