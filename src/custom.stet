@@ -18,7 +18,7 @@ pub fn usual_group(shield: Shield, place: Place, piece: Piece) -> Group {
 }
 
 fn usual_arrangement(shield: Shield, place: Place, emblem: Emblem, count: Count) -> Arrangement? {
-  if place is :in_chief { return :formation(:in_fess) }
+  if place is :in_chief | :in_base { return :formation(:in_fess) }
   if place is :around {
     return match shield.pieces.get(:middle)?.figure {
       some(:band(band)) => around_band(band, count)
@@ -52,14 +52,15 @@ table along(band: Band) -> Formation? {
   :canton                             => none
 }
 
+// "In pale" stands for one above the band and one below it, even if the band is diagonal.
 table around_band(band: Band, count: Int) -> Arrangement? {
   :fess or :bar                           | 2 => :formation(:in_pale)
   :fess or :bar or :chevron or :chevronel | 3 => :rows([2, 1])
   :fess or :bar or :cross                 | 4 => :rows([2, 2])
   :fess or :bar                           | 6 => :rows([3, 3])
   :pale or :pallet                        | 2 => :formation(:in_fess)
-  :bend or :bendlet                       | 2 => :formation(:in_bend_sinister)
-  :bend_sinister or :bendlet_sinister     | 2 => :formation(:in_bend)
+  :bend or :bendlet                       | 2 => :formation(:in_pale)
+  :bend_sinister or :bendlet_sinister     | 2 => :formation(:in_pale)
   :saltire                                | 4 => :formation(:in_cross)
   _                                       | _ => none
 }

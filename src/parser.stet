@@ -5,13 +5,14 @@
 //     clause       = piece [surroundings | "charged with" piece] | "on" piece [surroundings] piece
 //     surroundings = "between" [place] piece {"and" [place] piece}
 //     piece        = count figure [line] {color | reference | place | formation | rows}
-//     rows         = number ["and"] number {["and"] number}
+//     rows         = number ["and"] number {["and"] number} | number "in chief and" number "in base"
 import ./custom
 import ./drafts { Draft, finish, paint }
 import ./group { Arrangement, Group }
 import ./palette { Palette, Reference }
 import ./problems { Problem, Refusal, Span }
 import ./shield { Field, Partition, Place, Shield, edge_place, place_upon }
+import ./simplify { simplify }
 import ./tokens { Meaning, Token, tokenize }
 import ./vocabulary { Color, Count, Line, repeated_form }
 
@@ -25,6 +26,7 @@ pub fn parse(blazon: Str) -> Shield {
 
   var shield = Shield { field, pieces: finish(parser.drafts) }
   custom.fill_in_arrangements(edit shield)
+  simplify(edit shield)
   shield
 }
 
@@ -208,7 +210,7 @@ fn Parser.read_details(edit self) {
       :place(place) if not @is_next_piece_placed() => @move_last_draft(place)
       :formation(formation) => @arrange_last_draft(:formation(formation), 1)
       else => {
-        (rows, size) = @peek_rows() else return
+        (rows, size) = @peek_rows() else @peek_chief_and_base() else return
         @arrange_last_draft(:rows(rows), size)
       }
     }
@@ -243,10 +245,24 @@ fn Parser.peek_rows(self) -> (List<Count>, Size)? {
     rows.push(row)
     ahead += 1
     size = ahead
-    while @peek(ahead) is :comma | :conjunction { ahead += 1 }
+    ahead = @past_separators(ahead)
   }
 
   if rows.size >= 2 { (rows, size) } else { none }
+}
+
+// Like `peek_rows`, for "two in chief and one in base".
+fn Parser.peek_chief_and_base(self) -> (List<Count>, Size)? {
+  (:number(top), :place(:in_chief)) = (@peek(), @peek(1)) else return none
+  ahead = @past_separators(2)
+  (:number(bottom), :place(:in_base)) = (@peek(ahead), @peek(ahead + 1)) else return none
+  ([top, bottom], ahead + 2)
+}
+
+fn Parser.past_separators(self, start: Size) -> Size {
+  var ahead = start
+  while @peek(ahead) is :comma | :conjunction { ahead += 1 }
+  ahead
 }
 
 // The next `size` tokens give the arrangement.
