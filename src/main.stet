@@ -4,9 +4,9 @@ import io
 import system
 import ./compare
 import ./english
-import ./parser
+import ./implied
+import ./parser { Reading }
 import ./report
-import ./shield { Shield }
 import ./standard
 
 // Reads blazons, the descriptions of coats of arms. Put each blazon in quotes.
@@ -31,29 +31,33 @@ fn main() -> u8 {
 
 fn run(command: Command) -> u8 {
   match command {
-    :explain(blazon) => explain(read(blazon))
-    :standard(blazon) => Console.print(standard.wording(read(blazon)))
-    :compare(first, second) => {
-      return print_comparison(read(first, "first blazon, "), read(second, "second blazon, "))
-    }
+    :explain(blazon) => explain(blazon)
+    :standard(blazon) => Console.print(standard.wording(read(blazon).shield))
+    :compare(first, second) => return print_comparison(first, second)
   }
 
   0
 }
 
 // `label` begins the message if the blazon is refused.
-fn read(blazon: Str, label: Str = "") -> Shield {
-  parser.parse(blazon) catch refusal {
+fn read(blazon: Str, label: Str = "") -> Reading {
+  parser.read_blazon(blazon) catch refusal {
     fail Refused { message: "{label}{refusal.message(blazon)}" }
   }
 }
 
-fn explain(shield: Shield) {
-  Console.print("English:  {english.describe(shield)}")
-  Console.print("Standard: {standard.wording(shield)}")
+fn explain(blazon: Str) {
+  reading = read(blazon)
+  Console.print("English:  {english.describe(reading.shield)}")
+  Console.print("Standard: {standard.wording(reading.shield)}")
+
+  lines = implied.lines(blazon, reading.inferences)
+  if not lines.is_empty() { Console.print("Filled in:\n{lines.join("\n")}") }
 }
 
-fn print_comparison(first: Shield, second: Shield) -> u8 {
+fn print_comparison(first_blazon: Str, second_blazon: Str) -> u8 {
+  first = read(first_blazon, "first blazon, ").shield
+  second = read(second_blazon, "second blazon, ").shield
   differences = compare.differences(first, second)
   Console.print(report.comparison(first, second, differences).join("\n"))
   if differences.is_empty() { 0 } else { exit_different }

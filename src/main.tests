@@ -22,6 +22,9 @@ test "explain prints the spec's example" with scenarios {
     stdout = """
       English:  A blue shield with a gold diagonal band bearing three blue stars.
       Standard: Azure, on a bend Or three mullets Azure
+      Filled in:
+      - three mullets: in bend, the usual arrangement here
+      - of the field: Azure
 
       """
     expect run_command("explain 'Azure, on a bend Or three mullets of the field'")

@@ -9,6 +9,7 @@
 import ./custom
 import ./drafts { Draft, finish, paint }
 import ./group { Arrangement, Group }
+import ./implied { Filling, Inference }
 import ./palette { Palette, Reference }
 import ./problems { Problem, Refusal, Span }
 import ./shield { Field, Partition, Place, Shield, edge_place, place_upon }
@@ -16,9 +17,19 @@ import ./simplify { simplify }
 import ./tokens { Meaning, Token, tokenize }
 import ./vocabulary { Color, Count, Line, repeated_form }
 
-type Parser { tokens: List<Token>, at: Size = 0, drafts: List<Draft> = [], palette: Palette }
+type Parser {
+  tokens: List<Token>,
+  at: Size = 0,
+  drafts: List<Draft> = [],
+  palette: Palette,
+  inferences: List<Inference> = [],
+}
 
-pub fn parse(blazon: Str) -> Shield {
+pub data Reading { shield: Shield, inferences: List<Inference> }
+
+pub fn parse(blazon: Str) -> Shield { read_blazon(blazon).shield }
+
+pub fn read_blazon(blazon: Str) -> Reading {
   var parser = Parser { tokens: tokenize(blazon), palette: Palette() }
   field = parser.read_field()
   parser.skip_commas()
@@ -26,8 +37,19 @@ pub fn parse(blazon: Str) -> Shield {
 
   var shield = Shield { field, pieces: finish(parser.drafts) }
   custom.fill_in_arrangements(edit shield)
+  for draft in parser.drafts {
+    if draft.group.count > 1 and draft.figure is :emblem(_) and draft.group.arrangement is none {
+      usual = shield.pieces[draft.place].group.arrangement
+      parser.inferences.push(Inference { span: draft.span, filling: :arrangement(usual) })
+    }
+  }
+
   simplify(edit shield)
-  shield
+  Reading { shield, inferences: parser.inferences }
+}
+
+fn Parser.infer(edit self, span: Span, filling: Filling) {
+  @inferences.push(Inference { span, filling })
 }
 
 // Looks `ahead` tokens past the next one.
@@ -86,9 +108,11 @@ fn Parser.read_color(edit self) -> Color {
   color
 }
 
-fn Parser.resolve(self, reference: Reference) -> Color {
+fn Parser.resolve(edit self, reference: Reference) -> Color {
   problem: Problem = if reference is :field { :divided_field } else { :too_few_colors }
-  @palette.resolve(reference) else fail @refusal(problem)
+  color = @palette.resolve(reference) else fail @refusal(problem)
+  @infer(@span(), :reference(color))
+  color
 }
 
 fn Parser.read_clause(edit self) {
@@ -153,6 +177,9 @@ fn Parser.has_free_piece(self, ahead: Size) -> Bool {
 // Adds a draft, and returns it. `place` is where the words before it put it, if they did.
 fn Parser.read_piece(edit self, place: Place?) -> Draft {
   var draft = @read_counted_figure()
+  @infer(draft.span, :name(draft.group.count, draft.figure))
+  if draft.color is some(color) { @infer(draft.span, :own_color(color)) }
+
   edge = edge_place(draft.figure)
   if edge is not none and place is not none {
     fail Refusal { span: draft.span, problem: :edge_band_moved }
@@ -220,6 +247,12 @@ fn Parser.read_details(edit self) {
 fn Parser.read_paint(edit self) {
   span = @span()
   color = @read_color()
+  for draft in @drafts[..@drafts.size - 1] {
+    if draft.color is none {
+      @inferences.push(Inference { span: draft.span, filling: :later_color(color) })
+    }
+  }
+
   if paint(edit @drafts, color) == 0 { fail Refusal { span, problem: :nothing_waiting } }
 }
 

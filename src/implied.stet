@@ -1,0 +1,35 @@
+// What a blazon left unsaid, or said in a short way, and how that was filled in.
+import ./group { Arrangement }
+import ./problems { Span }
+import ./standard
+import ./vocabulary { Color, Count, Figure, counted }
+
+pub type Filling =
+  | name(Count, Figure)
+  | own_color(Color)  // of a named roundel
+  | later_color(Color)
+  | reference(Color)
+  | arrangement(Arrangement?)  // none if there's no usual one
+
+// `span` is the words that were filled in.
+pub data Inference { span: Span, filling: Filling }
+
+// Returns a line for each inference, in the order of the blazon's words.
+pub fn lines(blazon: Str, inferences: [Inference]) -> List<Text> {
+  inferences.sorted_by(inference => inference.span.start).filter_map(inference => {
+    typed = blazon[inference.span.start..inference.span.end].words().list().join(" ")
+    meaning = describe(inference.filling)
+    if typed.equals_no_case_ascii(meaning) { none } else { "- {typed}: {meaning}" }
+  })
+}
+
+fn describe(filling: Filling) -> Text {
+  match filling {
+    :name(count, figure) => counted(count, figure.term(count > 1))
+    :own_color(color) => "always {color.term}"
+    :later_color(color) => "{color.term}, the next color given"
+    :reference(color) => color.term
+    :arrangement(some(usual)) => "{standard.arrangement_wording(usual)}, the usual arrangement here"
+    :arrangement(none) => "no arrangement is given, and none is assumed"
+  }
+}

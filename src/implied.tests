@@ -1,0 +1,20 @@
+import ./parser
+
+fn filled_in(blazon: Str) -> List<Text> { lines(blazon, parser.read_blazon(blazon).inferences) }
+
+test "a blazon that says everything needs nothing filled in" {
+  expect filled_in("Or, A Lion Rampant Vert, in chief two roses in fess Gules").is_empty()
+  expect filled_in("Or, two bars Vert").is_empty()
+}
+
+test "each inference is listed where its words are" {
+  expect filled_in("Az. a lion betw. five roses or, on a chief of the last as many hurts") == [
+    "- a lion: a lion rampant",
+    "- a lion: Or, the next color given",
+    "- five roses: no arrangement is given, and none is assumed",
+    "- of the last: Or",
+    "- as many hurts: five roundels",
+    "- as many hurts: always Azure",
+    "- as many hurts: in fess, the usual arrangement here",
+  ]
+}
