@@ -4,6 +4,7 @@ import io
 import system
 import ./compare
 import ./english
+import ./glossary
 import ./implied
 import ./parser { Reading }
 import ./report
@@ -14,6 +15,7 @@ type Command =
   | explain(blazon: Text)  // print a blazon in plain English and in its standard wording
   | standard(blazon: Text)  // print just the standard wording
   | compare(first: Text, second: Text)  // list the differences, and exit with 1 if there are any
+  | words  // list the vocabulary
 
 Command is cli.Cli
 
@@ -34,6 +36,7 @@ fn run(command: Command) -> u8 {
     :explain(blazon) => explain(blazon)
     :standard(blazon) => Console.print(standard.wording(read(blazon).shield))
     :compare(first, second) => return print_comparison(first, second)
+    :words => Console.print(glossary.text().trim_end())
   }
 
   0

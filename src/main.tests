@@ -52,3 +52,12 @@ test "compare exits with 0 for a match, 1 for a difference and 2 for a refusal" 
     expect run_command("compare Or").exit_code == 2
   })
 }
+
+test "words lists the vocabulary" with scenarios {
+  with_tool(() => {
+    lines = run_command("words").stdout.lines().map(line => line.words().list().join(" "))
+    expect lines.first() == "Colors"
+    expect lines.has("mullet star (also: molet, molets)")
+    expect lines.has("az azure")
+  })
+}

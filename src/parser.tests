@@ -22,7 +22,8 @@ test "a faulty field is refused" {
 }
 
 test "a column counts characters, not bytes" {
-  expect read("Or\u{a0}blue") == `column 4, at "blue": this word isn't in the vocabulary`
+  expect read("Or\u{a0}blue")
+    == "column 4, at \"blue\": this word isn't in the vocabulary, which `blazon words` lists"
 }
 
 test "figures take their standard names" {

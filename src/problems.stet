@@ -37,7 +37,7 @@ pub type Problem =
 
 pub fn Problem.message(self) -> Text {
   match self {
-    :unknown_word => "this word isn't in the vocabulary"
+    :unknown_word => "this word isn't in the vocabulary, which `blazon words` lists"
     :expected_field => "a blazon begins with a color or a division, such as Azure or Per pale"
     :expected_color => "expected a color"
     :expected_and => "expected \"and\", and then the field's second color"

@@ -1,0 +1,65 @@
+// Lists the vocabulary, with each word's meaning.
+import unicode
+import ./english
+import ./shield { Place }
+import ./vocabulary { Band, Color, Division, Emblem, Formation, Line, Roundel }
+
+pub fn text() -> Text {
+  sections = [
+    section(
+      "Colors",
+      Color.all.map(color => row(color.term, english.color_name(color), color.synonyms)),
+    ),
+    section("References", [
+      row("of the field", "the color of an undivided field"),
+      row("of the first ... of the ninth", "the different colors, in the order they were named"),
+      row("of the last", "the latest color", "of the same"),
+      row("as many", "the latest number above one"),
+    ]),
+    section("Divisions", Division.all.map(division => {
+      row(division.term, "divided {english.division_words(division).0}", division.synonyms)
+    })),
+    section("Lines", Line.all.map(line => row(line.term, english.line_name(line), line.synonyms))),
+    section(
+      "Bands",
+      Band.all.map(band => row(band.term, english.figure_name(:band(band)), band.synonyms)),
+    ),
+    section("Emblems", Emblem.all.map(emblem => {
+      row(emblem.term, english.figure_name(:emblem(emblem)), emblem.synonyms)
+    })),
+    section("Roundels", Roundel.all.map(roundel => {
+      row(roundel.name, "{english.color_name(roundel.color)} disc", roundel.synonyms)
+    })),
+    section("Places", [
+      row("on X Y", "Y lies on X", "X charged with Y"),
+      row("X between Y", "Y lies around X"),
+      row("within a bordure", "inside a border"),
+      place_row(:in_chief, "at the top"),
+      place_row(:in_dexter_chief, "at the top left"),
+      place_row(:in_sinister_chief, "at the top right"),
+      place_row(:in_base, "at the bottom"),
+      place_row(:over_all, "over everything"),
+    ]),
+    section(
+      "Arrangements",
+      Formation.all.map(formation => {
+        row(formation.term, english.arrangement_name(:formation(formation)), formation.synonyms)
+      }) + [row("three, two and one", "in rows, from the top down", "3-2-1")],
+    ),
+    section("Abbreviations", vocabulary.abbreviations.map((short, long) => row(short, long))),
+  ]
+
+  sections.join("\n")
+}
+
+fn section(title: Str, rows: [List<Text>]) -> Text {
+  "{title}\n{unicode.format_table(rows, [:left, :left])}"
+}
+
+fn row(term: Str, meaning: Str, synonyms: Str = "") -> List<Text> {
+  ["  {term}", if synonyms.is_empty() { meaning } else { "{meaning} (also: {synonyms})" }]
+}
+
+fn place_row(place: Place, meaning: Str) -> List<Text> {
+  row(place.prefix, meaning, place.synonyms)
+}
