@@ -1,0 +1,189 @@
+// Tests on generated blazons.
+import random
+import ./english
+import ./implied
+import ./parser { parse, read_blazon }
+import ./problems { Refusal }
+import ./shield { Place }
+import ./standard
+import ./vocabulary { Band, Color, Division, Emblem, Formation, Line, Roundel }
+
+type Position = Int where 1 <= it <= 4
+
+// What follows a figure's name.
+type Coloring = waits | named(Color) | of_the_field | of_the_last | of_the(Position)
+
+const figures: List<(Text, Place)> = [
+  ("on a bend", :middle),
+  ("between two lions", :around),
+  ("three mullets", :on_middle),
+  ("and in base a rose", :in_base),
+  ("on a chief", :chief),
+  ("a crown", :on_chief),
+  ("within a bordure", :bordure),
+]
+
+fn coloring_words(coloring: Coloring) -> Text {
+  match coloring {
+    :waits => ""
+    :named(color) => color.term
+    :of_the_field => "of the field"
+    :of_the_last => "of the last"
+    :of_the(position) => "of the {["first", "second", "third", "fourth"][position - 1]}"
+  }
+}
+
+// A plain model: each figure has the first color that's given at it or after it. This is none if
+// some figure has no color, or a reference points to nothing.
+fn model_colors(field: Color, colorings: [Coloring]) -> List<Color>? {
+  var history: List<Color> = [field], given = List<Color?>()
+  for coloring in colorings {
+    different = Set.of(history).keys()
+    color: Color? = match coloring {
+      :waits => none
+      :named(named) => named
+      :of_the_field => field
+      :of_the_last => history.last()
+      :of_the(position) => try different.get(position - 1)
+    }
+
+    given.push(color)
+    if color is some(known) { history.push(known) }
+  }
+
+  var colors = List<Color>()
+  for at in 0..given.size {
+    colors.push(try given[at..].filter_map(color => color).first())
+  }
+
+  colors
+}
+
+test "colors and references agree with a plain model" (field: Color, colorings: [Coloring; 7]) {
+  var blazon = "{field.term},"
+  for at, (words, _) in figures { blazon += " {words} {coloring_words(colorings[at])}" }
+
+  colors = model_colors(field, colorings) else {
+    expect parse(blazon) fails Refusal { problem: :no_color | :too_few_colors, .. }
+    return
+  }
+
+  pieces = parse(blazon).pieces
+  expect pieces.size == figures.size
+  for at, (_, place) in figures { expect pieces[place].color == colors[at] }
+}
+
+type Writer { rng: random.Rng }
+
+fn Writer.pick<T: Copy>(edit self, choices: [T]) -> T { choices[@rng.below(choices.size)] }
+fn Writer.chance(edit self, one_in: Int) -> Bool { @rng.below(one_in) == 0 }
+fn Writer.color(edit self) -> Text { @pick([Color.gold, Color.red]).term }
+
+fn Writer.line(edit self) -> Text {
+  if @chance(3) { @pick(Line.all).term } else { "" }
+}
+
+fn Writer.single(edit self) -> Text {
+  if @chance(3) { return "a {@pick(Emblem.all).term} {@color()}" }
+  band = @pick(Band.all.filter(band => band is not :chief | :canton | :bordure))
+  "a {band.term} {@line()} {@color()}"
+}
+
+// Roses are frequent, so that two places often hold the same emblem.
+fn Writer.several(edit self) -> Text {
+  count = 2 + @rng.below(5)
+  if @chance(8) {
+    return "{count} {@pick(["bars", "pales", "bends sinister"])} {@color()}"
+  }
+
+  formation = @pick(Formation.all.filter(formation => formation.fewest <= count))
+  top = 1 + @rng.below(count - 1)
+  arrangement = @pick(["", "", "{formation.term}", "{top} and {count - top}"])
+  if @chance(6) { return "{count} {@pick(Roundel.all).plural} {arrangement}" }
+
+  emblem: Emblem = if @chance(2) { :rose } else { @pick(Emblem.all) }
+  "{count} {emblem.plural} {@color()} {arrangement}"
+}
+
+fn Writer.piece(edit self) -> Text {
+  if @chance(3) { @single() } else { @several() }
+}
+
+fn Writer.maybe_bearing(edit self, host: Str) -> Text {
+  if @chance(2) { host } else { "on {host} {@piece()}" }
+}
+
+// Returns the field, and then a clause for each of some places. They make a valid blazon.
+fn Writer.clauses(edit self) -> List<Text> {
+  field = if @chance(2) { "Azure" } else { "{@pick(Division.all).term} {@line()} Vert and Vair" }
+  var clauses: List<Text> = [field]
+  match @rng.below(4) {
+    0 => {}
+    1 => clauses.push(@piece())
+    2 => clauses.push(@maybe_bearing(@single()))
+    else => clauses.push(@maybe_bearing("{@single()} between {@several()}"))
+  }
+
+  for place in ["in chief", "in base", "in canton", "in sinister chief"] {
+    if @chance(2) { clauses.push("{place} {@piece()}") }
+  }
+
+  for edge in ["a chief", "a canton", "a bordure"] {
+    if @chance(3) { clauses.push(@maybe_bearing("{edge} {@line()} {@color()}")) }
+  }
+
+  if @chance(3) { clauses.push("over all {@maybe_bearing(@single())}") }
+  clauses
+}
+
+test "the standard wording reads back as the same shield" (seed: u32) {
+  var writer = Writer { rng: random.new(seed) }
+  for _ in 0..20 {
+    shield = parse(writer.clauses().join(", "))
+    expect parse(standard.wording(shield)) == shield
+  }
+}
+
+test "the order of the clauses after the first makes no difference" (seed: u32) {
+  var writer = Writer { rng: random.new(seed) }
+  var clauses = writer.clauses()
+  shield = parse(clauses.join(", "))
+  if clauses.size > 2 { writer.rng.shuffle(edit clauses[2..]) }
+  expect parse(clauses.join(", ")) == shield
+}
+
+test "no clause is skipped" (seed: u32) {
+  var writer = Writer { rng: random.new(seed) }
+  clauses = writer.clauses()
+  shield = parse(clauses.join(", "))
+  for at in 1..clauses.size {
+    expect parse((clauses[..at] + clauses[at + 1..]).join(", ")) != shield
+  }
+}
+
+// Whatever the text is, it's refused with a message, or else it can be explained and read back.
+fn expect_read_or_refused(blazon: Str) {
+  reading = read_blazon(blazon) catch refusal {
+    expect not refusal.message(blazon).is_empty()
+    return
+  }
+
+  _ = implied.lines(blazon, reading.inferences)
+  expect english.describe(reading.shield).ends_with(".")
+  expect parse(standard.wording(reading.shield)) == reading.shield
+}
+
+test "a blazon with a word lost, moved or repeated is read or refused" (seed: u32) {
+  var writer = Writer { rng: random.new(seed) }
+  for _ in 0..20 {
+    var words = writer.clauses().join(" , ").words().map(word => "{word}")
+    word = words.remove(writer.rng.below(words.size))
+    for _ in 0..writer.rng.below(3) { words.insert(writer.rng.below(words.size + 1), word) }
+    expect_read_or_refused(words.join(" "))
+  }
+}
+
+test "any text is read or refused" (text: Text) {
+  expect_read_or_refused(text)
+  expect_read_or_refused("Or, three roses {text}")
+}

@@ -1,0 +1,41 @@
+#!/bin/sh
+# Runs the built program, $PROGRAM, in an empty folder.
+set -eu
+
+# Runs the program, saves what it prints in the files out and err, and checks its exit code.
+expect_exit() {
+  expected_code=$1
+  shift
+  code=0
+  "$PROGRAM" "$@" > out 2> err || code=$?
+  [ "$code" = "$expected_code" ] || { echo "$1: exited with $code, not $expected_code"; exit 1; }
+}
+
+expect_text() {
+  grep -qF -- "$2" "$1" || { echo "expected '$2' in $1, but got: $(head -c 500 "$1")"; exit 1; }
+}
+
+repeat() {
+  awk -v times="$1" -v text="$2" 'BEGIN { while (times-- > 0) printf "%s", text }'
+}
+
+example='Azure, on a bend Or three mullets of the field'
+expect_exit 0 explain "$example"
+expect_text out 'A blue shield with a gold diagonal band bearing three blue stars.'
+expect_exit 0 compare "$example" 'Az. a bend or charged with 3 molets in bend of the 1st'
+expect_exit 1 compare "$example" 'Azure, a bend between three mullets Or'
+expect_text out '2 differences:'
+
+# Neither a control character nor a byte that isn't UTF-8 reaches the terminal.
+expect_exit 2 standard "$(printf 'Or \033[2J')"
+expect_text err '\x1b[2J'
+expect_exit 2 standard "$(printf 'Or \377')"
+iconv -f UTF-8 -t UTF-8 err > checked
+
+# These are about as long as Linux lets one argument be.
+rows="Or, 120000 roses Vert $(repeat 60000 '2 ')"
+expect_exit 0 explain "$rows"
+expect_exit 0 compare "$rows" "$rows"
+expect_exit 2 standard "Or $(repeat 10000 'a chief vt ')"
+expect_text err 'something else already lies in this place'
+expect_exit 0 standard "Or $(repeat 120000 ,)"
