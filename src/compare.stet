@@ -11,11 +11,50 @@ pub type Difference =
 
 // The shields match if this is empty.
 pub fn differences(first: Shield, second: Shield) -> List<Difference> {
-  every_difference().filter(difference => differs(first, second, difference))
+  claim result.is_empty() == (first == second)
+
+  // A difference is listed exactly when it's real.
+  claim every place: Place {
+    result.has(:presence(place)) == (first.pieces.has(place) != second.pieces.has(place))
+  }
+
+  claim every place: Place, aspect: PieceAspect {
+    result.has(:piece(place, aspect))
+      == (first.pieces.get(place) is some(a)
+        and second.pieces.get(place) is some(b)
+        and pieces_differ(a, b, aspect))
+  }
+
+  claim every aspect: FieldAspect {
+    result.has(:field(aspect)) == fields_differ(first.field, second.field, aspect)
+  }
+
+  found = every_difference().filter(difference => differs(first, second, difference))
+  prove if found.is_empty() { first == second } by { equal_if_nothing_differs(first, second) }
+  found
+}
+
+proof fn equal_if_nothing_differs(first: Shield, second: Shield) {
+  require every difference: Difference { not differs(first, second, difference) }
+  claim first == second
+
+  prove not differs(first, second, :field(:division))
+  prove not differs(first, second, :field(:line))
+  prove not differs(first, second, :field(:colors))
+  prove every place: Place { first.pieces.get(place) == second.pieces.get(place) } by {
+    prove not differs(first, second, :presence(place))
+    prove not differs(first, second, :piece(place, :figure))
+    prove not differs(first, second, :piece(place, :line))
+    prove not differs(first, second, :piece(place, :count))
+    prove not differs(first, second, :piece(place, :color))
+    prove not differs(first, second, :piece(place, :arrangement))
+  }
 }
 
 // This is the order in which they're reported.
 fn every_difference() -> List<Difference> {
+  claim every difference: Difference { result.has(difference) }
+
   var all = FieldAspect.all.map(aspect => Difference.field(aspect))
   for place in Place.all {
     all.push(:presence(place))

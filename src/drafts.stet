@@ -21,6 +21,13 @@ pub fn Draft.arrange(edit self, arrangement: Arrangement) {
 
 // Gives the color to the drafts that are waiting for one, and returns how many there were.
 pub fn paint(edit drafts: [Draft], color: Color) -> Size {
+  claim drafts.size == (old drafts).size
+  claim every at, before in old drafts {
+    drafts[at] == Draft { ..before, color: before.color else color }
+  }
+
+  claim result == (old drafts).count(draft => draft.color is none)
+
   var painted = 0
   for edit draft in drafts {
     if draft.color is none {
@@ -33,6 +40,18 @@ pub fn paint(edit drafts: [Draft], color: Color) -> Size {
 }
 
 pub fn finish(drafts: [Draft]) -> Map<Place, Piece> {
+  // Each draft becomes a piece at its own place, and there are no other pieces.
+  claim if succeeds { result.size == drafts.size }
+  claim if succeeds {
+    every draft in drafts {
+      result.get(draft.place) is some(piece)
+        and piece.color == draft.color
+        and piece.figure == draft.figure
+        and piece.line == draft.line
+        and piece.group == draft.group
+    }
+  }
+
   var pieces = Map<Place, Piece>()
   for draft in drafts {
     color = draft.color else fail Refusal { span: draft.span, problem: :no_color }
