@@ -224,3 +224,8 @@ test "only an unusual arrangement is spelled out" {
 test "an arrangement with no custom isn't guessed" {
   expect parse("Or, five roses Vert").pieces[:middle].group.arrangement is none
 }
+
+test "twenty-one is one number" {
+  expect read("Or, twenty-three roses Vert, twenty-one and two") == "Or, 23 roses 21 and two Vert"
+  expect read("Or, 23 roses Vert, twenty, one and two") == "Or, 23 roses twenty, one and two Vert"
+}

@@ -79,6 +79,11 @@ fn list_phrases() -> List<(Text, Meaning)> {
 
   for index, word in vocabulary.number_words { define(edit all, :number(index + 1), [word]) }
 
+  // Without these, a row of "twenty-one" would be read as two rows.
+  for index, word in vocabulary.number_words[..9] {
+    define(edit all, :number(21 + index), ["twenty-{word}"])
+  }
+
   define(edit all, :reference(:field), ["of the field"])
   define(edit all, :reference(:last), ["of the last, of the same"])
   define(edit all, :as_many, ["as many"])
