@@ -130,7 +130,7 @@ fn Parser.read_clause(edit self) {
   if host.place is :middle and not is_first { fail Refusal { span: host.span, problem: :unplaced } }
 
   is_surrounded = host.place is :middle and @accept(:between)
-  if is_surrounded { @read_surroundings() }
+  if is_surrounded { @read_surroundings(is_bearing) }
   if is_bearing or (not is_surrounded and @accept(:charged_with)) { @read_borne_piece(host) }
   if @peek() is :between { fail @refusal(:stray_between) }
   if @peek() is :charged_with { fail @refusal(:stray_charged_with) }
@@ -152,9 +152,9 @@ fn Parser.read_borne_piece(edit self, host: Draft) {
 }
 
 // Reads one piece that lies all around, or a list of pieces that each name their place.
-fn Parser.read_surroundings(edit self) {
+fn Parser.read_surroundings(edit self, is_before_load: Bool) {
   place = @read_place()
-  first = @read_piece(place else :around)
+  first = @read_piece(place else :around, is_before_load)
   if first.place is :around {
     if first.group.count == 1 { fail Refusal { span: first.span, problem: :between_one } }
     return
@@ -163,7 +163,7 @@ fn Parser.read_surroundings(edit self) {
   while @peek() is :conjunction and (@peek(1) is :place(_) or @has_free_piece(1)) {
     @at += 1
     next_place = @read_place()
-    next = @read_piece(next_place)
+    next = @read_piece(next_place, is_before_load)
     if next.place is :middle { fail Refusal { span: next.span, problem: :unplaced } }
   }
 }
@@ -175,7 +175,9 @@ fn Parser.has_free_piece(self, ahead: Size) -> Bool {
 }
 
 // Adds a draft, and returns it. `place` is where the words before it put it, if they did.
-fn Parser.read_piece(edit self, place: Place?) -> Draft {
+// `is_before_load` is true inside "on a fess between …", where what the fess bears is still to
+// come. That can't have a place of its own, so any place that follows is this piece's.
+fn Parser.read_piece(edit self, place: Place?, is_before_load: Bool = false) -> Draft {
   var draft = @read_counted_figure()
   @infer(draft.span, :name(draft.group.count, draft.figure))
   if draft.color is some(color) { @infer(draft.span, :own_color(color)) }
@@ -188,7 +190,7 @@ fn Parser.read_piece(edit self, place: Place?) -> Draft {
   draft.place = place else edge else :middle
   if draft.figure is :band(_) { draft.line = @read_line() }
   @drafts.push(draft)
-  @read_details()
+  @read_details(is_before_load)
   @last_draft()
 }
 
@@ -229,12 +231,12 @@ fn Parser.read_count(edit self) -> Count {
 }
 
 // Reads all that follows a figure's name.
-fn Parser.read_details(edit self) {
+fn Parser.read_details(edit self, is_before_load: Bool) {
   loop {
     @skip_commas()
     match @peek() {
       :color(_) | :reference(_) => @read_paint()
-      :place(place) if not @is_next_piece_placed() => @move_last_draft(place)
+      :place(place) if is_before_load or not @is_next_piece_placed() => @move_last_draft(place)
       :formation(formation) => @arrange_last_draft(:formation(formation), 1)
       else => {
         (rows, size) = @peek_rows() else @peek_chief_and_base() else return

@@ -229,3 +229,8 @@ test "twenty-one is one number" {
   expect read("Or, twenty-three roses Vert, twenty-one and two") == "Or, 23 roses 21 and two Vert"
   expect read("Or, 23 roses Vert, twenty, one and two") == "Or, 23 roses twenty, one and two Vert"
 }
+
+test "a place just before what a band bears belongs to the surroundings" {
+  expect read("Or, on a fess between a rose in chief and a heart Gules in base three plates")
+    == "Or, on a fess Gules three roundels Argent, in chief a rose Gules, in base a heart Gules"
+}
