@@ -161,6 +161,8 @@ fn Parser.read_surroundings(edit self, is_before_load: Bool) {
   }
 
   while @peek() is :conjunction and (@peek(1) is :place(_) or @has_free_piece(1)) {
+    if @peek(1) == :place(:over_all) { return }  // This begins a new clause.
+
     @at += 1
     next_place = @read_place()
     next = @read_piece(next_place, is_before_load)

@@ -234,3 +234,8 @@ test "a place just before what a band bears belongs to the surroundings" {
   expect read("Or, on a fess between a rose in chief and a heart Gules in base three plates")
     == "Or, on a fess Gules three roundels Argent, in chief a rose Gules, in base a heart Gules"
 }
+
+test "over all ends a list of surroundings" {
+  expect read("Or, a fess between two roses in chief and over all on a bend Vert a plate")
+    == "Or, a fess Vert, in chief two roses Vert, over all on a bend Vert a roundel Argent"
+}
