@@ -1,5 +1,15 @@
 # Notes
 
+## Open questions
+SPEC.md leaves these open, and heralds disagree on them. Each says what the program does for now.
+- **Does a named roundel name a color?** For references it does: in "Gules, a plate, a chief of the
+  second", the chief is Argent. But it doesn't color the figures that are waiting.
+- **Which arrangements go without saying?** Those in src/custom.stet. The least certain is that two
+  emblems lie side by side, apart from walking lions, which lie one above the other. Where there's
+  no custom, as for five emblems, none is assumed, and the blazon only matches one that's silent too.
+- **Does it matter how a chief, a canton, a bordure and a figure over all overlap?** It isn't
+  compared, so their clauses can come in any order.
+
 ## Rules that must always hold
 1. A color goes to every band and emblem before it that is still waiting for one, and never
    repaints one that has its color.
@@ -9,3 +19,30 @@
 5. A comparison lists every difference, and nothing that isn't one.
 6. The standard wording describes the same shield as the blazon that I typed.
 7. No word is skipped. A blazon that can't be understood is refused, and I'm told where and why.
+
+## Other rules
+- "Of the second" is the second different color named. "Of the last" is the latest color, even if
+  that was itself a reference. "Of the field" is refused if the field is divided.
+- A color that nothing is waiting for is refused, as in "three bezants Or".
+- A divided field needs two different colors. Colors aren't judged otherwise, so gold on gold passes.
+- The main figure comes first. Every later one has to be a chief, a canton or a bordure, or say
+  where it goes. Each place holds one kind of figure, in one color.
+- Only the main figure can be "between" others. Only a single figure can bear another, and it has to
+  be the main one, the one over all, a chief, a canton or a bordure.
+- A place that's directly followed by a figure belongs to that figure, and otherwise to the one
+  before it. A chief, a canton, a bordure or what a band bears never takes it.
+- Only two or more emblems can have an arrangement. It takes four to be in cross or in saltire, and
+  three to be in orle.
+- Rows match the named pattern that they draw: 1-1-1 is in pale, 1-2-1 and 1-3-1 are in cross, and
+  2-2 and 2-1-2 are in saltire.
+- One row in chief and one row in base, of the same emblem and color, match one group in two rows.
+- A figure "over all" with only the field under it is the main figure.
+- Several bands are narrow ones, so three chevrons match three chevronels. One chevron doesn't match
+  one chevronel.
+- A lion is rampant and an eagle displayed, unless the blazon says otherwise. A leopard is a lion
+  passant guardant.
+- Case, periods, parentheses and the plural of a noun don't matter. Numbers up to twenty-nine can be
+  words, and any can be digits.
+- The standard wording has no abbreviations, references or named roundels, and gives an arrangement
+  only if it's unusual.
+- In plain English, left and right are the viewer's.
