@@ -38,10 +38,12 @@ NOTES.md has the conventions that it follows.
 ## What's proved
 - Once two shields have been read, they match exactly when they have the same field, and the same
   figure, line, count, color and arrangement in every place.
-- Rows are accepted exactly when they add up to the number of emblems, and no shield can hold rows
-  that don't.
+- No shield can hold rows that don't add up to the number of emblems, and the check on the sum never
+  refuses rows that do.
 - Applying a color gives it to every figure that's waiting, and changes nothing else.
-- Every figure that was read goes onto the shield with its color, and none overwrites another.
+- If a blazon is accepted, every figure that was read is put in its place with its color, and none
+  overwrites another. Filling in arrangements and joining like placements come after that, and are
+  only tested.
 
 ## What's only tested
 - Reading the words: which figure a word belongs to, what a reference means, the usual arrangements,
