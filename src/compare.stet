@@ -22,16 +22,47 @@ pub fn differences(first: Shield, second: Shield) -> List<Difference> {
     result.has(:piece(place, aspect))
       == (first.pieces.get(place) is some(a)
         and second.pieces.get(place) is some(b)
-        and pieces_differ(a, b, aspect))
+        and not pieces_agree(a, b, aspect))
   }
 
   claim every aspect: FieldAspect {
-    result.has(:field(aspect)) == fields_differ(first.field, second.field, aspect)
+    result.has(:field(aspect)) != fields_agree(first.field, second.field, aspect)
   }
+
+  // None is listed twice.
+  claim every difference in result { result.count(other => other == difference) == 1 }
 
   found = every_difference().filter(difference => differs(first, second, difference))
   prove if found.is_empty() { first == second } by { equal_if_nothing_differs(first, second) }
   found
+}
+
+// These two say what each aspect means. They're kept apart from `fields_differ` and
+// `pieces_differ`, so that a slip in those can't change the claims too.
+spec fn fields_agree(a: Field, b: Field, aspect: FieldAspect) -> Bool {
+  match (a.partition, b.partition) {
+    (none, none) => aspect is not :colors or a.color == b.color
+    (some(x), some(y)) => match aspect {
+      :division => x.division == y.division
+      :line => x.line == y.line
+      :colors => (a.color, x.second_color) == (b.color, y.second_color)
+    }
+
+    // An undivided field has no line to compare.
+    else => aspect is :line
+  }
+}
+
+spec fn pieces_agree(a: Piece, b: Piece, aspect: PieceAspect) -> Bool {
+  match aspect {
+    :figure => a.figure == b.figure
+    :line => a.line == b.line
+    :count => a.group.count == b.group.count
+    :color => a.color == b.color
+    :arrangement => a.group.arrangement == b.group.arrangement
+      or (a.group.count == 1 and b.group.count > 1)
+      or (a.group.count > 1 and b.group.count == 1)
+  }
 }
 
 proof fn equal_if_nothing_differs(first: Shield, second: Shield) {
@@ -54,6 +85,7 @@ proof fn equal_if_nothing_differs(first: Shield, second: Shield) {
 // This is the order in which they're reported.
 fn every_difference() -> List<Difference> {
   claim every difference: Difference { result.has(difference) }
+  claim every difference in result { result.count(other => other == difference) == 1 }
 
   var all = FieldAspect.all.map(aspect => Difference.field(aspect))
   for place in Place.all {

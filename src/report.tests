@@ -57,3 +57,43 @@ test "the same emblems in another place differ" {
     "- on the chief: nothing vs. two roundels Argent",
   ]
 }
+
+table Change   | blazon: Str | line: Str {
+  division     | "Per fess Or and Vert, a bend between 2 roses Gules" | "field, division: per pale vs. per fess"
+  field_line   | "Per pale wavy Or and Vert, a bend between 2 roses Gules" | "field, line: plain vs. wavy"
+  second_color | "Per pale Or and Azure, a bend between 2 roses Gules" | "field, colors: Or (gold) and Vert (green) vs. Or (gold) and Azure (blue)"
+  band_line    | "Per pale Or and Vert, a bend wavy between 2 roses Gules" | "main figure, line: plain vs. wavy"
+  figure       | "Per pale Or and Vert, a bend between 2 hearts Gules" | "around the main figure, figure: rose vs. heart"
+  count        | "Per pale Or and Vert, a bend between 3 roses in pale Gules" | "around the main figure, count: two vs. three"
+  color        | "Per pale Or and Vert, a bend Azure between 2 roses Gules" | "main figure, color: Gules (red) vs. Azure (blue)"
+  arrangement  | "Per pale Or and Vert, a bend between 2 roses in fess Gules" | "around the main figure, arrangement: in pale vs. in fess"
+}
+
+test "one change is reported as just that" {
+  change = each(Change.all)
+  expect changes("Per pale Or and Vert, a bend between 2 roses Gules", change.blazon)
+    == ["- {change.line}"]
+}
+
+test "each place is reported by its own name" {
+  full = "Or, on a fess between two roses a heart, in chief a crown, in dexter chief a sword, "
+    + "in sinister chief a tower, in base a garb, on a chief a mullet, on a canton a billet, "
+    + "on a bordure a lozenge, over all on a bend a martlet Vert"
+  expect changes(full, "Or") == [
+    "- main figure: a fess Vert vs. nothing",
+    "- on the main figure: a heart Vert vs. nothing",
+    "- around the main figure: two roses Vert vs. nothing",
+    "- in chief: a crown Vert vs. nothing",
+    "- in dexter chief: a sword Vert vs. nothing",
+    "- in sinister chief: a tower Vert vs. nothing",
+    "- in base: a garb Vert vs. nothing",
+    "- chief: a chief Vert vs. nothing",
+    "- on the chief: a mullet Vert vs. nothing",
+    "- canton: a canton Vert vs. nothing",
+    "- on the canton: a billet Vert vs. nothing",
+    "- bordure: a bordure Vert vs. nothing",
+    "- on the bordure: a lozenge Vert vs. nothing",
+    "- over all: a bend Vert vs. nothing",
+    "- on the figure over all: a martlet Vert vs. nothing",
+  ]
+}
