@@ -1,10 +1,13 @@
 // The arrangements that heralds take for granted when a blazon gives none.
 import ./group { Arrangement, Group }
-import ./shield { Piece, Place, Shield, place_beneath }
-import ./vocabulary { Band, Count, Emblem, Formation }
+import ./shield { Piece, Place, Shield, is_as_given, number_shown, place_beneath }
+import ./vocabulary { Band, Color, Count, Emblem, Figure, Formation }
 
 // Returns the group that `piece` would form at `place` if its arrangement weren't given.
 pub fn usual_group(shield: Shield, place: Place, piece: Piece) -> Group {
+  claim never panics
+  claim result.count == piece.group.count
+
   count = piece.group.count
   if count > 1
       and piece.figure is :emblem(emblem)
@@ -81,7 +84,35 @@ table in_open_space(count: Int) -> Arrangement? {
 }
 
 pub fn fill_in_arrangements(edit shield: Shield) {
-  for place in Place.all {
+  // No piece comes or goes, and nothing that the blazon gave is changed.
+  claim shield.field == (old shield).field
+  claim every place: Place { shield.pieces.has(place) == (old shield).pieces.has(place) }
+  claim every place, given in (old shield).pieces {
+    shield.pieces.get(place) is some(piece) and is_as_given(piece, given)
+  }
+
+  claim every figure: Figure, color: Color {
+    number_shown(shield.pieces, figure, color) == number_shown((old shield).pieces, figure, color)
+  }
+
+  // Each piece that had no arrangement gets the usual one.
+  claim every place, given in (old shield).pieces {
+    if given.group.arrangement is none {
+      shield.pieces.get(place)?.group == usual_group(old shield, place, given)
+    }
+  }
+
+  for at, place in Place.all {
+    invariant every other: Place {
+      shield.pieces.get(other)?.figure == (old shield).pieces.get(other)?.figure
+    }
+
+    invariant every other, given in (old shield).pieces {
+      is_filled = Int(other) < at and given.group.arrangement is none
+      group = if is_filled { usual_group(old shield, other, given) } else { given.group }
+      shield.pieces.get(other) == Piece { ..given, group }
+    }
+
     if shield.pieces.get(place) is some(piece) and piece.group.arrangement is none {
       shield.pieces[place] = Piece { ..piece, group: usual_group(shield, place, piece) }
     }

@@ -10,6 +10,15 @@ pub data Field { color: Color, partition: Partition? = none }
 // One band or emblem, or several that are alike. Only a band has a `line`.
 pub data Piece { group: Group, figure: Figure, line: Line?, color: Color }
 
+// Whether `piece` has all that `given` says. It may have an arrangement where `given` has none.
+pub spec fn is_as_given(piece: Piece, given: Piece) -> Bool {
+  piece.figure == given.figure
+    and piece.line == given.line
+    and piece.color == given.color
+    and piece.group.count == given.group.count
+    and (given.group.arrangement is none or piece.group.arrangement == given.group.arrangement)
+}
+
 // Where a piece can lie. Each place holds at most one piece. `prefix` is the words that a blazon
 // uses to put one there, if there are any.
 pub table Place     | prefix: Str = ""    | synonyms: Str = "" {
@@ -53,3 +62,10 @@ pub table edge_place(figure: Figure) -> Place? {
 }
 
 pub data Shield { field: Field, pieces: Map<Place, Piece> }
+
+// How many of this figure there are in this color, wherever they lie.
+pub spec fn number_shown(pieces: Map<Place, Piece>, figure: Figure, color: Color) -> Int {
+  pieces.values().sum(piece => {
+    if piece.figure == figure and piece.color == color { piece.group.count } else { 0 }
+  })
+}
