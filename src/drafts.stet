@@ -1,7 +1,7 @@
 // The pieces of a shield while its blazon is being read, when some may not have a color yet.
 import ./group { Arrangement, Group }
 import ./problems { Problem, Refusal, Span }
-import ./shield { Piece, Place }
+import ./shield { Piece, Place, number_shown }
 import ./vocabulary { Color, Figure, Line }
 
 pub data Draft {
@@ -11,6 +11,19 @@ pub data Draft {
   line: Line? = none,
   color: Color? = none,
   place: Place = :middle,
+}
+
+// This is none while the draft waits for a color.
+pub spec fn Draft.piece(self) -> Piece? {
+  Piece { group: @group, figure: @figure, line: @line, color: try @color }
+}
+
+pub spec fn number_drafted(drafts: [Draft], figure: Figure, color: Color) -> Int {
+  drafts.sum(draft => if draft.figure == figure and draft.color == color {
+    draft.group.count
+  } else {
+    0
+  })
 }
 
 pub fn Draft.arrange(edit self, arrangement: Arrangement) {
@@ -49,6 +62,12 @@ pub fn finish(drafts: [Draft]) -> Map<Place, Piece> {
         and piece.figure == draft.figure
         and piece.line == draft.line
         and piece.group == draft.group
+    }
+  }
+
+  claim if succeeds {
+    every figure: Figure, color: Color {
+      number_shown(result, figure, color) == number_drafted(drafts, figure, color)
     }
   }
 

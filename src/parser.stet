@@ -7,15 +7,15 @@
 //     piece        = count figure [line] {color | reference | place | formation | rows}
 //     rows         = number ["and"] number {["and"] number} | number "in chief and" number "in base"
 import ./custom
-import ./drafts { Draft, finish, paint }
+import ./drafts { Draft, finish, number_drafted, paint }
 import ./group { Arrangement, Group }
 import ./implied { Filling, Inference }
 import ./palette { Palette, Reference }
 import ./problems { Problem, Refusal, Span }
-import ./shield { Field, Partition, Place, Shield, edge_place, place_upon }
-import ./simplify { simplify }
+import ./shield { Field, Partition, Place, Shield, edge_place, number_shown, place_upon }
+import ./simplify { is_shown, simplify }
 import ./tokens { Meaning, Token, tokenize }
-import ./vocabulary { Color, Count, Line, repeated_form }
+import ./vocabulary { Color, Count, Figure, Line, repeated_form }
 
 type Parser {
   tokens: List<Token>,
@@ -25,27 +25,49 @@ type Parser {
   inferences: List<Inference> = [],
 }
 
+// What a blazon says, before the usual arrangements are filled in and like placements are joined.
+data Sketch { field: Field, drafts: List<Draft>, inferences: List<Inference> }
+
 pub data Reading { shield: Shield, inferences: List<Inference> }
 
 pub fn parse(blazon: Str) -> Shield { read_blazon(blazon).shield }
 
 pub fn read_blazon(blazon: Str) -> Reading {
-  var parser = Parser { tokens: tokenize(blazon), palette: Palette() }
-  field = parser.read_field()
-  parser.skip_commas()
-  while parser.peek() is not :end { parser.read_clause() }
+  // The shield has the field that was read, and every piece that was read, and no other figures.
+  claim if succeeds {
+    read_sketch(tokenize(blazon)) returns sketch and is_finished(result.shield, sketch)
+  }
 
-  var shield = Shield { field, pieces: finish(parser.drafts) }
+  var sketch = read_sketch(tokenize(blazon))
+  var shield = Shield { field: sketch.field, pieces: finish(sketch.drafts) }
   custom.fill_in_arrangements(edit shield)
-  for draft in parser.drafts {
+  for draft in sketch.drafts {
     if draft.group.count > 1 and draft.figure is :emblem(_) and draft.group.arrangement is none {
       usual = shield.pieces[draft.place].group.arrangement
-      parser.inferences.push(Inference { span: draft.span, filling: :arrangement(usual) })
+      sketch.inferences.push(Inference { span: draft.span, filling: :arrangement(usual) })
     }
   }
 
   simplify(edit shield)
-  Reading { shield, inferences: parser.inferences }
+  Reading { shield, inferences: sketch.inferences }
+}
+
+spec fn is_finished(shield: Shield, sketch: Sketch) -> Bool {
+  shield.field == sketch.field
+    and every draft in sketch.drafts {
+      draft.piece() is some(given) and is_shown(shield.pieces, draft.place, given)
+    }
+    and every figure: Figure, color: Color {
+      number_shown(shield.pieces, figure, color) == number_drafted(sketch.drafts, figure, color)
+    }
+}
+
+fn read_sketch(take tokens: List<Token>) -> Sketch {
+  var parser = Parser { tokens, palette: Palette() }
+  field = parser.read_field()
+  parser.skip_commas()
+  while parser.peek() is not :end { parser.read_clause() }
+  Sketch { field, drafts: parser.drafts, inferences: parser.inferences }
 }
 
 fn Parser.infer(edit self, span: Span, filling: Filling) {
