@@ -7,19 +7,17 @@ pub type Reference =
   | last
 
 pub type Palette {
-  field: Color?,       // none if the field is divided, since it then has two colors
-  named: List<Color>,  // each color once, in the order in which they first appeared
-  last: Color?,
+  pub readonly field: Color?,       // none if the field is divided, since it then has two colors
+  pub readonly named: List<Color>,  // each color once, in the order in which they first appeared
+  pub readonly last: Color?,
 }
 
-pub fn Palette.new() -> Palette { Palette { field: none, named: [], last: none } }
+pub fn Palette.new(field: Color?) -> Palette { Palette { field, named: [], last: none } }
 
 pub fn Palette.note(edit self, color: Color) {
   if not @named.has(color) { @named.push(color) }
   @last = color
 }
-
-pub fn Palette.set_plain_field(edit self, color: Color) { @field = color }
 
 // Returns none if there's no such color.
 pub fn Palette.resolve(self, reference: Reference) -> Color? {

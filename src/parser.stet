@@ -12,6 +12,7 @@ import ./group { Arrangement, Group }
 import ./implied { Filling, Inference }
 import ./palette { Palette, Reference }
 import ./problems { Problem, Refusal, Span }
+import ./rules
 import ./shield { Field, Partition, Place, Shield, edge_place, number_shown, place_upon }
 import ./simplify { is_shown, simplify }
 import ./tokens { Meaning, Token, tokenize }
@@ -24,6 +25,10 @@ type Parser {
   palette: Palette,
   inferences: List<Inference> = [],
 }
+  // The palette holds the colors of exactly the tokens that have been read.
+  claim @palette.field == rules.field_color(@tokens)
+  claim @palette.named == rules.different_colors(@tokens, @at)
+  claim @palette.last == rules.last_color(@tokens, @at)
 
 // What a blazon says, before the usual arrangements are filled in and like placements are joined.
 data Sketch { field: Field, drafts: List<Draft>, inferences: List<Inference> }
@@ -63,7 +68,8 @@ spec fn is_finished(shield: Shield, sketch: Sketch) -> Bool {
 }
 
 fn read_sketch(take tokens: List<Token>) -> Sketch {
-  var parser = Parser { tokens, palette: Palette() }
+  field_color: Color? = if tokens.first()?.meaning is some(:color(color)) { color } else { none }
+  var parser = Parser { tokens, palette: Palette(field_color) }
   field = parser.read_field()
   parser.skip_commas()
   while parser.peek() is not :end { parser.read_clause() }
@@ -82,6 +88,8 @@ fn Parser.refusal(self, problem: Problem) -> Refusal { Refusal { span: @span(), 
 
 // Moves past the next token, if it has this meaning.
 fn Parser.accept(edit self, meaning: Meaning) -> Bool {
+  proved require meaning is :party | :conjunction | :within | :upon | :between | :charged_with
+
   if @peek() != meaning { return false }
   @at += 1
   true
@@ -92,11 +100,7 @@ fn Parser.skip_commas(edit self) {
 }
 
 fn Parser.read_field(edit self) -> Field {
-  if @peek() is :color(_) {
-    plain = @read_color()
-    @palette.set_plain_field(plain)
-    return Field { color: plain }
-  }
+  if @peek() is :color(_) { return Field { color: @read_color() } }
 
   _ = @accept(:party)
   :division(division) = @peek() else fail @refusal(:expected_field)
@@ -119,6 +123,13 @@ fn Parser.read_line(edit self) -> Line? {
 }
 
 fn Parser.read_color(edit self) -> Color {
+  // A reference means the color that it points back to, and is refused only if there's none.
+  claim if rules.color_at(@tokens, old @at) is some(meant) {
+    succeeds and result == meant
+  } else {
+    fails
+  }
+
   color = match @peek() {
     :color(named) => named
     :reference(reference) => @resolve(reference)
@@ -291,6 +302,8 @@ fn Parser.is_next_piece_placed(self) -> Bool {
 }
 
 fn Parser.move_last_draft(edit self, place: Place) {
+  proved require @peek() == :place(place)
+
   if @last_draft().place is not :middle | :around { fail @refusal(:two_places) }
   @last_draft().place = place
   @at += 1
@@ -299,6 +312,8 @@ fn Parser.move_last_draft(edit self, place: Place) {
 // If two or more rows come next, returns them and their number of tokens. A number that's followed
 // by a figure is that figure's count, and not a row.
 fn Parser.peek_rows(self) -> (List<Count>, Size)? {
+  claim if result is some((_, size)) { @has_arrangement_words(size) }
+
   var rows = List<Count>(), size = 0, ahead = 0
   while @peek(ahead) is :number(row) and @peek(ahead + 1).named_figure() is none {
     rows.push(row)
@@ -312,6 +327,8 @@ fn Parser.peek_rows(self) -> (List<Count>, Size)? {
 
 // Like `peek_rows`, for "two in chief and one in base".
 fn Parser.peek_chief_and_base(self) -> (List<Count>, Size)? {
+  claim if result is some((_, size)) { @has_arrangement_words(size) }
+
   (:number(top), :place(:in_chief)) = (@peek(), @peek(1)) else return none
   ahead = @past_separators(2)
   (:number(bottom), :place(:in_base)) = (@peek(ahead), @peek(ahead + 1)) else return none
@@ -319,14 +336,26 @@ fn Parser.peek_chief_and_base(self) -> (List<Count>, Size)? {
 }
 
 fn Parser.past_separators(self, start: Size) -> Size {
+  claim every at in @at + start..@at + result {
+    rules.meaning_at(@tokens, at) is :comma | :conjunction
+  }
+
   var ahead = start
   while @peek(ahead) is :comma | :conjunction { ahead += 1 }
   ahead
 }
 
+// Whether the next `size` tokens are all of the kinds that an arrangement is written with.
+spec fn Parser.has_arrangement_words(self, size: Int) -> Bool {
+  every at in @at..@at + size { rules.is_arrangement_word(rules.meaning_at(@tokens, at)) }
+}
+
 // The next `size` tokens give the arrangement.
 fn Parser.arrange_last_draft(edit self, arrangement: Arrangement, size: Size) {
+  proved require @has_arrangement_words(size)
+
   span = Span { start: @span().start, end: @tokens[@at + size - 1].span.end }
   @last_draft().arrange(arrangement) catch problem { fail Refusal { span, problem } }
+  proof rules.arrangement_names_nothing(@tokens, @at, @at + size)
   @at += size
 }
