@@ -1,5 +1,5 @@
 // The pieces of a shield while its blazon is being read, when some may not have a color yet.
-import ./group { Arrangement, Group }
+import ./group { Arrangement, Group, is_same_pattern }
 import ./problems { Problem, Refusal, Span }
 import ./shield { Piece, Place, number_shown }
 import ./vocabulary { Color, Figure, Line }
@@ -27,6 +27,13 @@ pub spec fn number_drafted(drafts: [Draft], figure: Figure, color: Color) -> Int
 }
 
 pub fn Draft.arrange(edit self, arrangement: Arrangement) {
+  // It takes this pattern, and never in place of an earlier one.
+  claim if succeeds {
+    (old @group).arrangement is none
+      and @group.arrangement is some(kept)
+      and is_same_pattern(@group.count, kept, arrangement)
+  }
+
   if @group.count == 1 or @figure is :band(_) { fail Problem.not_arrangeable }
   if @group.arrangement is not none { fail Problem.two_arrangements }
   @group = Group.arranged(@group.count, arrangement)

@@ -23,12 +23,20 @@ type Parser {
   at: Size = 0,
   drafts: List<Draft> = [],
   palette: Palette,
+  last_plural: Count? = none,  // what "as many" would mean
   inferences: List<Inference> = [],
 }
+  claim @at < @tokens.size and rules.meaning_at(@tokens, @tokens.size - 1) is :end
+
   // The palette holds the colors of exactly the tokens that have been read.
   claim @palette.field == rules.field_color(@tokens)
   claim @palette.named == rules.different_colors(@tokens, @at)
   claim @palette.last == rules.last_color(@tokens, @at)
+
+  // Each figure that has been read has a draft, with the count and the color that its words give
+  // it.
+  claim rules.are_drafts_of(@drafts, @tokens, @at)
+  claim @last_plural == rules.last_plural(@tokens, @at)
 
 // What a blazon says, before the usual arrangements are filled in and like placements are joined.
 data Sketch { field: Field, drafts: List<Draft>, inferences: List<Inference> }
@@ -43,21 +51,36 @@ pub fn read_blazon(blazon: Str) -> Reading {
     read_sketch(tokenize(blazon)) returns sketch and is_finished(result.shield, sketch)
   }
 
-  var sketch = read_sketch(tokenize(blazon))
+  // It has just as many of each figure, in each color, as the words name.
+  claim if succeeds and tokenize(blazon) returns tokens {
+    every figure: Figure, color: Color {
+      number_shown(result.shield.pieces, figure, color) == rules.number_named(tokens, figure, color)
+    }
+  }
+
+  complete(read_sketch(tokenize(blazon)))
+}
+
+fn complete(sketch: Sketch) -> Reading {
+  claim if succeeds { is_finished(result.shield, sketch) }
+
   var shield = Shield { field: sketch.field, pieces: finish(sketch.drafts) }
   custom.fill_in_arrangements(edit shield)
+
+  var inferences = sketch.inferences
   for draft in sketch.drafts {
     if draft.group.count > 1 and draft.figure is :emblem(_) and draft.group.arrangement is none {
       usual = shield.pieces[draft.place].group.arrangement
-      sketch.inferences.push(Inference { span: draft.span, filling: :arrangement(usual) })
+      inferences.push(Inference { span: draft.span, filling: :arrangement(usual) })
     }
   }
 
   simplify(edit shield)
-  Reading { shield, inferences: sketch.inferences }
+  Reading { shield, inferences }
 }
 
 spec fn is_finished(shield: Shield, sketch: Sketch) -> Bool {
+  opaque
   shield.field == sketch.field
     and every draft in sketch.drafts {
       draft.piece() is some(given) and is_shown(shield.pieces, draft.place, given)
@@ -68,11 +91,19 @@ spec fn is_finished(shield: Shield, sketch: Sketch) -> Bool {
 }
 
 fn read_sketch(take tokens: List<Token>) -> Sketch {
+  proved require tokens.last()?.meaning is some(:end)
+  claim if succeeds { rules.are_drafts_of(result.drafts, tokens, tokens.size - 1) }
+  claim if succeeds {
+    every figure: Figure, color: Color {
+      number_drafted(result.drafts, figure, color) == rules.number_named(tokens, figure, color)
+    }
+  }
+
   field_color: Color? = if tokens.first()?.meaning is some(:color(color)) { color } else { none }
   var parser = Parser { tokens, palette: Palette(field_color) }
   field = parser.read_field()
   parser.skip_commas()
-  while parser.peek() is not :end { parser.read_clause() }
+  while parser.at < parser.tokens.size - 1 { parser.read_clause() }
   Sketch { field, drafts: parser.drafts, inferences: parser.inferences }
 }
 
@@ -123,22 +154,34 @@ fn Parser.read_line(edit self) -> Line? {
 }
 
 fn Parser.read_color(edit self) -> Color {
+  color = @next_color()
+  _ = @apply_color(color)
+  color
+}
+
+// Returns the color that the next token gives, without moving past it.
+fn Parser.next_color(edit self) -> Color {
   // A reference means the color that it points back to, and is refused only if there's none.
-  claim if rules.color_at(@tokens, old @at) is some(meant) {
+  claim if rules.color_at(@tokens, @at) is some(meant) {
     succeeds and result == meant
   } else {
     fails
   }
 
-  color = match @peek() {
+  match @peek() {
     :color(named) => named
     :reference(reference) => @resolve(reference)
     else => fail @refusal(:expected_color)
   }
+}
+
+// Moves past the token that gives this color, and returns how many drafts were waiting for it.
+fn Parser.apply_color(edit self, color: Color) -> Size {
+  proved require rules.color_at(@tokens, @at) == color
 
   @at += 1
   @palette.note(color)
-  color
+  paint(edit @drafts, color)
 }
 
 fn Parser.resolve(edit self, reference: Reference) -> Color {
@@ -213,7 +256,7 @@ fn Parser.has_free_piece(self, ahead: Size) -> Bool {
 // `is_before_load` is true inside "on a fess between …", where what the fess bears is still to
 // come. That can't have a place of its own, so any place that follows is this piece's.
 fn Parser.read_piece(edit self, place: Place?, is_before_load: Bool = false) -> Draft {
-  var draft = @read_counted_figure()
+  draft = @read_counted_figure()
   @infer(draft.span, :name(draft.group.count, draft.figure))
   if draft.color is some(color) { @infer(draft.span, :own_color(color)) }
 
@@ -222,42 +265,46 @@ fn Parser.read_piece(edit self, place: Place?, is_before_load: Bool = false) -> 
     fail Refusal { span: draft.span, problem: :edge_band_moved }
   }
 
-  draft.place = place else edge else :middle
-  if draft.figure is :band(_) { draft.line = @read_line() }
-  @drafts.push(draft)
+  @last_draft().place = place else edge else :middle
   @read_details(is_before_load)
   @last_draft()
 }
 
 fn Parser.last_draft(self) -> edit Draft { @drafts[@drafts.size - 1] }
 
+// Adds a draft for a figure with its count and its line, and returns it.
 fn Parser.read_counted_figure(edit self) -> Draft {
   start = @span().start
-  group = Group.unarranged(@read_count())
+  count = @read_count()
   name = @peek()
   figure = name.named_figure() else fail @refusal(:expected_figure)
   span = Span { start, end: @span().end }
-  @at += 1
+
+  var draft = Draft { span, group: Group.unarranged(count), figure }
+  if figure is :band(band) {
+    if @peek(1) is :line(line) { draft.line = line }
+    if count > 1 {
+      narrow = repeated_form(band) else fail Refusal { span, problem: :not_repeatable }
+      draft.figure = :band(narrow)
+    }
+  }
 
   if name is :roundel(roundel) {
+    draft.color = roundel.color
     @palette.note(roundel.color)
-    return Draft { span, group, figure, color: roundel.color }
   }
 
-  if group.count > 1 and figure is :band(band) {
-    narrow = repeated_form(band) else fail Refusal { span, problem: :not_repeatable }
-    return Draft { span, group, figure: :band(narrow) }
-  }
-
-  Draft { span, group, figure }
+  if count > 1 { @last_plural = count }
+  @at += if draft.line is none { 1 } else { 2 }
+  @drafts.push(draft)
+  draft
 }
 
 fn Parser.read_count(edit self) -> Count {
   count: Count = match @peek() {
     :article => 1
     :number(number) => number
-    :as_many => @drafts.last_where(draft => draft.group.count > 1)?.group.count
-      else fail @refusal(:no_earlier_count)
+    :as_many => @last_plural else fail @refusal(:no_earlier_count)
     else => fail @refusal(:expected_count)
   }
 
@@ -283,14 +330,14 @@ fn Parser.read_details(edit self, is_before_load: Bool) {
 
 fn Parser.read_paint(edit self) {
   span = @span()
-  color = @read_color()
+  color = @next_color()
   for draft in @drafts[..@drafts.size - 1] {
     if draft.color is none {
       @inferences.push(Inference { span: draft.span, filling: :later_color(color) })
     }
   }
 
-  if paint(edit @drafts, color) == 0 { fail Refusal { span, problem: :nothing_waiting } }
+  if @apply_color(color) == 0 { fail Refusal { span, problem: :nothing_waiting } }
 }
 
 // A place can come before its piece or after it. This says whether the one that's next is for the

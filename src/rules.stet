@@ -1,7 +1,8 @@
 // What a blazon's words mean, defined from the tokens alone. Only claims use these definitions, and
-// they share nothing with the parser, which is proved to agree with them.
+// the parser is proved to agree with them. They share only the vocabulary with it.
+import ./drafts { Draft }
 import ./tokens { Meaning, Token }
-import ./vocabulary { Color }
+import ./vocabulary { Color, Count, Figure, Line, repeated_form }
 
 pub spec fn meaning_at(tokens: [Token], at: Int) -> Meaning { tokens.get(at)?.meaning else :end }
 
@@ -57,6 +58,95 @@ pub spec fn last_color(tokens: [Token], end: Int) -> Color? {
   }
 }
 
+// Where the figures are named, among the tokens before `end`.
+spec fn figure_positions(tokens: [Token], end: Int) -> [Int] {
+  claim every at in result { 0 <= at < end }
+
+  if end <= 0 { return [] }
+  earlier = figure_positions(tokens, end - 1)
+  if is_figure(tokens, end - 1) { earlier + [end - 1] } else { earlier }
+}
+
+spec fn is_figure(tokens: [Token], at: Int) -> Bool {
+  meaning_at(tokens, at) is :figure(_) | :roundel(_)
+}
+
+// The latest number above one that counts a figure before `end`.
+pub spec fn last_plural(tokens: [Token], end: Int) -> Count? {
+  if end <= 0 { return none }
+  if is_figure(tokens, end - 1) and meaning_at(tokens, end - 2) is :number(number) and number > 1 {
+    return number
+  }
+
+  last_plural(tokens, end - 1)
+}
+
+// The first color that's given after `at` and before `end`.
+spec fn next_color(tokens: [Token], at: Int, end: Int) -> Color? {
+  decreases end - at
+
+  if end <= at + 1 {
+    none
+  } else {
+    next_color(tokens, at, end - 1) else color_at(tokens, end - 1)
+  }
+}
+
+// These four describe the figure that's named at `at`.
+spec fn count_of(tokens: [Token], at: Int) -> Count? {
+  match meaning_at(tokens, at - 1) {
+    :article => 1
+    :number(number) => number
+    :as_many => last_plural(tokens, at)
+    else => none
+  }
+}
+
+spec fn figure_of(tokens: [Token], at: Int) -> Figure? {
+  match meaning_at(tokens, at) {
+    :figure(:band(band)) if count_of(tokens, at) != 1 => :band(try repeated_form(band))
+    :figure(figure) => figure
+    :roundel(_) => :emblem(:roundel)
+    else => none
+  }
+}
+
+spec fn line_of(tokens: [Token], at: Int) -> Line? {
+  (:figure(:band(_)), :line(line)) =
+    (meaning_at(tokens, at), meaning_at(tokens, at + 1)) else return none
+  line
+}
+
+// It's none if the figure is still waiting for a color at `end`.
+spec fn color_of(tokens: [Token], at: Int, end: Int) -> Color? {
+  if meaning_at(tokens, at) is :roundel(roundel) {
+    roundel.color
+  } else {
+    next_color(tokens, at, end)
+  }
+}
+
+// Whether there's one draft for each figure before `end`, in order, and it's what the words say.
+pub spec fn are_drafts_of(drafts: [Draft], tokens: [Token], end: Int) -> Bool {
+  positions = figure_positions(tokens, end)
+  drafts.size == positions.size and every index, draft in drafts {
+    at = positions[index]
+    draft.figure == figure_of(tokens, at)
+      and draft.line == line_of(tokens, at)
+      and draft.group.count == count_of(tokens, at)
+      and draft.color == color_of(tokens, at, end)
+  }
+}
+
+// How many of this figure a whole blazon names in this color. Its last token only marks the end.
+pub spec fn number_named(tokens: [Token], figure: Figure, color: Color) -> Int {
+  end = tokens.size - 1
+  figure_positions(tokens, end).sum(at => {
+    is_counted = figure_of(tokens, at) == figure and color_of(tokens, at, end) == color
+    if is_counted and count_of(tokens, at) is some(count) { count } else { 0 }
+  })
+}
+
 pub spec fn is_arrangement_word(meaning: Meaning) -> Bool {
   meaning is :formation(_) | :number(_) | :place(:in_chief | :in_base) | :comma | :conjunction
 }
@@ -66,6 +156,9 @@ pub proof fn arrangement_names_nothing(tokens: [Token], start: Int, end: Int) {
   require every at in start..end { is_arrangement_word(meaning_at(tokens, at)) }
   claim different_colors(tokens, end) == different_colors(tokens, start)
   claim last_color(tokens, end) == last_color(tokens, start)
+  claim last_plural(tokens, end) == last_plural(tokens, start)
+  claim figure_positions(tokens, end) == figure_positions(tokens, start)
+  claim every at in 0..start { next_color(tokens, at, end) == next_color(tokens, at, start) }
 
   if start < end { arrangement_names_nothing(tokens, start, end - 1) }
 }

@@ -152,8 +152,9 @@ fn read_digits(word: Word) -> Count {
   fail Refusal { span: word.span, problem: :bad_number }
 }
 
-// The last token is always `:end`.
 pub fn tokenize(blazon: Str) -> List<Token> {
+  claim if succeeds { result.last()?.meaning is some(:end) }
+
   words = split_words(blazon)
   var tokens = List<Token>(), at = 0
   while at < words.size {
