@@ -1,0 +1,313 @@
+// These tests start from a known shield, word it in many ways, and expect each wording to give that
+// shield. The shield never passes through the parser, so what the parser drops can't go unnoticed.
+import random
+import ./group { Arrangement, Group }
+import ./parser { parse }
+import ./shield { Field, Partition, Piece, Place, Shield }
+import ./standard
+import ./vocabulary { Band, Color, Count, Division, Emblem, Figure, Formation, Line }
+
+type Dice { rng: random.Rng }
+
+fn Dice.pick<T: Copy>(edit self, choices: [T]) -> T { choices[@rng.below(choices.size)] }
+fn Dice.chance(edit self, one_in: Int) -> Bool { @rng.below(one_in) == 0 }
+
+// `phrases` has commas between them.
+fn Dice.phrase(edit self, phrases: Str) -> Text {
+  @pick(phrases.split(',').map(phrase => "{phrase.trim()}").filter(phrase => not phrase.is_empty()))
+}
+
+// Two colors are frequent, so that neighbors often share one.
+fn Dice.color(edit self) -> Color {
+  if @chance(2) { @pick(Color.all) } else { @pick([Color.gold, Color.red]) }
+}
+
+fn Dice.line(edit self) -> Line? {
+  if @chance(2) { @pick(Line.all) } else { none }
+}
+
+fn Dice.field(edit self) -> Field {
+  color = @color()
+  if @chance(2) { return Field { color } }
+  second_color = @pick(Color.all.filter(other => other != color))
+  Field {
+    color,
+    partition: Partition { division: @pick(Division.all), line: @line(), second_color },
+  }
+}
+
+fn Dice.bands(edit self, count: Count, choices: [Band]) -> Piece {
+  Piece {
+    group: Group.unarranged(count),
+    figure: :band(@pick(choices)),
+    line: @line(),
+    color: @color(),
+  }
+}
+
+fn Dice.emblems(edit self, group: Group) -> Piece {
+  emblem: Emblem = if @chance(4) { :roundel } else { @pick(Emblem.all) }
+  Piece { group, figure: :emblem(emblem), line: none, color: @color() }
+}
+
+fn Dice.single(edit self) -> Piece {
+  if @chance(2) { return @emblems(Group.unarranged(1)) }
+  @bands(1, Band.all.filter(band => band is not :chief | :canton | :bordure))
+}
+
+fn Dice.several(edit self) -> Piece {
+  if @chance(6) {
+    return @bands(3, [:bar, :pallet, :bendlet, :bendlet_sinister, :chevronel])
+  }
+
+  var rows = List<Count>()
+  for _ in 0..2 + @rng.below(2) { rows.push(1 + @rng.below(3)) }
+  count = rows.sum()
+  formation = @pick(Formation.all.filter(formation => formation.fewest <= count))
+  arrangement: Arrangement = if @chance(2) { :rows(rows) } else { :formation(formation) }
+  @emblems(Group.arranged(count, arrangement))
+}
+
+fn Dice.piece(edit self) -> Piece {
+  if @chance(3) { @single() } else { @several() }
+}
+
+const parts_of_field: List<Place> = [:in_chief, :in_dexter_chief, :in_sinister_chief, :in_base]
+
+table Edge | band: Band | place: Place | upon: Place {
+  chief    | :chief     | :chief       | :on_chief
+  canton   | :canton    | :canton      | :on_canton
+  bordure  | :bordure   | :bordure     | :on_bordure
+}
+
+// The shield is already in the form that NOTES.md chooses: a lone figure is in the middle, and
+// like rows are one group. The other forms are among the wordings.
+fn Dice.shield(edit self) -> Shield {
+  var pieces = Map<Place, Piece>()
+  if @chance(2) {
+    pieces[:middle] = @single()
+    if @chance(2) { pieces[:around] = @several() }
+    if @chance(2) { pieces[:on_middle] = @piece() }
+  } else if @chance(2) {
+    pieces[:middle] = if @chance(4) { @emblems(Group.unarranged(5)) } else { @several() }
+  }
+
+  rarity = @pick([2, 8])
+  for place in parts_of_field {
+    if @chance(rarity) { pieces[place] = @piece() }
+  }
+
+  if pieces.has(:in_base) and pieces.get(:in_chief)?.figure == pieces[:in_base].figure {
+    other_color = @pick(Color.all.filter(color => color != pieces[:in_chief].color))
+    pieces[:in_base].color = other_color
+  }
+
+  for edge in Edge.all {
+    if not @chance(rarity) { continue }
+    pieces[edge.place] = @bands(1, [edge.band])
+    if @chance(2) { pieces[edge.upon] = @piece() }
+  }
+
+  if not pieces.is_empty() and @chance(rarity) {
+    pieces[:over_all] = @piece()
+    if pieces[:over_all].group.count == 1 and @chance(2) { pieces[:on_over_all] = @piece() }
+  }
+
+  Shield { field: @field(), pieces }
+}
+
+// A piece, with the words that come before it and the place that follows its name.
+data Mention { lead: Text, piece: Piece, place: Text = "" }
+
+fn Dice.placed(edit self, place: Place, piece: Piece) -> List<Mention> {
+  words = @phrase("{place.prefix}, {place.synonyms}")
+  [
+    if @chance(2) {
+      Mention { lead: words, piece }
+    } else {
+      Mention { lead: "", piece, place: words }
+    },
+  ]
+}
+
+fn Dice.bearing(edit self, lead: Str, host: Piece, load: Piece?) -> List<Mention> {
+  borne = load else return [Mention { lead, piece: host }]
+  (before, between) = @pick([("on", ""), ("upon", ","), ("", "charged with")])
+  [Mention { lead: "{lead} {before}", piece: host }, Mention { lead: between, piece: borne }]
+}
+
+// Sometimes words a piece in two rows as one row in chief and one in base.
+fn Dice.whole_or_split(edit self, lead: Str, piece: Piece, has_room: Bool) -> List<Mention> {
+  if has_room and piece.group.arrangement is some(:rows([top, bottom])) and @chance(2) {
+    var rows = @placed(:in_chief, Piece { ..piece, group: Group.unarranged(top) })
+      + @placed(:in_base, Piece { ..piece, group: Group.unarranged(bottom) })
+    @rng.shuffle(edit rows)
+    rows[0].lead = "{lead} {rows[0].lead}"
+    rows[1].lead = "and {rows[1].lead}"
+    return rows
+  }
+
+  [Mention { lead, piece }]
+}
+
+fn Dice.main_clause(edit self, pieces: Map<Place, Piece>) -> List<Mention> {
+  middle = pieces.get(:middle) else return []
+  load = pieces.get(:on_middle)
+  has_room = not pieces.has(:in_chief) and not pieces.has(:in_base)
+  if pieces.get(:around) is some(around) {
+    surroundings = @whole_or_split("between", around, has_room)
+    borne = load else return [Mention { lead: "", piece: middle }] + surroundings
+    return [Mention { lead: "on", piece: middle }]
+      + surroundings
+      + [Mention { lead: "", piece: borne }]
+  }
+
+  is_alone = pieces.all((place, _) => place is :middle | :on_middle)
+  if is_alone and @chance(3) { return @bearing("over all", middle, load) }
+  if load is none { @whole_or_split("", middle, has_room) } else { @bearing("", middle, load) }
+}
+
+fn Dice.mentions(edit self, pieces: Map<Place, Piece>) -> List<Mention> {
+  var clauses = List<List<Mention>>()
+  for place in parts_of_field {
+    if pieces.get(place) is some(piece) { clauses.push(@placed(place, piece)) }
+  }
+
+  for edge in Edge.all {
+    band = pieces.get(edge.place) else continue
+    load = pieces.get(edge.upon)
+    lead = if edge is :bordure and load is none { @pick(["", "within", "all within"]) } else { "" }
+    clauses.push(@bearing(lead, band, load))
+  }
+
+  if pieces.get(:over_all) is some(top) {
+    clauses.push(@bearing("over all", top, pieces.get(:on_over_all)))
+  }
+
+  @rng.shuffle(edit clauses)
+  for edit clause in clauses {
+    clause[0].lead = "{@pick([",", ";", "and", ", &"])} {clause[0].lead}"
+  }
+
+  @main_clause(pieces) + clauses.flat_map(clause => clause)
+}
+
+// These are written out again here, so that a slip in the vocabulary's tables shows.
+table names_of(color: Color) -> (Str, Str) {
+  :gold   => ("Or, gold", "bezant")
+  :silver => ("Argent, silver, ar., arg.", "plate")
+  :red    => ("Gules, gu.", "torteau, torteaux")
+  :blue   => ("Azure, az.", "hurt")
+  :green  => ("Vert, vt.", "pomme, pomeis")
+  :black  => ("Sable, sa.", "pellet, ogress, gunstone")
+  :purple => ("Purpure, purp.", "golpe")
+  :ermine => ("Ermine, erm.", "")
+  :vair   => ("Vair", "")
+}
+
+const numbers: List<Text> = [
+  "a, an, one", "two", "three", "four", "five", "six", "seven", "eight", "nine",
+]
+
+const ordinals: List<Text> = [
+  "first, 1st", "second, 2nd", "third, 3rd", "fourth, 4th", "fifth, 5th", "sixth, 6th",
+  "seventh, 7th", "eighth, 8th", "ninth, 9th",
+]
+
+// Writes one blazon, and remembers what it has said so that it can refer back.
+type Herald { dice: Dice, field: Field, colors: List<Color> = [], counts: List<Count> = [] }
+
+fn Herald.color(edit self, color: Color) -> Text {
+  var choices: Text = names_of(color).0
+  if Set.of(@colors).keys().find(color) is some(index) {
+    choices += ", of the {@dice.phrase(ordinals[index])}"
+    if @field == Field { color } { choices += ", of the field" }
+    if @colors.last() == color { choices += ", of the last, of the same" }
+  }
+
+  @colors.push(color)
+  @dice.phrase(choices)
+}
+
+fn Herald.count(edit self, count: Count) -> Text {
+  is_repeated = @counts.last_where(earlier => earlier > 1) == count
+  @counts.push(count)
+  if is_repeated and @dice.chance(2) {
+    "as many"
+  } else {
+    @dice.phrase("{count}, {numbers[count - 1]}")
+  }
+}
+
+fn Herald.line(edit self, line: Line?) -> Text {
+  if line is some(shape) { @dice.phrase("{shape.term}, {shape.synonyms}") } else { "" }
+}
+
+fn Herald.figure(edit self, figure: Figure) -> Text {
+  match figure {
+    :band(band) => @dice.phrase("{band.term}, {band.plural}, {band.synonyms}")
+    :emblem(emblem) => @dice.phrase("{emblem.term}, {emblem.plural}, {emblem.synonyms}")
+  }
+}
+
+fn Herald.arrangement(edit self, group: Group) -> Text {
+  match group.arrangement {
+    none => ""
+    some(:formation(:in_pale)) if @dice.chance(2) => "1 ".repeat(group.count)
+    some(:formation(formation)) => @dice.phrase("{formation.term}, {formation.synonyms}")
+    some(:rows(rows)) => rows.map(row => "{row}").join(@dice.pick(["-", ", ", " and "]))
+  }
+}
+
+fn Herald.field_words(edit self) -> Text {
+  first = @color(@field.color)
+  partition = @field.partition else return first
+  division = @dice.phrase("{partition.division.term}, {partition.division.synonyms}")
+  "{@dice.pick(["", "Party"])} {division} {@line(partition.line)} {first} and {@color(partition.second_color)}"
+}
+
+fn Herald.blazon(edit self, pieces: Map<Place, Piece>) -> Text {
+  mentions = @dice.mentions(pieces)
+  is_named = mentions.map(mention => {
+    mention.piece.figure == :emblem(:roundel)
+      and names_of(mention.piece.color).1 != ""
+      and @dice.chance(2)
+  })
+
+  var text = @field_words()
+  for at, mention in mentions {
+    piece = mention.piece
+    name = if is_named[at] { @dice.phrase(names_of(piece.color).1) } else { @figure(piece.figure) }
+    if is_named[at] { @colors.push(piece.color) }
+
+    // A piece may wait for its color if the next one that needs a color has the same.
+    can_wait = is_named[at + 1..].find(false) is some(gap)
+      and mentions[at + 1 + gap].piece.color == piece.color
+    is_silent = is_named[at] or (can_wait and not @dice.chance(3))
+    var details: List<Text> = [mention.place, @arrangement(piece.group)]
+    if not is_silent { details.push(@color(piece.color)) }
+    @dice.rng.shuffle(edit details)
+    text += " {mention.lead} {@count(piece.group.count)} {name} {@line(piece.line)} {details.join(" ")}"
+  }
+
+  text.words().list().join(" ")
+}
+
+// The blazon is compared too, so that a failure prints it.
+fn expect_gives(blazon: Str, shield: Shield) {
+  found: Shield? = parse(blazon) catch _ { none }
+  expect (blazon, found) == (blazon, some(shield))
+}
+
+test "each wording of a known shield gives that shield" (seed: u32) {
+  var dice = Dice { rng: random.new(seed) }
+  for _ in 0..4 {
+    shield = dice.shield()
+    expect_gives(standard.wording(shield), shield)
+    for _ in 0..5 {
+      var herald = Herald { dice, field: shield.field }
+      expect_gives(herald.blazon(shield.pieces), shield)
+      dice = herald.dice
+    }
+  }
+}
