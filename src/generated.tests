@@ -3,7 +3,7 @@ import random
 import ./english
 import ./implied
 import ./parser { parse, read_blazon }
-import ./problems { Refusal }
+import ./problems { Problem }
 import ./shield { Place }
 import ./standard
 import ./vocabulary { Band, Color, Division, Emblem, Formation, Line, Roundel }
@@ -13,14 +13,26 @@ type Position = Int where 1 <= it <= 4
 // What follows a figure's name.
 type Coloring = waits | named(Color) | of_the_field | of_the_last | of_the(Position)
 
-const figures: List<(Text, Place)> = [
-  ("on a bend", :middle),
-  ("between two lions", :around),
-  ("three mullets", :on_middle),
-  ("and in base a rose", :in_base),
-  ("on a chief", :chief),
-  ("a crown", :on_chief),
-  ("within a bordure", :bordure),
+// Each figure has the words before its name, its name and its place.
+type Sentence = List<(Text, Text, Place)>
+
+const sentences: List<Sentence> = [
+  [
+    ("on a", "bend", :middle),
+    ("between two", "lions", :around),
+    ("three", "mullets", :on_middle),
+    ("and in base a", "rose", :in_base),
+    ("on a", "chief", :chief),
+    ("a", "crown", :on_chief),
+    ("within a", "bordure", :bordure),
+  ],
+  [
+    ("three", "roses", :middle),
+    ("over all a", "fess", :over_all),
+    ("charged with a", "heart", :on_over_all),
+    ("and a", "canton", :canton),
+  ],
+  [("in chief a", "crown", :in_chief), ("in canton a", "sword", :in_dexter_chief)],
 ]
 
 fn coloring_words(coloring: Coloring) -> Text {
@@ -33,44 +45,85 @@ fn coloring_words(coloring: Coloring) -> Text {
   }
 }
 
-// A plain model: each figure has the first color that's given at it or after it. This is none if
-// some figure has no color, or a reference points to nothing.
-fn model_colors(field: Color, colorings: [Coloring]) -> List<Color>? {
-  var history: List<Color> = [field], given = List<Color?>()
-  for coloring in colorings {
+// A plain model: a named roundel has its own color, and each other figure has the first color
+// that's given at it or after it. `field` has the field's one or two colors.
+fn model_colors(field: [Color], roundels: [Roundel?], colorings: [Coloring]) -> List<Color> {
+  var history = copy field, given = List<Color?>(), is_waiting = false
+  for at, coloring in colorings {
+    if roundels[at] is some(roundel) { history.push(roundel.color) } else { is_waiting = true }
+
     different = Set.of(history).keys()
     color: Color? = match coloring {
       :waits => none
       :named(named) => named
-      :of_the_field => field
+      :of_the_field => if field.size == 1 { field[0] } else { fail Problem.divided_field }
       :of_the_last => history.last()
-      :of_the(position) => try different.get(position - 1)
+      :of_the(position) => different.get(position - 1) else fail Problem.too_few_colors
     }
 
     given.push(color)
-    if color is some(known) { history.push(known) }
+    if color is some(known) {
+      if not is_waiting { fail Problem.nothing_waiting }
+      is_waiting = false
+      history.push(known)
+    }
   }
 
   var colors = List<Color>()
   for at in 0..given.size {
-    colors.push(try given[at..].filter_map(color => color).first())
+    next = given[at..].filter_map(color => color)
+    colors.push(roundels[at]?.color else next.first() else fail Problem.no_color)
   }
 
   colors
 }
 
-test "colors and references agree with a plain model" (field: Color, colorings: [Coloring; 7]) {
-  var blazon = "{field.term},"
-  for at, (words, _) in figures { blazon += " {words} {coloring_words(colorings[at])}" }
+// A figure's name is replaced by its item of `roundels`, if that's not none.
+fn expect_model_colors(
+  field: [Color],
+  sentence: Sentence,
+  roundels: [Roundel?],
+  colorings: [Coloring],
+) {
+  var blazon = field.map(color => color.term).join(" and ") + ","
+  if field.size == 2 { blazon = "Per pale {blazon}" }
+  for at, (lead, name, _) in sentence {
+    blazon += " {lead} {roundels[at]?.name else name} {coloring_words(colorings[at])}"
+  }
 
-  colors = model_colors(field, colorings) else {
-    expect parse(blazon) fails Refusal { problem: :no_color | :too_few_colors, .. }
-    return
+  colors = model_colors(field, roundels, colorings[..sentence.size]) catch problem {
+    _ = parse(blazon) catch refusal {
+      expect refusal.problem == problem
+      return
+    }
+
+    panic("{blazon} should have been refused")
   }
 
   pieces = parse(blazon).pieces
-  expect pieces.size == figures.size
-  for at, (_, place) in figures { expect pieces[place].color == colors[at] }
+  expect pieces.size == sentence.size
+  for at, (_, _, place) in sentence { expect pieces[place].color == colors[at] }
+}
+
+test "colors and references agree with a plain model" (
+  first: Color,
+  second: Color,
+  colorings: [Coloring; 7],
+  roundels: [Roundel?; 7],
+) {
+  for sentence in sentences {
+    with_roundels: List<Roundel?> = List.filled_by(sentence.size, at => {
+      if sentence[at].2 is :chief | :canton | :bordure { none } else { roundels[at] }
+    })
+
+    without: List<Roundel?> = List.filled(sentence.size, none)
+    for named in [without, with_roundels] {
+      expect_model_colors([first], sentence, named, colorings)
+      if second != first {
+        expect_model_colors([first, second], sentence, named, colorings)
+      }
+    }
+  }
 }
 
 type Writer { rng: random.Rng }
