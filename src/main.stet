@@ -59,6 +59,12 @@ fn explain(blazon: Str) {
 }
 
 fn print_comparison(first_blazon: Str, second_blazon: Str) -> u8 {
+  claim if succeeds {
+    parser.read_blazon(first_blazon) returns a
+      and parser.read_blazon(second_blazon) returns b
+      and result == if a.shield == b.shield { 0 } else { 1 }
+  }
+
   first = read(first_blazon, "first blazon, ").shield
   second = read(second_blazon, "second blazon, ").shield
   differences = compare.differences(first, second)

@@ -229,6 +229,8 @@ fn Parser.read_borne_piece(edit self, host: Draft) {
 
 // Reads one piece that lies all around, or a list of pieces that each name their place.
 fn Parser.read_surroundings(edit self, is_before_load: Bool) {
+  if @peek() == :place(:over_all) { fail @refusal(:expected_count) }
+
   place = @read_place()
   first = @read_piece(place else :around, is_before_load)
   if first.place is :around {
@@ -318,6 +320,7 @@ fn Parser.read_details(edit self, is_before_load: Bool) {
     @skip_commas()
     match @peek() {
       :color(_) | :reference(_) => @read_paint()
+      :place(:over_all) => return  // This always begins a new clause.
       :place(place) if is_before_load or not @is_next_piece_placed() => @move_last_draft(place)
       :formation(formation) => @arrange_last_draft(:formation(formation), 1)
       else => {
@@ -345,7 +348,7 @@ fn Parser.read_paint(edit self) {
 fn Parser.is_next_piece_placed(self) -> Bool {
   is_set_off = @tokens[@at - 1].meaning is :comma and @peek(1) is :comma
   ahead = if is_set_off { 2 } else { 1 }
-  @peek() == :place(:over_all) or @has_free_piece(ahead)
+  @has_free_piece(ahead)
 }
 
 fn Parser.move_last_draft(edit self, place: Place) {

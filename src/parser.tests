@@ -239,3 +239,13 @@ test "over all ends a list of surroundings" {
   expect read("Or, a fess between two roses in chief and over all on a bend Vert a plate")
     == "Or, a fess Vert, in chief two roses Vert, over all on a bend Vert a roundel Argent"
 }
+
+test "what a figure lies between is never over all" {
+  blazon = each(
+    "Or, on a fess between two roses Gules, over all a bend Vert",
+    "Or, a fess between over all a lion Gules",
+  )
+  expect read(blazon).ends_with("at \"over all\": {Problem.expected_count.message()}")
+  expect read("Or, on a fess between a rose in chief and a heart Gules over all a bend Vert")
+    == "column 43, at \"a heart\": {Problem.unplaced.message()}"
+}

@@ -38,3 +38,30 @@ test "each abbreviation stands for a known word, and hides none" {
   for short, long in vocabulary.abbreviations { expect known.has(long) and not known.has(short) }
   expect vocabulary.ordinals.size == Color.all.size
 }
+
+test "numbers have their values" {
+  words =
+    "one two three four five six seven eight nine ten eleven twelve thirteen fourteen fifteen "
+      + "sixteen seventeen eighteen nineteen twenty twenty-one twenty-two twenty-three twenty-four "
+      + "twenty-five twenty-six twenty-seven twenty-eight twenty-nine 30"
+  expect meanings(words) == List.filled_by(30, at => Meaning.number(at + 1)) + [Meaning.end]
+}
+
+test "abbreviations mean what they stand for" {
+  expect meanings("qly qtly chev chevs bord engr ind emb betw in dex chief in sin chief")
+    == meanings(
+      "quarterly quarterly chevron chevrons bordure engrailed indented embattled between "
+        + "in dexter chief in sinister chief"
+    )
+  expect meanings("lion ramp lion pass lion pass gard eagle displ")
+    == meanings("lion lion passant leopard eagle")
+}
+
+test "every word is in exactly one token" (picks: List<u16>) {
+  known = phrases.keys()
+  blazon = picks.map(pick => known[Int(pick) % known.size]).join(" ")
+  tokens = tokenize(blazon)
+  typed = tokens[..tokens.size - 1].map(token => "{blazon[token.span.start..token.span.end]}")
+  expect typed.join(" ") == blazon
+  for at, phrase in typed { expect tokens[at].meaning == phrases[phrase] }
+}

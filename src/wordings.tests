@@ -1,6 +1,7 @@
 // These tests start from a known shield, word it in many ways, and expect each wording to give that
 // shield. The shield never passes through the parser, so what the parser drops can't go unnoticed.
 import random
+import ./english
 import ./group { Arrangement, Group }
 import ./parser { parse }
 import ./shield { Field, Partition, Piece, Place, Shield }
@@ -309,5 +310,51 @@ test "each wording of a known shield gives that shield" (seed: u32) {
       expect_gives(herald.blazon(shield.pieces), shield)
       dice = herald.dice
     }
+  }
+}
+
+// Returns the shields that differ from this one in a single detail.
+fn Dice.near_misses(edit self, shield: Shield) -> List<Shield> {
+  var fields: List<Field> = [Field { ..shield.field, color: @color() }]
+  if shield.field.partition is some(partition) {
+    for changed in [
+      Partition { ..partition, division: @pick(Division.all) },
+      Partition { ..partition, line: @line() },
+      Partition { ..partition, second_color: @color() },
+    ] {
+      fields.push(Field { ..shield.field, partition: changed })
+    }
+  }
+
+  var others = fields.map(field => Shield { ..shield, field })
+  for place, piece in shield.pieces {
+    for changed in @changed_pieces(piece) {
+      var other = shield
+      other.pieces[place] = changed
+      others.push(other)
+    }
+  }
+
+  others.filter(other => other != shield)
+}
+
+fn Dice.changed_pieces(edit self, piece: Piece) -> List<Piece> {
+  recolored = Piece { ..piece, color: @color() }
+  if piece.figure is :band(_) { return [recolored, Piece { ..piece, line: @line() }] }
+
+  count = max(piece.group.count, 2)
+  formation = @pick(Formation.all.filter(formation => formation.fewest <= count))
+  [
+    recolored,
+    Piece { ..piece, figure: :emblem(@pick(Emblem.all)) },
+    Piece { ..piece, group: Group.arranged(count, :formation(formation)) },
+  ]
+}
+
+test "the plain English leaves out no detail" (seed: u32) {
+  var dice = Dice { rng: random.new(seed) }
+  shield = dice.shield()
+  for other in dice.near_misses(shield) {
+    expect english.describe(other) != english.describe(shield)
   }
 }
