@@ -9,6 +9,10 @@ SPEC.md leaves these open, and heralds disagree on them. Each says what the prog
   no custom, as for five emblems, none is assumed, and the blazon only matches one that's silent too.
 - **Does it matter how a chief, a canton, a bordure and a figure over all overlap?** It isn't
   compared, so their clauses can come in any order.
+- **Do other named patterns match rows?** Only those listed below do. So three emblems "in chevron"
+  don't match "one and two", though an artist might draw them alike.
+- **Can a figure lie "between" others that are all on one side?** It's accepted if they name their
+  place, so "a fess between a rose in chief" is a fess with a rose in chief.
 
 ## Rules that must always hold
 1. A color goes to every band and emblem before it that is still waiting for one, and never
@@ -23,6 +27,7 @@ SPEC.md leaves these open, and heralds disagree on them. Each says what the prog
 ## Other rules
 - "Of the second" is the second different color named. "Of the last" is the latest color, even if
   that was itself a reference. "Of the field" is refused if the field is divided.
+- "As many" is the latest count of figures above one. The numbers of rows don't count.
 - A color that nothing is waiting for is refused, as in "three bezants Or".
 - A divided field needs two different colors. Colors aren't judged otherwise, so gold on gold passes.
 - The main figure comes first. Every later one has to be a chief, a canton or a bordure, or say
@@ -46,4 +51,6 @@ SPEC.md leaves these open, and heralds disagree on them. Each says what the prog
   words, and any can be digits.
 - The standard wording has no abbreviations, references or named roundels, and gives an arrangement
   only if it's unusual.
+- Between a divided field and an undivided one, the division and the colors differ, and the line isn't
+  listed. Between one figure and several, the count differs, and the arrangement isn't listed.
 - In plain English, left and right are the viewer's.

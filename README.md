@@ -36,18 +36,37 @@ patterned fields, "proper", "counterchanged" and details such as "armed and lang
 NOTES.md has the conventions that it follows.
 
 ## What's proved
+The proofs begin once each word or phrase has been looked up in the vocabulary, and they cover the
+blazons that are accepted. src/rules.stet defines what the words mean.
+- The shield has just as many of each figure, in each color, as the words name. None is lost, added
+  or recolored, and a band has the line that follows its name.
+- Each figure has the first color that's given after it, unless it's a named roundel, which has its
+  own.
+- "Of the field", "of the second", "of the last" and "as many" mean what they point back to.
+- After the last word is read, the field stays as it is, and a usual arrangement never replaces a
+  given one. A figure then moves in only two ways: a lone one over all goes to the middle with what
+  it bears, and like rows in chief and in base become the two rows of one group.
+- No shield can hold rows that don't add up to the number of emblems, or too few emblems for their
+  pattern. The check on those refuses nothing else.
+- Two arrangements of the same emblems match exactly when they name the same pattern or draw the same
+  rows. NOTES.md lists the rows that a named pattern draws.
 - Once two shields have been read, they match exactly when they have the same field, and the same
-  figure, line, count, color and arrangement in every place.
-- No shield can hold rows that don't add up to the number of emblems, and the check on the sum never
-  refuses rows that do.
-- Applying a color gives it to every figure that's waiting, and changes nothing else.
-- If a blazon is accepted, every figure that was read is put in its place with its color, and none
-  overwrites another. Filling in arrangements and joining like placements come after that, and are
-  only tested.
+  figure, line, count, color and arrangement in every place. The comparison's code is 0 if so, and 1
+  if not.
+- Each difference is found once, under the right place and aspect, and nothing else is. NOTES.md has
+  the two cases in which one difference stands for another too.
 
 ## What's only tested
-- Reading the words: which figure a word belongs to, what a reference means, the usual arrangements,
-  and which placements count as the same. Colors and references are compared with a plain model.
-- That the standard wording reads back as the same shield, on generated and damaged blazons.
-- How each difference is named, the plain English, the messages and the exit codes.
-- That no text crashes it, including blazons as long as a command line allows.
+- Looking up the words, abbreviations and numbers, the colors of named roundels, and which band is
+  the narrow form of which.
+- That a valid blazon is accepted, how its field is read, and which place and arrangement its words
+  give each figure. Known shields are worded in many ways, and each wording has to give that shield.
+  Colors and references, and the refusals about them, are also compared with a plain model.
+- Which arrangement is the usual one, and that placements which give the same picture do get joined,
+  in the right place.
+- That the standard wording reads back as the same shield, for known shields and for generated and
+  damaged blazons.
+- All that's printed: the wording of each difference, the plain English and the messages. So is the
+  code that the program finally exits with.
+- That no text crashes it, including blazons as long as a command line allows. Indexes and sums that
+  aren't proved safe are checked as it runs.
