@@ -249,3 +249,16 @@ test "what a figure lies between is never over all" {
   expect read("Or, on a fess between a rose in chief and a heart Gules over all a bend Vert")
     == "column 43, at \"a heart\": {Problem.unplaced.message()}"
 }
+
+table Opening    | clauses: Str                                     | problem: Problem {
+  placed_canton  | "a lion Gules, in sinister chief a canton Azure" | :edge_band_moved
+  placed_bearer  | "a lion Gules, in dexter chief on a canton Azure a rose Or" | :edge_band_moved
+  placed_load    | "on a pale between two roses Gules, in chief a mullet Or" | :expected_count
+  arranged_load  | "on a cross between four roses Gules, in pale three mullets Or" | :expected_count
+  arranged_later | "three roses Gules, in pale two mullets in chief Vert" | :expected_count
+}
+
+test "the words that open a clause aren't given to the figure before it" {
+  case = each(Opening.all)
+  expect read("Or, {case.clauses}").ends_with(case.problem.message())
+}
