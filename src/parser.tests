@@ -262,3 +262,35 @@ test "the words that open a clause aren't given to the figure before it" {
   case = each(Opening.all)
   expect read("Or, {case.clauses}").ends_with(case.problem.message())
 }
+
+// A clause, cut where a place or a pattern could follow its first figure.
+const cut_clauses: List<(Text, Text)> = [
+  ("a lion", "Vert"),
+  ("four hearts", "Vert"),
+  ("as many plates", ""),
+  ("four hearts", "in base Vert"),
+  ("a chief", "Vert"),
+  ("a canton", "Vert"),
+  ("a bordure", "Vert"),
+  ("on a canton", "Vert a plate"),
+  ("on a lozenge", "Vert a plate"),
+]
+
+fn accepted(blazon: Str) -> Text? {
+  standard.wording(parse(blazon)) catch _ { none }
+}
+
+test "words between a comma and a figure describe that figure, or else are refused" {
+  earlier = each("a lion", "four roses", "a cross between four roses", "on a cross between 4 roses")
+  place = each("", "in chief", "in dexter chief", "in sinister chief", "in base")
+  pattern = each("", "in pale", "in orle")
+  for (figure, rest) in cut_clauses {
+    // A place means the same on either side of its figure, but a pattern can only follow it.
+    reworded = accepted("Or, {earlier} Gules, {figure} {place} {rest}")
+    meant: Text? = if pattern.is_empty() { reworded } else { none }
+    for opening in ["{place} {pattern}", "{pattern} {place}"] {
+      blazon = "Or, {earlier} Gules, {opening} {figure} {rest}"
+      expect (blazon, accepted(blazon)) == (blazon, meant)
+    }
+  }
+}
