@@ -34,9 +34,13 @@ SPEC.md leaves these open, and heralds disagree on them. Each says what the prog
   where it goes. Each place holds one kind of figure, in one color.
 - Only the main figure can be "between" others. Only a single figure can bear another, and it has to
   be the main one, the one over all, a chief, a canton or a bordure.
-- A place that's directly followed by a figure belongs to that figure, and otherwise to the one
-  before it. A chief, a canton, a bordure or what a band bears never takes it. "Over all" always
-  begins a new clause, so it's refused where a figure's surroundings or load are still to come.
+- A place or a named pattern between a comma and a figure belongs to that figure. It's refused if
+  that figure can't take it, and a pattern always is, since it has to follow its emblems.
+- Any other place that's directly followed by a figure, or set off by two commas, belongs to the next
+  figure too, unless that's a chief, a canton, a bordure or what a band bears. Otherwise it belongs
+  to the one before it.
+- "Over all" always begins a new clause, so it's refused where a figure's surroundings or load are
+  still to come.
 - Only two or more emblems can have an arrangement. It takes four to be in cross or in saltire, and
   three to be in orle.
 - Rows match the named pattern that they draw: 1-1-1 is in pale, 1-2-1 and 1-3-1 are in cross, and

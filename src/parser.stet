@@ -114,6 +114,7 @@ fn Parser.infer(edit self, span: Span, filling: Filling) {
 // Looks `ahead` tokens past the next one.
 fn Parser.peek(self, ahead: Size = 0) -> Meaning { @tokens.get(@at + ahead)?.meaning else :end }
 
+fn Parser.is_after_comma(self) -> Bool { @tokens[@at - 1].meaning is :comma }
 fn Parser.span(self) -> Span { @tokens[@at].span }
 fn Parser.refusal(self, problem: Problem) -> Refusal { Refusal { span: @span(), problem } }
 
@@ -248,15 +249,20 @@ fn Parser.read_surroundings(edit self, is_before_load: Bool) {
   }
 }
 
+// If a piece begins `ahead` tokens on, returns its figure.
+fn Parser.peek_piece(self, ahead: Size) -> Figure? {
+  if @peek(ahead) is not :article | :number(_) | :as_many { return none }
+  @peek(ahead + 1).named_figure()
+}
+
 // Whether a piece begins `ahead` tokens on, and could lie anywhere.
 fn Parser.has_free_piece(self, ahead: Size) -> Bool {
-  figure = @peek(ahead + 1).named_figure() else return false
-  @peek(ahead) is :article | :number(_) | :as_many and edge_place(figure) is none
+  @peek_piece(ahead) is some(figure) and edge_place(figure) is none
 }
 
 // Adds a draft, and returns it. `place` is where the words before it put it, if they did.
 // `is_before_load` is true inside "on a fess between …", where what the fess bears is still to
-// come. That can't have a place of its own, so any place that follows is this piece's.
+// come. That can't have a place of its own, so only a comma keeps a place from being this piece's.
 fn Parser.read_piece(edit self, place: Place?, is_before_load: Bool = false) -> Draft {
   draft = @read_counted_figure()
   @infer(draft.span, :name(draft.group.count, draft.figure))
@@ -321,6 +327,7 @@ fn Parser.read_details(edit self, is_before_load: Bool) {
     match @peek() {
       :color(_) | :reference(_) => @read_paint()
       :place(:over_all) => return  // This always begins a new clause.
+      :place(_) | :formation(_) if @is_clause_opening() => return
       :place(place) if is_before_load or not @is_next_piece_placed() => @move_last_draft(place)
       :formation(formation) => @arrange_last_draft(:formation(formation), 1)
       else => {
@@ -343,10 +350,22 @@ fn Parser.read_paint(edit self) {
   if @apply_color(color) == 0 { fail Refusal { span, problem: :nothing_waiting } }
 }
 
+// Whether the place or formation that's next, or one of each, lies between a comma and a piece, as
+// in "a lion, in base a canton". It's then that piece's, even if it has to be refused there.
+fn Parser.is_clause_opening(self) -> Bool {
+  ahead = match (@peek(), @peek(1)) {
+    (_, :place(:over_all)) => return false
+    (:place(_), :formation(_)) | (:formation(_), :place(_)) => 2
+    else => 1
+  }
+
+  @is_after_comma() and (@peek(ahead) is :upon or @peek_piece(ahead) is not none)
+}
+
 // A place can come before its piece or after it. This says whether the one that's next is for the
 // piece that follows, as in "a fess, in chief two roses" but not "two roses in chief, a canton".
 fn Parser.is_next_piece_placed(self) -> Bool {
-  is_set_off = @tokens[@at - 1].meaning is :comma and @peek(1) is :comma
+  is_set_off = @is_after_comma() and @peek(1) is :comma
   ahead = if is_set_off { 2 } else { 1 }
   @has_free_piece(ahead)
 }

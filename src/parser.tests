@@ -294,3 +294,10 @@ test "words between a comma and a figure describe that figure, or else are refus
     }
   }
 }
+
+test "a place or a pattern after a comma can still end its clause" {
+  next = each(", a chief Vert", "and a chief Vert", "within a bordure Vert", "over all a bend Vert")
+  detail = each("in base", "in pale", "in pale in base", "in base in pale")
+  expect parse("Or, three roses Gules, {detail} {next}")
+    == parse("Or, three roses {detail} Gules {next}")
+}
