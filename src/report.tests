@@ -97,3 +97,15 @@ test "each place is reported by its own name" {
     "- on the figure over all: a martlet Vert vs. nothing",
   ]
 }
+
+test "a row that both shields have isn't a difference" {
+  expect changes(
+    "Or, a fess between three roses Gules",
+    "Or, a fess between two roses in chief Gules and a rose in base Vert",
+  ) == ["- in base, color: Gules (red) vs. Vert (green)"]
+}
+
+test "a figure that both shields have over all isn't a difference" {
+  expect changes("Or, over all a bend Vert", "Or, a lion Gules, over all a bend Vert")
+    == ["- main figure: nothing vs. a lion rampant Gules"]
+}
