@@ -109,3 +109,42 @@ test "a figure that both shields have over all isn't a difference" {
   expect changes("Or, over all a bend Vert", "Or, a lion Gules, over all a bend Vert")
     == ["- main figure: nothing vs. a lion rampant Gules"]
 }
+
+// A blazon takes at most one clause from each list. Some sets of them are simplified, and others
+// aren't.
+const clause_choices: List<List<Text>> = [
+  ["a fess", "a rose", "three hearts"],
+  ["in chief a rose", "in chief two roses", "in chief two roses in pale"],
+  ["in base a rose", "in base two roses", "in base a crown"],
+  ["a bordure"],
+  ["over all a bend", "over all three roses"],
+]
+
+test "adding or recoloring one clause makes just that one difference" {
+  var clauses = List<Text>()
+  for choices in clause_choices {
+    if choices.get(each(0..=choices.size)) is some(clause) { clauses.push(clause) }
+  }
+
+  red = clauses.map(clause => "{clause} Gules")
+  whole = "Or, {red.join(", ")}"
+  for at, clause in clauses {
+    var edited = copy red
+    edited[at] = "{clause} Vert"
+    recolored = "Or, {edited.join(", ")}"
+    expect_one_change(whole, recolored, "color: Gules (red) vs. Vert (green)")
+    expect_one_change(recolored, whole, "color: Vert (green) vs. Gules (red)")
+
+    _ = edited.remove(at)
+    shorter = "Or, {edited.join(", ")}"
+    expect_one_change(whole, shorter, " Gules vs. nothing")
+    expect_one_change(shorter, whole, ": nothing vs. ")
+  }
+}
+
+// The blazons are compared too, so that a failure prints them.
+fn expect_one_change(first: Str, second: Str, words: Str) {
+  lines = changes(first, second)
+  expect (first, second, lines.size) == (first, second, 1)
+  expect lines[0].contains(words)
+}
