@@ -57,4 +57,7 @@ SPEC.md leaves these open, and heralds disagree on them. Each says what the prog
   only if it's unusual.
 - Between a divided field and an undivided one, the division and the colors differ, and the line isn't
   listed. Between one figure and several, the count differs, and the arrangement isn't listed.
+- Differences are listed with a group's two rows in chief and in base, or a lone main figure over all,
+  if that pairs up more figures with the other shield's. Two such groups in the same place are
+  compared whole.
 - In plain English, left and right are the viewer's.

@@ -45,7 +45,8 @@ blazons that are accepted. src/rules.stet defines what the words mean.
 - "Of the field", "of the second", "of the last" and "as many" mean what they point back to.
 - After the last word is read, the field stays as it is, and a usual arrangement never replaces a
   given one. A figure then moves in only two ways: a lone one over all goes to the middle with what
-  it bears, and like rows in chief and in base become the two rows of one group.
+  it bears, and like rows in chief and in base become the two rows of one group. Those moves
+  are always made if there's room and the count fits in a number.
 - No shield can hold rows that don't add up to the number of emblems, or too few emblems for their
   pattern. The check on those refuses nothing else.
 - Two arrangements of the same emblems match exactly when they name the same pattern or draw the same
@@ -54,7 +55,8 @@ blazons that are accepted. src/rules.stet defines what the words mean.
   figure, line, count, color and arrangement in every place. The comparison's code is 0 if so, and 1
   if not.
 - Each difference is found once, under the right place and aspect, and nothing else is. NOTES.md has
-  the two cases in which one difference stands for another too.
+  the two cases in which one difference stands for another too. The comparison may first undo one of
+  the moves above, which never loses, adds or recolors a figure, or makes or breaks a match.
 
 ## What's only tested
 - Looking up the words, abbreviations and numbers, the colors of named roundels, and which band is
@@ -62,8 +64,8 @@ blazons that are accepted. src/rules.stet defines what the words mean.
 - That a valid blazon is accepted, how its field is read, and which place and arrangement its words
   give each figure. Known shields are worded in many ways, and each wording has to give that shield.
   Colors and references, and the refusals about them, are also compared with a plain model.
-- Which arrangement is the usual one, and that placements which give the same picture do get joined,
-  in the right place.
+- Which arrangement is the usual one, and whether joined rows go to the middle or around it.
+- When a comparison undoes a move, and so which figures it pairs up.
 - That the standard wording reads back as the same shield, for known shields and for generated and
   damaged blazons.
 - All that's printed: the wording of each difference, the plain English and the messages. So is the

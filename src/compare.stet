@@ -1,5 +1,7 @@
 // Finds where two shields differ.
+import ./align { align }
 import ./shield { Field, Piece, Place, Shield }
+import ./simplify { is_simplified }
 
 pub type FieldAspect = division | line | colors
 pub type PieceAspect = figure | line | count | color | arrangement
@@ -9,8 +11,21 @@ pub type Difference =
   | presence(Place)  // only one of the shields has a piece there
   | piece(Place, PieceAspect)
 
+// `first` and `second` are the forms of the shields that the differences refer to.
+pub data Comparison { first: Shield, second: Shield, differences: List<Difference> }
+
+pub fn compare(first: Shield, second: Shield) -> Comparison {
+  proved require is_simplified(first.pieces) and is_simplified(second.pieces)
+  claim result.differences.is_empty() == (first == second)
+  claim (result.first, result.second) == align(first, second)
+  claim result.differences == differences(result.first, result.second)
+
+  (a, b) = align(first, second)
+  Comparison { first: a, second: b, differences: differences(a, b) }
+}
+
 // The shields match if this is empty.
-pub fn differences(first: Shield, second: Shield) -> List<Difference> {
+fn differences(first: Shield, second: Shield) -> List<Difference> {
   claim result.is_empty() == (first == second)
 
   // A difference is listed exactly when it's real.

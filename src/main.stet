@@ -2,7 +2,7 @@
 import cli
 import io
 import system
-import ./compare
+import ./compare { compare }
 import ./english
 import ./glossary
 import ./implied
@@ -67,7 +67,7 @@ fn print_comparison(first_blazon: Str, second_blazon: Str) -> u8 {
 
   first = read(first_blazon, "first blazon, ").shield
   second = read(second_blazon, "second blazon, ").shield
-  differences = compare.differences(first, second)
-  Console.print(report.comparison(first, second, differences).join("\n"))
-  if differences.is_empty() { 0 } else { exit_different }
+  found = compare(first, second)
+  Console.print(report.comparison(first, second, found).join("\n"))
+  if found.differences.is_empty() { 0 } else { exit_different }
 }

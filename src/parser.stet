@@ -14,7 +14,7 @@ import ./palette { Palette, Reference }
 import ./problems { Problem, Refusal, Span }
 import ./rules
 import ./shield { Field, Partition, Place, Shield, edge_place, number_shown, place_upon }
-import ./simplify { is_shown, simplify }
+import ./simplify { is_shown, is_simplified, simplify }
 import ./tokens { Meaning, Token, tokenize }
 import ./vocabulary { Color, Count, Figure, Line, repeated_form }
 
@@ -58,11 +58,14 @@ pub fn read_blazon(blazon: Str) -> Reading {
     }
   }
 
+  claim if succeeds { is_simplified(result.shield.pieces) }
+
   complete(read_sketch(tokenize(blazon)))
 }
 
 fn complete(sketch: Sketch) -> Reading {
   claim if succeeds { is_finished(result.shield, sketch) }
+  claim if succeeds { is_simplified(result.shield.pieces) }
 
   var shield = Shield { field: sketch.field, pieces: finish(sketch.drafts) }
   custom.fill_in_arrangements(edit shield)

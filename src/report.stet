@@ -1,11 +1,12 @@
 // Words the result of a comparison.
-import ./compare { Difference, FieldAspect, PieceAspect }
+import ./compare { Comparison, Difference, FieldAspect, PieceAspect }
 import ./english
 import ./shield { Field, Piece, Place, Shield }
 import ./standard
 import ./vocabulary { Color, Line, number_word }
 
-pub fn comparison(first: Shield, second: Shield, differences: [Difference]) -> List<Text> {
+pub fn comparison(first: Shield, second: Shield, found: Comparison) -> List<Text> {
+  differences = found.differences
   if differences.is_empty() { return ["Same shield: {standard.wording(first)}"] }
 
   heading: List<Text> = [
@@ -15,7 +16,7 @@ pub fn comparison(first: Shield, second: Shield, differences: [Difference]) -> L
   ]
 
   heading + differences.map(difference => {
-    "- {subject(difference)}: {value(first, difference)} vs. {value(second, difference)}"
+    "- {subject(difference)}: {value(found.first, difference)} vs. {value(found.second, difference)}"
   })
 }
 

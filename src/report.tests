@@ -1,11 +1,11 @@
-import ./compare
+import ./compare { compare }
 import ./parser { parse }
 
 // Returns the report's lines about differences.
 fn changes(first: Str, second: Str) -> List<Text> {
   a = parse(first)
   b = parse(second)
-  comparison(a, b, compare.differences(a, b)).filter(line => line.starts_with("- "))
+  comparison(a, b, compare(a, b)).filter(line => line.starts_with("- "))
 }
 
 test "wording and the order of clauses make no difference" {
@@ -147,4 +147,29 @@ fn expect_one_change(first: Str, second: Str, words: Str) {
   lines = changes(first, second)
   expect (first, second, lines.size) == (first, second, 1)
   expect lines[0].contains(words)
+}
+
+test "a group is compared row by row only with rows of the same emblem" {
+  expect changes("Or, three roses Gules", "Or, in chief three roses Vert") == [
+    "- in chief, count: two vs. three",
+    "- in chief, color: Gules (red) vs. Vert (green)",
+    "- in base: a rose Gules vs. nothing",
+  ]
+  expect changes("Or, three roses Gules", "Or, in chief two hearts Gules")
+    == ["- main figure: three roses Gules vs. nothing", "- in chief: nothing vs. two hearts Gules"]
+  expect changes("Or, three roses Gules", "Or, four roses Gules") == [
+    "- main figure, count: three vs. four",
+    "- main figure, arrangement: two and one vs. two and two",
+  ]
+}
+
+test "what a figure over all bears is compared along with it" {
+  expect changes(
+    "Or, over all on a bend Vert a plate",
+    "Or, a chief, over all on a bend Vert a hurt",
+  )
+    == [
+      "- chief: nothing vs. a chief Vert",
+      "- on the figure over all, color: Argent (silver) vs. Azure (blue)",
+    ]
 }

@@ -32,8 +32,30 @@ spec fn is_row_of(joined: Piece?, row: Int, given: Piece) -> Bool {
     and rows.get(row) == given.group.count
 }
 
+// Whether there's no lone piece over all, and no like rows in chief and in base that have room to
+// be one group.
+pub spec fn is_simplified(pieces: Map<Place, Piece>) -> Bool {
+  is_lone_top = pieces.has(:over_all)
+    and every place, _ in pieces { place is :over_all | :on_over_all }
+  has_room = not (pieces.has(:middle) and pieces.has(:around))
+  has_like_rows = pieces.get(:in_chief) is some(upper)
+    and pieces.get(:in_base) is some(lower)
+    and upper.figure == lower.figure
+    and upper.color == lower.color
+    and is_one_row(upper)
+    and is_one_row(lower)
+    and upper.group.count <= Int.max_value() - lower.group.count
+  not is_lone_top and not (has_room and has_like_rows)
+}
+
+spec fn is_one_row(piece: Piece) -> Bool {
+  piece.figure is :emblem(_)
+    and (piece.group.count == 1 or piece.group.arrangement is some(:formation(:in_fess)))
+}
+
 // The usual arrangements have to be filled in first.
 pub fn simplify(edit shield: Shield) {
+  claim is_simplified(shield.pieces)
   claim shield.field == (old shield).field
   claim every place, given in (old shield).pieces { is_shown(shield.pieces, place, given) }
 

@@ -1,0 +1,151 @@
+// Simplifying can move a piece in just one of two shields, and it would then seem to differ. This
+// undoes such a move, so that each piece is compared with its counterpart.
+import ./group { Group }
+import ./shield { Piece, Place, Shield, number_shown }
+import ./simplify { is_shown, is_simplified }
+import ./vocabulary { Color, Count, Figure }
+
+// Whether `form` has the field and the figures of `shield`, in places that make the same picture.
+spec fn is_form_of(form: Shield, shield: Shield) -> Bool {
+  opaque
+  form.field == shield.field
+    and every place, piece in form.pieces { is_shown(shield.pieces, place, piece) }
+    and every figure: Figure, color: Color {
+      number_shown(form.pieces, figure, color) == number_shown(shield.pieces, figure, color)
+    }
+}
+
+// Returns the shields in the forms that are most alike. They stay as they are if that's as good.
+pub fn align(first: Shield, second: Shield) -> (Shield, Shield) {
+  proved require is_simplified(first.pieces) and is_simplified(second.pieces)
+  claim is_form_of(result.0, first) and is_form_of(result.1, second)
+
+  // It never makes or breaks a match.
+  claim (result.0 == result.1) == (first == second)
+
+  var best = (first, second)
+  if first == second { return best }
+
+  firsts = forms(first, second)
+  seconds = forms(second, first)
+  proof forms_stay_apart(first, second)
+  for a in firsts {
+    invariant is_form_of(best.0, first) and is_form_of(best.1, second) and best.0 != best.1
+
+    for b in seconds {
+      invariant is_form_of(best.0, first) and is_form_of(best.1, second) and best.0 != best.1
+
+      if likeness(a, b) > likeness(best.0, best.1) { best = (a, b) }
+    }
+  }
+
+  best
+}
+
+// Counts the figures that lie in the same place on both shields: first those whose pieces are
+// equal, and then those that are at least the same band or emblem.
+fn likeness(first: Shield, second: Shield) -> (i128, i128) {
+  var equal: i128 = 0, alike: i128 = 0
+  for place, a in first.pieces {
+    b = second.pieces.get(place) else continue
+    if a == b { equal += a.group.count }
+    if a.figure == b.figure { alike += min(a.group.count, b.group.count) }
+  }
+
+  (equal, alike)
+}
+
+// The forms in which `shield` could be compared with `other`.
+fn forms(shield: Shield, other: Shield) -> List<Shield> {
+  claim every form in result { is_form_of(form, shield) }
+  claim every form in result {
+    identical(form, shield)
+      or identical(some(form), raised(shield))
+      or (identical(some(form), split(shield)) and not has_counterpart(shield, other))
+  }
+
+  var all: List<Shield> = [shield]
+  if raised(shield) is some(form) { all.push(form) }
+  if not has_counterpart(shield, other) and split(shield) is some(form) { all.push(form) }
+  all
+}
+
+// Two groups in the same place are compared whole, so three roses differ from four in count.
+fn has_counterpart(shield: Shield, other: Shield) -> Bool {
+  split(other) is not none and place_of_rows(other) == place_of_rows(shield)
+}
+
+proof fn forms_stay_apart(first: Shield, second: Shield) {
+  require is_simplified(first.pieces) and is_simplified(second.pieces) and first != second
+  claim every a in forms(first, second) {
+    every b in forms(second, first) { a != b }
+  }
+
+  prove raised(first) != second and split(first) != second
+  prove raised(second) != first and split(second) != first
+  prove if raised(first) is some(a) and raised(second) is some(b) { a != b }
+  prove if raised(first) is some(a) and split(second) is some(b) { a != b }
+  prove if split(first) is some(a) and raised(second) is some(b) { a != b }
+  prove if split(first) is some(a)
+      and split(second) is some(b)
+      and place_of_rows(first) != place_of_rows(second) {
+    a != b
+  }
+}
+
+// Puts a lone main figure over all, with what it bears.
+fn raised(shield: Shield) -> Shield? {
+  claim if result is some(form) { is_form_of(form, shield) and not is_simplified(form.pieces) }
+  claim if result is some(form) {
+    form.field == shield.field
+      and form.pieces.get(:over_all) == shield.pieces.get(:middle)
+      and form.pieces.get(:on_over_all) == shield.pieces.get(:on_middle)
+      and not form.pieces.has(:in_chief)
+      and every place, _ in shield.pieces { place is :middle | :on_middle }
+  }
+
+  if shield.pieces.keys().any(place => place is not :middle | :on_middle) { return none }
+
+  var pieces = shield.pieces
+  main_piece = try pieces.swap_remove(:middle)
+  pieces[:over_all] = main_piece
+  if pieces.swap_remove(:on_middle) is some(borne) { pieces[:on_over_all] = borne }
+  Shield { field: shield.field, pieces }
+}
+
+// Splits a group in two rows into one row in chief and one in base.
+fn split(shield: Shield) -> Shield? {
+  claim if result is some(form) { is_form_of(form, shield) and not is_simplified(form.pieces) }
+  claim if result is some(form) {
+    form.pieces.has(:in_chief) and form.pieces.has(:middle) == (place_of_rows(shield) is :around)
+  }
+
+  if shield.pieces.has(:in_chief) or shield.pieces.has(:in_base) { return none }
+
+  var pieces = shield.pieces
+  whole = try pieces.swap_remove(place_of_rows(shield))
+  if whole.figure is :band(_) { return none }
+
+  (top, bottom) = try two_rows(whole.group)
+  pieces[:in_chief] = Piece { ..whole, group: row_of(top) }
+  pieces[:in_base] = Piece { ..whole, group: row_of(bottom) }
+  Shield { field: shield.field, pieces }
+}
+
+// Where rows in chief and in base would be, if they had been joined.
+fn place_of_rows(shield: Shield) -> Place {
+  if shield.pieces.has(:middle) and shield.pieces.has(:around) { :around } else { :middle }
+}
+
+fn two_rows(group: Group) -> (Count, Count)? {
+  match group.arrangement {
+    some(:rows([top, bottom])) => (top, bottom)
+    some(:formation(:in_pale)) if group.count == 2 => (1, 1)
+    else => none
+  }
+}
+
+fn row_of(count: Count) -> Group {
+  if count == 1 { return Group.unarranged(1) }
+  Group.arranged(count, :formation(:in_fess)) catch _ { panic("two or more can lie in fess") }
+}
