@@ -33,8 +33,6 @@ pub fn align(first: Shield, second: Shield) -> (Shield, Shield) {
     invariant is_form_of(best.0, first) and is_form_of(best.1, second) and best.0 != best.1
 
     for b in seconds {
-      invariant is_form_of(best.0, first) and is_form_of(best.1, second) and best.0 != best.1
-
       if likeness(a, b) > likeness(best.0, best.1) { best = (a, b) }
     }
   }
