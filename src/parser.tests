@@ -301,3 +301,8 @@ test "a place or a pattern after a comma can still end its clause" {
   expect parse("Or, three roses Gules, {detail} {next}")
     == parse("Or, three roses {detail} Gules {next}")
 }
+
+test "a refusal shows the whole of an unknown phrase" {
+  expect read("Per pall Or and Gules").starts_with(`column 1, at "Per pall": `)
+  expect read("Or, a rose in sinister base Vert").starts_with(`column 12, at "in sinister base": `)
+}
