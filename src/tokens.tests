@@ -65,3 +65,18 @@ test "every word is in exactly one token" (picks: List<u16>) {
   expect typed.join(" ") == blazon
   for at, phrase in typed { expect tokens[at].meaning == phrases[phrase] }
 }
+
+test "a phrase that goes wrong is refused up to the word that's at fault" {
+  for phrase in phrases.keys() {
+    words = phrase.split(' ').list()
+    for size in 1..words.size {
+      start = "{words[..size].join(" ")} wyvern"
+      _ = tokenize("{start} Or") catch refusal {
+        expect (start, refusal.span.end) == (start, start.size)
+        continue
+      }
+
+      panic("{start} should have been refused")
+    }
+  }
+}
