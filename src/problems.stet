@@ -8,6 +8,7 @@ pub data Refusal { span: Span, problem: Problem }
 
 pub type Problem =
   | unknown_word
+  | unknown_phrase
   | expected_field
   | expected_color
   | expected_and
@@ -38,6 +39,7 @@ pub type Problem =
 pub fn Problem.message(self) -> Text {
   match self {
     :unknown_word => "this word isn't in the vocabulary, which `blazon words` lists"
+    :unknown_phrase => "this isn't one of the phrases that `blazon words` lists"
     :expected_field => "a blazon begins with a color or a division, such as Azure or Per pale"
     :expected_color => "expected a color"
     :expected_and => "expected \"and\", and then the field's second color"

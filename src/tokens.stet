@@ -42,6 +42,9 @@ data Word { text: Text, span: Span }
 const phrases: Map<Text, Meaning> = Map.of_pairs(list_phrases())
 const longest_phrase: Int = phrases.keys().map(phrase => phrase.count(" ") + 1).max() else 0
 
+const known_words: Set<Text> =
+  Set.of(phrases.keys().flat_map(phrase => phrase.split(' ').map(word => "{word}")))
+
 fn list_phrases() -> List<(Text, Meaning)> {
   var all = List<(Text, Meaning)>()
   for color in Color.all {
@@ -136,11 +139,27 @@ fn word_at(blazon: Str, start: Size, end: Size) -> Word {
 // Returns the meaning of the longest phrase that `words` begins with, and its number of words.
 fn first_phrase(words: [Word]) -> (Meaning, Size) {
   for size in reverse 1..=min(longest_phrase, words.size) {
-    phrase = words[..size].map(word => word.text).join(" ")
-    if phrases.get(phrase) is some(meaning) { return (meaning, size) }
+    if phrases.get(joined(words[..size])) is some(meaning) { return (meaning, size) }
+  }
+
+  if known_words.has(words[0].text) {
+    fail Refusal { span: broken_phrase(words), problem: :unknown_phrase }
   }
 
   (:number(read_digits(words[0])), 1)
+}
+
+fn joined(words: [Word]) -> Text { words.map(word => word.text).join(" ") }
+
+// Covers the words that could begin a phrase, and the first one that doesn't fit it.
+fn broken_phrase(words: [Word]) -> Span {
+  var size = 1
+  while size < words.size
+      and phrases.any((phrase, _) => phrase.starts_with("{joined(words[..size])} ")) {
+    size += 1
+  }
+
+  Span { start: words[0].span.start, end: words[size - 1].span.end }
 }
 
 fn read_digits(word: Word) -> Count {

@@ -80,3 +80,8 @@ test "a phrase that goes wrong is refused up to the word that's at fault" {
     }
   }
 }
+
+test "a word that's only known inside a phrase isn't called unknown" {
+  word = each("guardant", "per")
+  expect tokenize(word) fails Refusal { problem: :unknown_phrase, .. }
+}
