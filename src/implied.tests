@@ -18,3 +18,8 @@ test "each inference is listed where its words are" {
     "- as many hurts: in fess, the usual arrangement here",
   ]
 }
+
+test "any kind of space between words is shown as a plain one" {
+  space = each("\n", "\u{b}", "\u{85}", "\u{a0}", "\u{2028}")
+  expect filled_in("Or, a{space}fess of the{space}field") == ["- of the field: Or"]
+}
