@@ -1,4 +1,5 @@
 // What a blazon left unsaid, or said in a short way, and how that was filled in.
+import unicode
 import ./group { Arrangement }
 import ./problems { Span }
 import ./standard
@@ -17,7 +18,7 @@ pub data Inference { span: Span, filling: Filling }
 // Returns a line for each inference, in the order of the blazon's words.
 pub fn lines(blazon: Str, inferences: [Inference]) -> List<Text> {
   inferences.sorted_by(inference => inference.span.start).filter_map(inference => {
-    typed = blazon[inference.span.start..inference.span.end].words().list().join(" ")
+    typed = unicode.words(blazon[inference.span.start..inference.span.end]).join(" ")
     meaning = describe(inference.filling)
     if typed.equals_no_case_ascii(meaning) { none } else { "- {typed}: {meaning}" }
   })
