@@ -32,6 +32,18 @@ expect_text err '\x1b[2J'
 expect_exit 2 standard "$(printf 'Or \377')"
 iconv -f UTF-8 -t UTF-8 err > checked
 
+# Runs the program with its output on a full disk.
+expect_lost_output() {
+  code=0
+  "$PROGRAM" "$@" > /dev/full 2> err || code=$?
+  [ "$code" = 101 ] || { echo "$*: exited with $code on a full disk, not 101"; exit 1; }
+  expect_text err output
+}
+
+if [ -c /dev/full ]; then
+  expect_lost_output compare Or Vert
+fi
+
 # These are about as long as Linux lets one argument be.
 rows="Or, 120000 roses Vert $(repeat 60000 '2 ')"
 expect_exit 0 explain "$rows"
