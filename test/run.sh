@@ -41,6 +41,10 @@ expect_lost_output() {
 }
 
 if [ -c /dev/full ]; then
+  expect_lost_output explain Or
+  expect_lost_output standard Or
+  expect_lost_output words
+  expect_lost_output compare Or Or
   expect_lost_output compare Or Vert
 fi
 
