@@ -28,8 +28,8 @@ Build it with `stet release -o out/blazon`, and put each blazon in quotes:
     $ out/blazon standard "Or, five roses Vert, three and one"
     blazon: column 22, at "three and one": these rows add up to 4, but there are 5 emblems
 
-It exits with 1 if the shields differ, with 2 if a blazon or the command line is refused, and
-otherwise with 0.
+It exits with 1 if the shields differ, with 2 if a blazon or the command line is refused, with 101 if
+its output can't be written, and otherwise with 0.
 
 `out/blazon words` lists the vocabulary. A blazon with any other word is refused, so quartered coats,
 patterned fields, "proper", "counterchanged" and details such as "armed and langued" can't be read.

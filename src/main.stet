@@ -23,12 +23,20 @@ type Refused { message: Text }
 
 const exit_different: u8 = 1
 const exit_refused: u8 = 2
+const exit_lost_output: u8 = 101
 
 fn main() -> u8 {
   command = cli.read<Command>("blazon") catch e { return cli.report(e) }
-  run(command) catch refused {
-    io.report(exit_refused, "blazon: {system.unquoted_line(refused.message)}")
+  code = run(command) catch refused {
+    return io.report(exit_refused, "blazon: {system.unquoted_line(refused.message)}")
   }
+
+  // The runtime only checks this if the code is 0.
+  if Stdout.flush() is :failed(_) {
+    return io.report(exit_lost_output, "blazon: the output couldn't be written")
+  }
+
+  code
 }
 
 fn run(command: Command) -> u8 {
