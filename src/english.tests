@@ -32,3 +32,26 @@ test "no two figures sound alike" {
   names = Band.all.map(band => band_name(band)) + Emblem.all.map(emblem => emblem_name(emblem))
   expect Set.of(names).size == names.size
 }
+
+test "dexter is the viewer's left, and sinister the right" {
+  (side, bend, seen) = each(("dexter", "bend", "left"), ("sinister", "bend sinister", "right"))
+  for corner in ["chief", "canton"] {
+    expect english("Or, in {side} {corner} a rose Vert").ends_with("top {seen} is a green rose.")
+  }
+
+  expect english("Or, two roses in {bend} Vert").ends_with("line from the top {seen}.")
+  expect english("Per {bend} Or and Vert").ends_with("top {seen}, gold above and green below.")
+}
+
+test "a divided field's first color is at the top" {
+  (division, words) = each(
+    ("Per fess", "across the middle, gold above and green below"),
+    ("Per chevron", "in an upside-down V, gold above and green below"),
+    ("Per saltire", "in an X, gold at the top and bottom and green at the sides"),
+    (
+      "Quarterly",
+      "into quarters, gold at the top left and bottom right and green in the other two",
+    ),
+  )
+  expect english("{division} Or and Vert") == "A shield divided {words}."
+}
