@@ -13,6 +13,16 @@ SPEC.md leaves these open, and heralds disagree on them. Each says what the prog
   don't match "one and two", though an artist might draw them alike.
 - **Can a figure lie "between" others that are all on one side?** It's accepted if they name their
   place, so "a fess between a rose in chief" is a fess with a rose in chief.
+- **Whose is a place that no comma assigns?** Before a chief, a canton, a bordure or what a band
+  bears, it goes to the earlier figure. So "a lion Gules in dexter chief a canton Azure" moves the
+  lion, as it does with a comma on each side of the place. It could be refused instead.
+- **What lies "within a bordure"?** Always the whole shield. In "on a canton a lion within a
+  bordure", a herald may mean just the canton. That could be refused unless it says "all within".
+- **Does "in base" put the other surroundings in chief?** It doesn't, so "a fess between two roses
+  and a heart in base" has one rose above the fess and one below. Both could go above.
+- **Does a divided field change the usual arrangement?** It doesn't, so "Per fess, two roses" has them
+  side by side. There could be one in each half.
+- **Do like emblems in the two top corners match two "in chief"?** They don't, though they could.
 
 ## Rules that must always hold
 1. A color goes to every band and emblem before it that is still waiting for one, and never
