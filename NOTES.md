@@ -2,17 +2,6 @@
 
 ## Open questions
 SPEC.md leaves these open, and heralds disagree on them. Each says what the program does for now.
-- **Does a named roundel name a color?** For references it does: in "Gules, a plate, a chief of the
-  second", the chief is Argent. But it doesn't color the figures that are waiting.
-- **Which arrangements go without saying?** Those in src/custom.stet. The least certain is that two
-  emblems lie side by side, apart from walking lions, which lie one above the other. Where there's
-  no custom, as for five emblems, none is assumed, and the blazon only matches one that's silent too.
-- **Does it matter how a chief, a canton, a bordure and a figure over all overlap?** It isn't
-  compared, so their clauses can come in any order.
-- **Do other named patterns match rows?** Only those listed below do. So three emblems "in chevron"
-  don't match "one and two", though an artist might draw them alike.
-- **Can a figure lie "between" others that are all on one side?** It's accepted if they name their
-  place, so "a fess between a rose in chief" is a fess with a rose in chief.
 - **Whose is a place that no comma assigns?** Before a chief, a canton, a bordure or what a band
   bears, it goes to the earlier figure. So "a lion Gules in dexter chief a canton Azure" moves the
   lion, as it does with a comma on each side of the place. It could be refused instead.
@@ -20,9 +9,6 @@ SPEC.md leaves these open, and heralds disagree on them. Each says what the prog
   bordure", a herald may mean just the canton. That could be refused unless it says "all within".
 - **Does "in base" put the other surroundings in chief?** It doesn't, so "a fess between two roses
   and a heart in base" has one rose above the fess and one below. Both could go above.
-- **Does a divided field change the usual arrangement?** It doesn't, so "Per fess, two roses" has them
-  side by side. There could be one in each half.
-- **Do like emblems in the two top corners match two "in chief"?** They don't, though they could.
 
 ## Rules that must always hold
 1. A color goes to every band and emblem before it that is still waiting for one, and never
@@ -37,6 +23,8 @@ SPEC.md leaves these open, and heralds disagree on them. Each says what the prog
 ## Other rules
 - "Of the second" is the second different color named. "Of the last" is the latest color, even if
   that was itself a reference. "Of the field" is refused if the field is divided.
+- A named roundel names a color for references, so in "Gules, a plate, a chief of the second" the
+  chief is Argent. It doesn't color the figures that are waiting.
 - "As many" is the latest count of figures above one. The numbers of rows don't count.
 - A color that nothing is waiting for is refused, as in "three bezants Or".
 - A divided field needs two different colors. Colors aren't judged otherwise, so gold on gold passes.
@@ -44,6 +32,8 @@ SPEC.md leaves these open, and heralds disagree on them. Each says what the prog
   where it goes. Each place holds one kind of figure, in one color.
 - Only the main figure can be "between" others. Only a single figure can bear another, and it has to
   be the main one, the one over all, a chief, a canton or a bordure.
+- A figure can lie "between" others that are all on one side, if they name their place. So "a fess
+  between a rose in chief" is a fess with a rose in chief.
 - A place or a named pattern between a comma and a figure belongs to that figure. It's refused if
   that figure can't take it, and a pattern always is, since it has to follow its emblems.
 - Any other place that's directly followed by a figure, or set off by two commas, belongs to the next
@@ -53,9 +43,16 @@ SPEC.md leaves these open, and heralds disagree on them. Each says what the prog
   still to come.
 - Only two or more emblems can have an arrangement. It takes four to be in cross or in saltire, and
   three to be in orle.
+- The usual arrangements are those in src/custom.stet, on a divided field too. Two emblems lie side
+  by side, apart from walking lions, which lie one above the other. Where there's no custom, as for
+  five emblems, none is assumed, and the blazon only matches one that's silent too.
 - Rows match the named pattern that they draw: 1-1-1 is in pale, 1-2-1 and 1-3-1 are in cross, and
-  2-2 and 2-1-2 are in saltire.
+  2-2 and 2-1-2 are in saltire. No other pattern matches rows, so three emblems "in chevron" don't
+  match "one and two".
 - One row in chief and one row in base, of the same emblem and color, match one group in two rows.
+- Like emblems in the two top corners don't match two "in chief".
+- How a chief, a canton, a bordure and a figure over all overlap isn't compared, so their clauses can
+  come in any order.
 - A figure "over all" with only the field under it is the main figure.
 - Several bands are narrow ones, so three chevrons match three chevronels. One chevron doesn't match
   one chevronel.

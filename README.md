@@ -33,7 +33,9 @@ its output can't be written, and otherwise with 0.
 
 `out/blazon words` lists the vocabulary. A blazon with any other word is refused, so quartered coats,
 patterned fields, "proper", "counterchanged" and details such as "armed and langued" can't be read.
-NOTES.md has the conventions that it follows.
+NOTES.md has the conventions that it follows. Take care with these:
+- Overlaps aren't compared. Two shields can match although a chief, a canton, a bordure or a figure
+  over all lies on top in one and underneath in the other.
 
 ## What's proved
 The proofs begin once each word or phrase has been looked up in the vocabulary, and they cover the
