@@ -23,3 +23,10 @@ test "any kind of space between words is shown as a plain one" {
   space = each("\n", "\u{b}", "\u{85}", "\u{a0}", "\u{2028}")
   expect filled_in("Or, a{space}fess of the{space}field") == ["- of the field: Or"]
 }
+
+test "an implied place is listed" {
+  expect filled_in("Or, a fess Vert between two roses Gules and a heart in base Sable") == [
+    "- two roses: in chief, since the next figure is in base",
+    "- two roses: in fess, the usual arrangement here",
+  ]
+}

@@ -61,3 +61,19 @@ test "words lists the vocabulary" with scenarios {
     expect lines.has("az azure")
   })
 }
+
+test "emblems before a figure in base lie in chief" with scenarios {
+  with_tool(() => {
+    expect run_command(
+      "compare 'Or, a fess between two roses and a rose in base Gules' "
+        + "'Or, a fess between three roses Gules'"
+    ) == CommandResult { stdout: "Same shield: Or, a fess between three roses Gules\n" }
+
+    expect run_command(
+      "standard 'Az. on a chev. betw. two mullets or, and a crescent in base ar. as many roses gu.'"
+    )
+      == CommandResult {
+        stdout: "Azure, on a chevron Or two roses Gules, in chief two mullets Or, in base a crescent Argent\n",
+      }
+  })
+}
