@@ -114,6 +114,8 @@ table Misplaced    | clauses: Str                                         | prob
   bears_nothing    | "on a bend Vert"                                     | :expected_count
   chief_in_base    | "in base a chief Vert"                               | :edge_band_moved
   crowded          | "in chief a rose and in chief a heart Vert"          | :place_taken
+  crowded_above    | "a fess Vert between two plates and a hurt in base, in chief a hurt" | :place_taken
+  nothing_in_base  | "a fess between a rose and a heart Vert"             | :between_one
 }
 
 test "a placement that would be a guess is refused" {
@@ -305,4 +307,57 @@ test "a place or a pattern after a comma can still end its clause" {
 test "a refusal shows the whole of an unknown phrase" {
   expect read("Per pall Or and Gules").starts_with(`column 1, at "Per pall": `)
   expect read("Or, a rose in sinister base Vert").starts_with(`column 12, at "in sinister base": `)
+}
+
+const bands_across: List<Text> = [
+  "a fess",
+  "a bar",
+  "two bars",
+  "a bend",
+  "a bendlet",
+  "three bends",
+  "a bend sinister",
+  "a bendlet sinister",
+  "two bendlets sinister",
+  "a chevron wavy",
+  "a chevronel",
+  "two chevrons",
+]
+
+test "one or two emblems between a band and a figure in base read as though they said in chief" {
+  band = each(bands_across)
+  emblems = each("a rose", "two roses", "2 leopards Vert", "two plates")
+  for base in [
+    "and a rose in base Gules",
+    ", and three hearts Gules two and one, in base",
+    "& in base a bar wavy Gules",
+    "; and in base, a heart and a crown in canton Gules",
+  ] {
+    expect parse("Or, {band} between {emblems} {base}, a chief Vert")
+      == parse("Or, {band} between {emblems} in chief {base}, a chief Vert")
+    if band.starts_with("a ") {
+      expect parse("Or, on {band} between {emblems} {base}, a hurt")
+        == parse("Or, on {band} between {emblems} in chief {base}, a hurt")
+    }
+  }
+}
+
+test "a figure in base moves no other surroundings" {
+  clauses = each(
+    "a fess between three roses and a heart in base",
+    "a fess between two roses in pale and a heart in base",
+    "a fess between two roses 1 and 1 and a heart in base",
+    "a fess between two bars and a heart in base",
+    "a pale between two roses and a heart in base",
+    "two pallets between two roses and a heart in base",
+    "a cross between two roses and a heart in base",
+    "a saltire between two roses and a heart in base",
+    "a lion between two roses and a heart in base",
+    "a fess between two roses, a heart in base",
+    "a fess between two roses in base a heart",
+    "a fess between two roses and a heart in chief",
+    "a fess between two roses and a crown in canton and a heart in base",
+    "a fess between two roses and a chief in base a heart",
+  )
+  expect parse("Or, {clauses} Gules").pieces.has(:around)
 }
