@@ -7,8 +7,6 @@ SPEC.md leaves these open, and heralds disagree on them. Each says what the prog
   lion, as it does with a comma on each side of the place. It could be refused instead.
 - **What lies "within a bordure"?** Always the whole shield. In "on a canton a lion within a
   bordure", a herald may mean just the canton. That could be refused unless it says "all within".
-- **Does "in base" put the other surroundings in chief?** It doesn't, so "a fess between two roses
-  and a heart in base" has one rose above the fess and one below. Both could go above.
 
 ## Rules that must always hold
 1. A color goes to every band and emblem before it that is still waiting for one, and never
@@ -19,6 +17,7 @@ SPEC.md leaves these open, and heralds disagree on them. Each says what the prog
 5. A comparison lists every difference, and nothing that isn't one.
 6. The standard wording describes the same shield as the blazon that I typed.
 7. No word is skipped. A blazon that can't be understood is refused, and I'm told where and why.
+8. A blazon matches itself with an implied place or emblem spelled out.
 
 ## Other rules
 - "Of the second" is the second different color named. "Of the last" is the latest color, even if
@@ -34,6 +33,9 @@ SPEC.md leaves these open, and heralds disagree on them. Each says what the prog
   be the main one, the one over all, a chief, a canton or a bordure.
 - A figure can lie "between" others that are all on one side, if they name their place. So "a fess
   between a rose in chief" is a fess with a rose in chief.
+- In "a fess between two roses and a heart in base", the roses read as though they said "in chief",
+  and `explain` lists that. This takes a fess, bend, bend sinister or chevron, of any width and
+  number, then one or two emblems with no place or arrangement, then "and" and a figure in base.
 - A place or a named pattern between a comma and a figure belongs to that figure. It's refused if
   that figure can't take it, and a pattern always is, since it has to follow its emblems.
 - Any other place that's directly followed by a figure, or set off by two commas, belongs to the next

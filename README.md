@@ -36,6 +36,9 @@ patterned fields, "proper", "counterchanged" and details such as "armed and lang
 NOTES.md has the conventions that it follows. Take care with these:
 - Overlaps aren't compared. Two shields can match although a chief, a canton, a bordure or a figure
   over all lies on top in one and underneath in the other.
+- "A fess between two roses and a heart in base" has both roses in chief. But three or more emblems
+  before "and a heart in base" keep their usual arrangement, so one of three roses lies below the
+  fess. Write "three roses in chief" if they're all above it.
 
 ## What's proved
 The proofs begin once each word or phrase has been looked up in the vocabulary, and they cover the

@@ -55,6 +55,14 @@ table along(band: Band) -> Formation? {
   :canton                             => none
 }
 
+// Whether the band crosses the shield, with the chief on one side and the base on the other.
+pub table parts_chief_from_base(band: Band) -> Bool {
+  :fess or :bar or :chevron or :chevronel                  => true
+  :bend or :bendlet or :bend_sinister or :bendlet_sinister => true
+  :pale or :pallet or :cross or :saltire                   => false
+  :chief or :canton or :bordure                            => false
+}
+
 // "In pale" stands for one above the band and one below it, even if the band is diagonal.
 table around_band(band: Band, count: Int) -> Arrangement? {
   :fess or :bar                           | 2 => :formation(:in_pale)

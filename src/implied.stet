@@ -10,6 +10,7 @@ pub type Filling =
   | own_color(Color)  // of a named roundel
   | later_color(Color)
   | reference(Color)
+  | in_chief
   | arrangement(Arrangement?)  // none if there's no usual one
 
 // `span` is the words that were filled in.
@@ -30,6 +31,7 @@ fn describe(filling: Filling) -> Text {
     :own_color(color) => "always {color.term}"
     :later_color(color) => "{color.term}, the next color given"
     :reference(color) => color.term
+    :in_chief => "in chief, since the next figure is in base"
     :arrangement(some(usual)) => "{standard.arrangement_wording(usual)}, the usual arrangement here"
     :arrangement(none) => "no arrangement is given, and none is assumed"
   }

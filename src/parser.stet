@@ -210,7 +210,7 @@ fn Parser.read_clause(edit self) {
   if host.place is :middle and not is_first { fail Refusal { span: host.span, problem: :unplaced } }
 
   is_surrounded = host.place is :middle and @accept(:between)
-  if is_surrounded { @read_surroundings(is_bearing) }
+  if is_surrounded { @read_surroundings(host, is_bearing) }
   if is_bearing or (not is_surrounded and @accept(:charged_with)) { @read_borne_piece(host) }
   if @peek() is :between { fail @refusal(:stray_between) }
   if @peek() is :charged_with { fail @refusal(:stray_charged_with) }
@@ -231,25 +231,52 @@ fn Parser.read_borne_piece(edit self, host: Draft) {
   }
 }
 
-// Reads one piece that lies all around, or a list of pieces that each name their place.
-fn Parser.read_surroundings(edit self, is_before_load: Bool) {
+// Reads one piece that lies all around, or a list of pieces that each have their place.
+fn Parser.read_surroundings(edit self, host: Draft, is_before_load: Bool) {
   if @peek() == :place(:over_all) { fail @refusal(:expected_count) }
 
   place = @read_place()
   first = @read_piece(place else :around, is_before_load)
-  if first.place is :around {
+  if can_imply_chief(host, first) and @is_next_surrounding_in_base(is_before_load) {
+    @last_draft().place = :in_chief
+    @infer(first.span, :in_chief)
+  } else if first.place is :around {
     if first.group.count == 1 { fail Refusal { span: first.span, problem: :between_one } }
     return
   }
 
-  while @peek() is :conjunction and (@peek(1) is :place(_) or @has_free_piece(1)) {
-    if @peek(1) == :place(:over_all) { return }  // This begins a new clause.
-
-    @at += 1
-    next_place = @read_place()
-    next = @read_piece(next_place, is_before_load)
+  while @read_next_surrounding(is_before_load) is some(next) {
     if next.place is :middle { fail Refusal { span: next.span, problem: :unplaced } }
   }
+}
+
+// Reads "and" and a piece, or returns none if the list of surroundings has ended.
+fn Parser.read_next_surrounding(edit self, is_before_load: Bool) -> Draft? {
+  if @peek() is not :conjunction or not (@peek(1) is :place(_) or @has_free_piece(1)) {
+    return none
+  }
+
+  if @peek(1) == :place(:over_all) { return none }  // This begins a new clause.
+
+  @at += 1
+  place = @read_place()
+  @read_piece(place, is_before_load)
+}
+
+// Whether `first` lies in chief in "`host` between `first` and a heart in base".
+fn can_imply_chief(host: Draft, first: Draft) -> Bool {
+  host.figure is :band(band)
+    and custom.parts_chief_from_base(band)
+    and first.figure is :emblem(_)
+    and first.group.count <= 2
+    and first.group.arrangement is none
+    and first.place is :around
+}
+
+// A piece's place may be the last of its words, so this reads ahead in a copy of the parser.
+fn Parser.is_next_surrounding_in_base(self, is_before_load: Bool) -> Bool {
+  var scout = copy self
+  scout.read_next_surrounding(is_before_load)?.place is some(:in_base)
 }
 
 // If a piece begins `ahead` tokens on, returns its figure.
