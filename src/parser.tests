@@ -361,3 +361,9 @@ test "a figure in base moves no other surroundings" {
   )
   expect parse("Or, {clauses} Gules").pieces.has(:around)
 }
+
+test "a place before a canton isn't guessed" {
+  expect read("Or, a lion Gules in sinister chief a canton Azure")
+    == `column 18, at "in sinister chief": this is ambiguous before a canton, so put "and" after `
+      + `it to place the earlier figure, or else leave it out, since a canton can't be moved`
+}
