@@ -367,3 +367,44 @@ test "a place before a canton isn't guessed" {
     == `column 18, at "in sinister chief": this is ambiguous before a canton, so put "and" after `
       + `it to place the earlier figure, or else leave it out, since a canton can't be moved`
 }
+
+// Returns the words at which the blazon is refused as ambiguous, if it is.
+fn ambiguous_words(blazon: Str) -> Text? {
+  _ = parse(blazon) catch refusal {
+    if not refusal.problem.message().contains("ambiguous") { return none }
+    return "{blazon[refusal.span.start..refusal.span.end]}"
+  }
+
+  none
+}
+
+test "a place before an edge band is the earlier figure's, unless it could be a canton's" {
+  earlier = each("a lion", "three roses 2 and 1", "a fess between 2 roses", "a fess and a heart")
+  place = each("in chief", "in canton", "in sinister chief", "in base")
+  for edge in ["canton", "chief", "bordure"] {
+    for next in ["a {edge} Vert", "on a {edge} Vert a plate", "upon one {edge} wavy Vert a plate"] {
+      meant = parse("Or, {earlier} {place} Gules, {next}")
+      for unclear in ["{place}", ", {place},", "; {place},,"] {
+        blazon = "Or, {earlier} Gules {unclear} {next}"
+        if edge == "canton" {
+          expect ambiguous_words(blazon) == place
+        } else {
+          expect parse(blazon) == meant
+        }
+      }
+
+      for clear in ["{place},", "{place} and", ", {place} and", ", {place}, and"] {
+        expect parse("Or, {earlier} Gules {clear} {next}") == meant
+      }
+    }
+  }
+}
+
+test "an ambiguous place implies no other" {
+  expect ambiguous_words("Or, a bend between a rose and a heart in base a canton Vert") == "in base"
+}
+
+test "the end of an arrangement is never a canton's place" {
+  expect read("Or, three roses, two in chief and one in base a canton Vert")
+    == "Or, three roses Vert, a canton Vert"
+}
