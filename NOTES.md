@@ -2,9 +2,6 @@
 
 ## Open questions
 SPEC.md leaves these open, and heralds disagree on them. Each says what the program does for now.
-- **Whose is a place that no comma assigns?** Before a chief, a canton, a bordure or what a band
-  bears, it goes to the earlier figure. So "a lion Gules in dexter chief a canton Azure" moves the
-  lion, as it does with a comma on each side of the place. It could be refused instead.
 - **What lies "within a bordure"?** Always the whole shield. In "on a canton a lion within a
   bordure", a herald may mean just the canton. That could be refused unless it says "all within".
 
@@ -41,6 +38,9 @@ SPEC.md leaves these open, and heralds disagree on them. Each says what the prog
 - Any other place that's directly followed by a figure, or set off by two commas, belongs to the next
   figure too, unless that's a chief, a canton, a bordure or what a band bears. Otherwise it belongs
   to the one before it.
+- But a place between a figure and "a canton" or "on a canton" is refused as ambiguous, if it has a
+  comma on neither side or on both. "Two in chief and one in base" is an arrangement and not a place,
+  so a canton can follow it directly.
 - "Over all" always begins a new clause, so it's refused where a figure's surroundings or load are
   still to come.
 - Only two or more emblems can have an arrangement. It takes four to be in cross or in saltire, and

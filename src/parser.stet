@@ -134,6 +134,12 @@ fn Parser.skip_commas(edit self) {
   while @peek() is :comma { @at += 1 }
 }
 
+fn Parser.past_commas(self, start: Size) -> Size {
+  var ahead = start
+  while @peek(ahead) is :comma { ahead += 1 }
+  ahead
+}
+
 fn Parser.read_field(edit self) -> Field {
   if @peek() is :color(_) { return Field { color: @read_color() } }
 
@@ -358,6 +364,7 @@ fn Parser.read_details(edit self, is_before_load: Bool) {
       :color(_) | :reference(_) => @read_paint()
       :place(:over_all) => return  // This always begins a new clause.
       :place(_) | :formation(_) if @is_clause_opening() => return
+      :place(_) if @is_place_ambiguous() => fail @refusal(:ambiguous_place)
       :place(place) if is_before_load or not @is_next_piece_placed() => @move_last_draft(place)
       :formation(formation) => @arrange_last_draft(:formation(formation), 1)
       else => {
@@ -390,6 +397,13 @@ fn Parser.is_clause_opening(self) -> Bool {
   }
 
   @is_after_comma() and (@peek(ahead) is :upon or @peek_piece(ahead) is not none)
+}
+
+// Whether the place that's next comes before a canton, with a comma on neither side or on both.
+fn Parser.is_place_ambiguous(self) -> Bool {
+  next = @past_commas(1)
+  ahead = if @peek(next) is :upon { next + 1 } else { next }
+  @is_after_comma() == (next > 1) and @peek_piece(ahead) is some(:band(:canton))
 }
 
 // A place can come before its piece or after it. This says whether the one that's next is for the

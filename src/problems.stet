@@ -30,6 +30,7 @@ pub type Problem =
   | stray_between
   | stray_charged_with
   | two_places
+  | ambiguous_place
   | cannot_bear
   | not_arrangeable
   | two_arrangements
@@ -61,6 +62,9 @@ pub fn Problem.message(self) -> Text {
     :stray_between => "\"between\" has to come straight after the figure in the middle"
     :stray_charged_with => "it isn't clear what is charged, so write \"on\" before that figure"
     :two_places => "the figure before this already has a place"
+    :ambiguous_place =>
+      "this is ambiguous before a canton, so put \"and\" after it to place the earlier figure, "
+        + "or else leave it out, since a canton can't be moved"
     :cannot_bear => "only a single figure in the middle, at the edge or over all can bear another"
     :not_arrangeable => "only two or more emblems can have an arrangement"
     :two_arrangements => "the emblems before this already have an arrangement"
