@@ -408,3 +408,15 @@ test "the end of an arrangement is never a canton's place" {
   expect read("Or, three roses, two in chief and one in base a canton Vert")
     == "Or, three roses Vert, a canton Vert"
 }
+
+test "a bordure after a canton's load isn't guessed" {
+  expect read("Or, on a canton Azure a lion within a bordure Argent")
+    == `column 30, at "within": this is ambiguous after what a canton bears, so write "all within" `
+      + "if the bordure is around the whole shield"
+  blazon = each(
+    "Or, a lion Gules in base, on a canton Azure a rose Or, within a bordure Sable",
+    "Or, in base a lion Gules, on a canton Azure a rose Or all within a bordure Sable",
+  )
+  expect read(blazon)
+    == "Or, in base a lion rampant Gules, on a canton Azure a rose Or, a bordure Sable"
+}
