@@ -420,3 +420,26 @@ test "a bordure after a canton's load isn't guessed" {
   expect read(blazon)
     == "Or, in base a lion rampant Gules, on a canton Azure a rose Or, a bordure Sable"
 }
+
+test "a bordure is around the whole shield, unless it could be a canton's" {
+  host = each("fess", "lozenge", "chief", "canton")
+  load = each("a lion", "a lion, Gules", "three plates 2 and 1", "two bars wavy of the field")
+  for clause in ["on a {host} Azure {load}", "a {host} Azure charged with {load}"] {
+    meant = parse("Or, {clause}, a bordure Vert")
+    unclear = "Or, {clause} within a bordure Vert"
+    if host == "canton" {
+      expect ambiguous_words(unclear) == "within"
+    } else {
+      expect parse(unclear) == meant
+    }
+
+    for clear in ["all within", ", all within", ", within", "; within", "and within"] {
+      expect parse("Or, {clause} {clear} a bordure Vert") == meant
+    }
+  }
+}
+
+test "only a canton's load makes a bordure ambiguous" {
+  clauses = each("a canton Azure", "on a canton Azure a plate, in base a rose")
+  expect parse("Or, {clauses} within a bordure Vert") == parse("Or, {clauses}, a bordure Vert")
+}
