@@ -1,9 +1,7 @@
 # Notes
 
 ## Open questions
-SPEC.md leaves these open, and heralds disagree on them. Each says what the program does for now.
-- **What lies "within a bordure"?** Always the whole shield. In "on a canton a lion within a
-  bordure", a herald may mean just the canton. That could be refused unless it says "all within".
+There are none.
 
 ## Rules that must always hold
 1. A color goes to every band and emblem before it that is still waiting for one, and never
@@ -41,6 +39,8 @@ SPEC.md leaves these open, and heralds disagree on them. Each says what the prog
 - But a place between a figure and "a canton" or "on a canton" is refused as ambiguous, if it has a
   comma on neither side or on both. "Two in chief and one in base" is an arrangement and not a place,
   so a canton can follow it directly.
+- "Within a bordure" means the whole shield. Straight after what a canton bears it's refused as
+  ambiguous, unless "all", "and" or a comma comes before "within".
 - "Over all" always begins a new clause, so it's refused where a figure's surroundings or load are
   still to come.
 - Only two or more emblems can have an arrangement. It takes four to be in cross or in saltire, and

@@ -1,6 +1,6 @@
 // Reads a blazon, by this grammar:
 //
-//     blazon       = field {["and"] ["within"] [place] clause}
+//     blazon       = field {["and"] [["all"] "within"] [place] clause}
 //     field        = color | ["party"] division [line] color "and" color
 //     clause       = piece [surroundings | "charged with" piece] | "on" piece [surroundings] piece
 //     surroundings = "between" [place] piece {"and" [place] piece}
@@ -123,7 +123,8 @@ fn Parser.refusal(self, problem: Problem) -> Refusal { Refusal { span: @span(), 
 
 // Moves past the next token, if it has this meaning.
 fn Parser.accept(edit self, meaning: Meaning) -> Bool {
-  proved require meaning is :party | :conjunction | :within | :upon | :between | :charged_with
+  proved require meaning is :party | :conjunction | :within | :all_within | :upon | :between
+    | :charged_with
 
   if @peek() != meaning { return false }
   @at += 1
@@ -203,7 +204,7 @@ fn Parser.resolve(edit self, reference: Reference) -> Color {
 
 fn Parser.read_clause(edit self) {
   _ = @accept(:conjunction)
-  is_within = @accept(:within)
+  is_within = @accept(:within) or @accept(:all_within)
   if is_within and @peek(1) != :figure(:band(:bordure)) { fail @refusal(:expected_bordure) }
 
   is_first = @drafts.is_empty()
@@ -220,6 +221,15 @@ fn Parser.read_clause(edit self) {
   if is_bearing or (not is_surrounded and @accept(:charged_with)) { @read_borne_piece(host) }
   if @peek() is :between { fail @refusal(:stray_between) }
   if @peek() is :charged_with { fail @refusal(:stray_charged_with) }
+  if @is_bordure_ambiguous() { fail @refusal(:ambiguous_bordure) }
+}
+
+// Whether "within a bordure" is next, straight after what a canton bears.
+fn Parser.is_bordure_ambiguous(self) -> Bool {
+  @peek() is :within
+    and @peek_piece(1) is some(:band(:bordure))
+    and @last_draft().place is :on_canton
+    and not @is_after_comma()
 }
 
 fn Parser.read_place(edit self) -> Place? {

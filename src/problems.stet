@@ -31,6 +31,7 @@ pub type Problem =
   | stray_charged_with
   | two_places
   | ambiguous_place
+  | ambiguous_bordure
   | cannot_bear
   | not_arrangeable
   | two_arrangements
@@ -65,6 +66,9 @@ pub fn Problem.message(self) -> Text {
     :ambiguous_place =>
       "this is ambiguous before a canton, so put \"and\" after it to place the earlier figure, "
         + "or else leave it out, since a canton can't be moved"
+    :ambiguous_bordure =>
+      "this is ambiguous after what a canton bears, so write \"all within\" if the bordure is "
+        + "around the whole shield"
     :cannot_bear => "only a single figure in the middle, at the edge or over all can bear another"
     :not_arrangeable => "only two or more emblems can have an arrangement"
     :two_arrangements => "the emblems before this already have an arrangement"

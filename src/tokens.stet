@@ -21,6 +21,7 @@ pub type Meaning =
   | charged_with
   | between
   | within
+  | all_within
   | party
   | conjunction
   | comma
@@ -94,7 +95,8 @@ fn list_phrases() -> List<(Text, Meaning)> {
   define(edit all, :upon, ["on, upon"])
   define(edit all, :charged_with, ["charged with"])
   define(edit all, :between, ["between"])
-  define(edit all, :within, ["within, all within"])
+  define(edit all, :within, ["within"])
+  define(edit all, :all_within, ["all within"])
   define(edit all, :party, ["party, parted"])
   define(edit all, :conjunction, ["and, &"])
   all.push((",", :comma))
