@@ -75,5 +75,17 @@ test "emblems before a figure in base lie in chief" with scenarios {
       == CommandResult {
         stdout: "Azure, on a chevron Or two roses Gules, in chief two mullets Or, in base a crescent Argent\n",
       }
+
+    stdout = """
+      First:  Or, a bend Gules, in chief a rose Gules, in base a heart Gules
+      Second: Or, a bend Gules, in chief a rose Vert, in base a heart Gules
+      1 difference:
+      - in chief, color: Gules (red) vs. Vert (green)
+
+      """
+    expect run_command(
+      "compare 'Or, a bend between a rose and, in base, a heart Gules' "
+        + "'Or, a bend Gules, in chief a rose Vert, in base a heart Gules'"
+    ) == CommandResult { exit_code: 1, stdout }
   })
 }

@@ -443,3 +443,9 @@ test "only a canton's load makes a bordure ambiguous" {
   clauses = each("a canton Azure", "on a canton Azure a plate, in base a rose")
   expect parse("Or, {clauses} within a bordure Vert") == parse("Or, {clauses}, a bordure Vert")
 }
+
+test "an armory's commas are accepted" {
+  expect read("Per pale Or, and Gules") == "Per pale Or and Gules"
+  expect read("Or, a fess and, in chief, two roses Gules")
+    == "Or, a fess Gules, in chief two roses Gules"
+}
