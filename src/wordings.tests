@@ -12,6 +12,7 @@ type Dice { rng: random.Rng }
 
 fn Dice.pick<T: Copy>(edit self, choices: [T]) -> T { choices[@rng.below(choices.size)] }
 fn Dice.chance(edit self, one_in: Int) -> Bool { @rng.below(one_in) == 0 }
+fn Dice.maybe_comma(edit self) -> Text { @pick(["", ","]) }
 
 // `phrases` has commas between them.
 fn Dice.phrase(edit self, phrases: Str) -> Text {
@@ -124,7 +125,7 @@ fn Dice.placed(edit self, place: Place, piece: Piece) -> List<Mention> {
   words = @phrase("{place.prefix}, {place.synonyms}")
   [
     if @chance(2) {
-      Mention { lead: words, piece }
+      Mention { lead: "{@maybe_comma()} {words} {@maybe_comma()}", piece }
     } else {
       Mention { lead: "", piece, place: words }
     },
@@ -264,7 +265,8 @@ fn Herald.field_words(edit self) -> Text {
   first = @color(@field.color)
   partition = @field.partition else return first
   division = @dice.phrase("{partition.division.term}, {partition.division.synonyms}")
-  "{@dice.pick(["", "Party"])} {division} {@line(partition.line)} {first} and {@color(partition.second_color)}"
+  colors = "{first} {@dice.maybe_comma()} and {@color(partition.second_color)}"
+  "{@dice.pick(["", "Party"])} {division} {@line(partition.line)} {colors}"
 }
 
 fn Herald.blazon(edit self, pieces: Map<Place, Piece>) -> Text {
