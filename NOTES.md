@@ -60,6 +60,8 @@ There are none.
   one chevronel.
 - A lion is rampant and an eagle displayed, unless the blazon says otherwise. A leopard is a lion
   passant guardant.
+- A comma makes no difference before the "and" between a field's colors, or between "and" or
+  "between" and a place.
 - Case, periods, parentheses and the plural of a noun don't matter. Numbers up to twenty-nine can be
   words, and any can be digits.
 - The standard wording has no abbreviations, references or named roundels, and gives an arrangement

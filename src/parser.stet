@@ -150,6 +150,7 @@ fn Parser.read_field(edit self) -> Field {
   line = @read_line()
   @skip_commas()
   color = @read_color()
+  @skip_commas()
   if not @accept(:conjunction) { fail @refusal(:expected_and) }
 
   span = @span()
@@ -232,8 +233,14 @@ fn Parser.is_bordure_ambiguous(self) -> Bool {
     and not @is_after_comma()
 }
 
+// Returns the place that's `ahead` tokens on, or just past any commas there.
+fn Parser.peek_place(self, ahead: Size = 0) -> Place? {
+  if @peek(@past_commas(ahead)) is :place(place) { place } else { none }
+}
+
 fn Parser.read_place(edit self) -> Place? {
-  :place(place) = @peek() else return none
+  place = try @peek_place()
+  @skip_commas()
   @at += 1
   @skip_commas()
   place
@@ -249,7 +256,10 @@ fn Parser.read_borne_piece(edit self, host: Draft) {
 
 // Reads one piece that lies all around, or a list of pieces that each have their place.
 fn Parser.read_surroundings(edit self, host: Draft, is_before_load: Bool) {
-  if @peek() == :place(:over_all) { fail @refusal(:expected_count) }
+  if @peek_place() is some(:over_all) {
+    @skip_commas()
+    fail @refusal(:expected_count)
+  }
 
   place = @read_place()
   first = @read_piece(place else :around, is_before_load)
@@ -268,11 +278,9 @@ fn Parser.read_surroundings(edit self, host: Draft, is_before_load: Bool) {
 
 // Reads "and" and a piece, or returns none if the list of surroundings has ended.
 fn Parser.read_next_surrounding(edit self, is_before_load: Bool) -> Draft? {
-  if @peek() is not :conjunction or not (@peek(1) is :place(_) or @has_free_piece(1)) {
-    return none
-  }
-
-  if @peek(1) == :place(:over_all) { return none }  // This begins a new clause.
+  if @peek() is not :conjunction { return none }
+  if @peek_place(1) is none and not @has_free_piece(1) { return none }
+  if @peek_place(1) is some(:over_all) { return none }  // This begins a new clause.
 
   @at += 1
   place = @read_place()

@@ -246,6 +246,7 @@ test "what a figure lies between is never over all" {
   blazon = each(
     "Or, on a fess between two roses Gules, over all a bend Vert",
     "Or, a fess between over all a lion Gules",
+    "Or, a fess between, over all, a lion Gules",
   )
   expect read(blazon).ends_with("at \"over all\": {Problem.expected_count.message()}")
   expect read("Or, on a fess between a rose in chief and a heart Gules over all a bend Vert")
