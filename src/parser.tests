@@ -450,3 +450,10 @@ test "an armory's commas are accepted" {
   expect read("Or, a fess and, in chief, two roses Gules")
     == "Or, a fess Gules, in chief two roses Gules"
 }
+
+test "plurals don't matter" {
+  expect read("Per pale or, and gu. a fess and, in chief, three crosses crosslets sa.")
+    == "Per pale Or and Gules, a fess Sable, in chief three crosses crosslet Sable"
+  expect read("Or, a borders Vert") == "Or, a bordure Vert"
+  expect parse("Or, two borders Vert") fails Refusal { problem: :not_repeatable, .. }
+}
