@@ -85,3 +85,25 @@ test "a word that's only known inside a phrase isn't called unknown" {
   word = each("guardant", "per")
   expect tokenize(word) fails Refusal { problem: :unknown_phrase, .. }
 }
+
+// Returns none for a word that's already plural, or that isn't a noun.
+fn plural_of(word: Str) -> Text? {
+  others = "de lis lys sinister displayed rampant passant guardant gardant"
+  if others.words().has(word) { return none }
+  if word.ends_with("ss") { return "{word}es" }
+  if word.ends_with("s") or word.ends_with("x") { none } else { "{word}s" }
+}
+
+test "any noun in any name of a figure can be plural" {
+  for phrase, meaning in phrases {
+    if meaning.named_figure() is none { continue }
+
+    words = phrase.split(' ').map(word => "{word}")
+    for at, word in words {
+      var changed = copy words
+      changed[at] = plural_of(word) else continue
+      plural = changed.join(" ")
+      expect (plural, phrases.get(plural)) == (plural, some(meaning))
+    }
+  }
+}
