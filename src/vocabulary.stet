@@ -49,7 +49,7 @@ pub table Band     | term: Str          | plural: Str | synonyms: Str = "" {
   saltire          | "saltire"          | "saltires"
   chief            | "chief"            | "chiefs"
   canton           | "canton"           | "cantons"
-  bordure          | "bordure"          | "bordures"  | "border"
+  bordure          | "bordure"          | "bordures"  | "border, borders"
 }
 
 // Bands are narrow when there are several, so "three chevrons" are three chevronels. This is none
@@ -69,7 +69,7 @@ pub table Emblem        | term: Str = name        | plural: Str              | s
   billet                | _                       | "billets"
   cinquefoil            | _                       | "cinquefoils"
   crescent              | _                       | "crescents"
-  crosslet              | "cross crosslet"        | "crosses crosslet"       | "cross crosslets, crosslet, crosslets"
+  crosslet              | "cross crosslet"        | "crosses crosslet"       | "cross crosslets, crosses crosslets, crosslet, crosslets"
   crown                 | _                       | "crowns"
   eagle                 | "eagle displayed"       | "eagles displayed"       | "eagle, eagles"
   escallop              | _                       | "escallops"              | "scallop, scallops"
