@@ -59,6 +59,9 @@ test "words lists the vocabulary" with scenarios {
     expect lines.first() == "Colors"
     expect lines.has("mullet star (also: molet, molets)")
     expect lines.has("az azure")
+    for phrase in ["party", "parted", "upon", "&", "all within"] {
+      expect lines.any(line => line.contains(phrase))
+    }
   })
 }
 
