@@ -1,3 +1,5 @@
+import ./glossary
+
 fn meanings(blazon: Str) -> List<Meaning> { tokenize(blazon).map(token => token.meaning) }
 
 test "no phrase has two meanings" { expect phrases.size == list_phrases().size }
@@ -106,4 +108,24 @@ test "any noun in any name of a figure can be plural" {
       expect (plural, phrases.get(plural)) == (plural, some(meaning))
     }
   }
+}
+
+// Returns the term and the synonyms in a row of the word list, without the figures in its examples.
+fn phrases_in_row(row: Str) -> List<Text> {
+  (term, some(meaning)) = row.trim().cut_text("  ") else return []
+  synonyms = meaning.cut_text("(also: ").1 else ""
+  entries = "{term}, {synonyms.trim_suffix(")")}".lower_ascii().replace("-", " ")
+  entries.replace(" a bordure", "").split(',').map(entry => {
+    entry.words().filter(word => word != "x" and word != "y").join(" ")
+  })
+}
+
+test "the word list has every phrase, apart from numbers, commas and plurals" {
+  listed = glossary.text().lines().flat_map(row => phrases_in_row(row))
+  plurals = Band.all.map(band => "{band.plural}")
+    + Emblem.all.map(emblem => emblem.plural.replace("-", " "))
+    + Roundel.all.map(roundel => "{roundel.plural}")
+  wanted = phrases.keys().filter(phrase => phrases[phrase] is not :number(_) | :comma)
+    + vocabulary.abbreviations.keys()
+  expect wanted.filter(phrase => not listed.has(phrase) and not plurals.has(phrase)) == []
 }
