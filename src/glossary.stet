@@ -10,12 +10,14 @@ pub fn text() -> Text {
       "Colors",
       Color.all.map(color => row(color.term, english.color_name(color), color.synonyms)),
     ),
-    section("References", [
-      row("of the field", "the color of an undivided field"),
-      row("of the first ... of the ninth", "the different colors, in the order they were named"),
-      row("of the last", "the latest color", "of the same"),
-      row("as many", "the latest number above one"),
-    ]),
+    section(
+      "References",
+      [
+        row("of the field", "the color of an undivided field"),
+        row("of the last", "the latest color", "of the same"),
+        row("as many", "the latest number above one"),
+      ] + vocabulary.ordinals.map(word => ordinal_row(word)),
+    ),
     section("Divisions", Division.all.map(division => {
       row(division.term, "divided {english.division_words(division).0}", division.synonyms)
     })),
@@ -31,9 +33,10 @@ pub fn text() -> Text {
       row(roundel.name, "{english.color_name(roundel.color)} disc", roundel.synonyms)
     })),
     section("Places", [
-      row("on X Y", "Y lies on X", "X charged with Y"),
+      row("on X Y", "Y lies on X", "upon X Y, X charged with Y"),
       row("X between Y", "Y lies around X"),
       row("within a bordure", "inside a border"),
+      row("all within a bordure", "the whole shield is inside a border"),
       place_row(:in_chief, "at the top"),
       place_row(:in_dexter_chief, "at the top left"),
       place_row(:in_sinister_chief, "at the top right"),
@@ -46,6 +49,11 @@ pub fn text() -> Text {
         row(formation.term, english.arrangement_name(:formation(formation)), formation.synonyms)
       }) + [row("three, two and one", "in rows, from the top down", "3-2-1")],
     ),
+    section("Other words", [
+      row("a", "one", "an"),
+      row("and", "joins colors, figures or rows", "&"),
+      row("party", "divided, as in \"party per pale\"", "parted"),
+    ]),
     section("Abbreviations", vocabulary.abbreviations.map((short, long) => row(short, long))),
   ]
 
@@ -58,6 +66,10 @@ fn section(title: Str, rows: [List<Text>]) -> Text {
 
 fn row(term: Str, meaning: Str, synonyms: Str = "") -> List<Text> {
   ["  {term}", if synonyms.is_empty() { meaning } else { "{meaning} (also: {synonyms})" }]
+}
+
+fn ordinal_row(ordinal: Str) -> List<Text> {
+  row("of the {ordinal}", "the {ordinal} different color that was named")
 }
 
 fn place_row(place: Place, meaning: Str) -> List<Text> {
