@@ -1,7 +1,10 @@
 # Notes
 
 ## Open questions
-There are none.
+Each says what the program does for now.
+- **Should a bare number be read in more wordings?** It has to come straight between "and" and its
+  place, after emblems whose place is stated. So "and in base one", "and as many in base" and "a fess
+  between two roses and one in base" are refused.
 
 ## Rules that must always hold
 1. A color goes to every band and emblem before it that is still waiting for one, and never
@@ -43,6 +46,9 @@ There are none.
   ambiguous, unless "all", "and" or a comma comes before "within".
 - "Over all" always begins a new clause, so it's refused where a figure's surroundings or load are
   still to come.
+- After emblems that have been given a place, "and" with a bare number and then a place repeats their
+  name, as in "two roses in chief and one in base". The new emblems need a color like any others.
+  "Three roses, two in chief and one in base" is an arrangement, and has to add up.
 - Only two or more emblems can have an arrangement. It takes four to be in cross or in saltire, and
   three to be in orle.
 - The usual arrangements are those in src/custom.stet, on a divided field too. Two emblems lie side

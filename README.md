@@ -45,6 +45,8 @@ The proofs begin once each word or phrase has been looked up in the vocabulary, 
 blazons that are accepted. src/rules.stet defines what the words mean.
 - The shield has just as many of each figure, in each color, as the words name. None is lost, added
   or recolored, and a band has the line that follows its name.
+- The only name that's added to the words is the latest figure's, after a number between "and" and a
+  place, as in "and one in base". The other proofs count it as though it had been typed.
 - Each figure has the first color that's given after it, unless it's a named roundel, which has its
   own.
 - "Of the field", "of the second", "of the last" and "as many" mean what they point back to.
@@ -69,6 +71,7 @@ blazons that are accepted. src/rules.stet defines what the words mean.
 - That a valid blazon is accepted, how its field is read, and which place and arrangement its words
   give each figure. Known shields are worded in many ways, and each wording has to give that shield.
   Colors and references, and the refusals about them, are also compared with a plain model.
+- Which numbers have a name left out, when "in chief" is implied, and which wordings are ambiguous.
 - Which arrangement is the usual one, and whether joined rows go to the middle or around it.
 - When a comparison undoes a move, and so which figures it pairs up.
 - That the standard wording reads back as the same shield, for known shields and for generated and

@@ -30,3 +30,7 @@ test "an implied place is listed" {
     "- two roses: in fess, the usual arrangement here",
   ]
 }
+
+test "an implied emblem is listed" {
+  expect filled_in("Or, a rose in chief Vert and one in base Gules") == ["- one: a rose"]
+}

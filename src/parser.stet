@@ -6,6 +6,8 @@
 //     surroundings = "between" [place] piece {"and" [place] piece}
 //     piece        = count figure [line] {color | reference | place | formation | rows}
 //     rows         = number ["and"] number {["and"] number} | number "in chief and" number "in base"
+//
+// A name that's left out, as in "two roses in chief and one in base", is added to the tokens.
 import ./custom
 import ./drafts { Draft, finish, number_drafted, paint }
 import ./group { Arrangement, Group }
@@ -20,6 +22,8 @@ import ./vocabulary { Color, Count, Figure, Line, repeated_form }
 
 type Parser {
   tokens: List<Token>,
+  typed: ProofOnly<List<Token>>,
+  bare_numbers: ProofOnly<List<Int>> = proof_only([]),
   at: Size = 0,
   drafts: List<Draft> = [],
   palette: Palette,
@@ -27,6 +31,9 @@ type Parser {
   inferences: List<Inference> = [],
 }
   claim @at < @tokens.size and rules.meaning_at(@tokens, @tokens.size - 1) is :end
+
+  // The tokens are those that were typed, with a name added after each bare number.
+  claim @tokens == rules.spelled_out(@typed, @bare_numbers)
 
   // The palette holds the colors of exactly the tokens that have been read.
   claim @palette.field == rules.field_color(@tokens)
@@ -39,7 +46,12 @@ type Parser {
   claim @last_plural == rules.last_plural(@tokens, @at)
 
 // What a blazon says, before the usual arrangements are filled in and like placements are joined.
-data Sketch { field: Field, drafts: List<Draft>, inferences: List<Inference> }
+data Sketch {
+  field: Field,
+  drafts: List<Draft>,
+  inferences: List<Inference>,
+  bare_numbers: ProofOnly<List<Int>>,
+}
 
 pub data Reading { shield: Shield, inferences: List<Inference> }
 
@@ -52,7 +64,8 @@ pub fn read_blazon(blazon: Str) -> Reading {
   }
 
   // It has just as many of each figure, in each color, as the words name.
-  claim if succeeds and tokenize(blazon) returns tokens {
+  claim if succeeds and tokenize(blazon) returns typed and read_sketch(typed) returns sketch {
+    tokens = rules.spelled_out(typed, sketch.bare_numbers)
     every figure: Figure, color: Color {
       number_shown(result.shield.pieces, figure, color) == rules.number_named(tokens, figure, color)
     }
@@ -95,19 +108,29 @@ spec fn is_finished(shield: Shield, sketch: Sketch) -> Bool {
 
 fn read_sketch(take tokens: List<Token>) -> Sketch {
   proved require tokens.last()?.meaning is some(:end)
-  claim if succeeds { rules.are_drafts_of(result.drafts, tokens, tokens.size - 1) }
   claim if succeeds {
+    full = rules.spelled_out(tokens, result.bare_numbers)
+    rules.are_drafts_of(result.drafts, full, full.size - 1)
+  }
+
+  claim if succeeds {
+    full = rules.spelled_out(tokens, result.bare_numbers)
     every figure: Figure, color: Color {
-      number_drafted(result.drafts, figure, color) == rules.number_named(tokens, figure, color)
+      number_drafted(result.drafts, figure, color) == rules.number_named(full, figure, color)
     }
   }
 
   field_color: Color? = if tokens.first()?.meaning is some(:color(color)) { color } else { none }
-  var parser = Parser { tokens, palette: Palette(field_color) }
+  var parser = Parser { tokens, typed: proof_only(tokens), palette: Palette(field_color) }
   field = parser.read_field()
   parser.skip_commas()
   while parser.at < parser.tokens.size - 1 { parser.read_clause() }
-  Sketch { field, drafts: parser.drafts, inferences: parser.inferences }
+  Sketch {
+    field,
+    drafts: parser.drafts,
+    inferences: parser.inferences,
+    bare_numbers: parser.bare_numbers,
+  }
 }
 
 fn Parser.infer(edit self, span: Span, filling: Filling) {
@@ -385,6 +408,7 @@ fn Parser.read_details(edit self, is_before_load: Bool) {
       :place(_) if @is_place_ambiguous() => fail @refusal(:ambiguous_place)
       :place(place) if is_before_load or not @is_next_piece_placed() => @move_last_draft(place)
       :formation(formation) => @arrange_last_draft(:formation(formation), 1)
+      :conjunction if @has_bare_number(0) => return @repeat_name()
       else => {
         (rows, size) = @peek_rows() else @peek_chief_and_base() else return
         @arrange_last_draft(:rows(rows), size)
@@ -440,8 +464,33 @@ fn Parser.move_last_draft(edit self, place: Place) {
   @at += 1
 }
 
+// Whether words like "and one in base" begin `ahead` tokens on, after emblems with a place.
+fn Parser.has_bare_number(self, ahead: Size) -> Bool {
+  (@peek(ahead), @peek(ahead + 1), @peek(ahead + 2)) is (:conjunction, :number(_), :place(_))
+    and @last_draft().figure is :emblem(_)
+    and not @last_draft().place.prefix.is_empty()
+}
+
+// Adds the latest figure's name after the "and" and the bare number that are next.
+fn Parser.repeat_name(edit self) {
+  proved require @has_bare_number(0)
+
+  number_at = @at + 1
+  var name_at = @at
+  while @tokens[name_at].meaning.named_figure() is none {
+    invariant rules.last_name(@tokens, name_at + 1) == rules.last_name(@tokens, number_at)
+
+    name_at -= 1
+  }
+
+  repeated = Token { meaning: @tokens[name_at].meaning, span: @tokens[number_at].span }
+  @tokens.insert(number_at + 1, repeated)
+  @bare_numbers = proof_only(@bare_numbers + [number_at])
+  proof rules.later_words_change_nothing(old @tokens, @tokens, @at)
+}
+
 // If two or more rows come next, returns them and their number of tokens. A number that's followed
-// by a figure is that figure's count, and not a row.
+// by a figure is that figure's count, and not a row. Nor is a bare number after rows that add up.
 fn Parser.peek_rows(self) -> (List<Count>, Size)? {
   claim if result is some((_, size)) { @has_arrangement_words(size) }
 
@@ -451,6 +500,10 @@ fn Parser.peek_rows(self) -> (List<Count>, Size)? {
     ahead += 1
     size = ahead
     ahead = @past_separators(ahead)
+    if @has_bare_number(ahead - 1)
+        and rows.sum(each_row => i128(each_row)) == @last_draft().group.count {
+      break
+    }
   }
 
   if rows.size >= 2 { (rows, size) } else { none }

@@ -457,3 +457,57 @@ test "plurals don't matter" {
   expect read("Or, a borders Vert") == "Or, a bordure Vert"
   expect parse("Or, two borders Vert") fails Refusal { problem: :not_repeatable, .. }
 }
+
+test "a bare number repeats the emblem before it" {
+  expect read("Azure, a fess Argent between two bezants in chief and one in base")
+    == "Azure, a fess Argent between three roundels Or"
+  expect read("Or, two roses in chief and one in base Gules") == "Or, three roses Gules"
+}
+
+test "a bare number reads as though the name were repeated" {
+  name = each("roses", "lions pass.", "plates")
+  (opening, load) =
+    each(("", ""), ("a fess and", ""), ("a fess between", ""), ("on a fess between", "a hurt"))
+  for first in [
+    "two {name} in chief",
+    "in chief three {name} two and one",
+    "three {name} 2 and 1 in canton,",
+    "a {name} in canton and two in sinister chief",
+  ] {
+    for (number, place) in [("one", "in base"), ("4", "in base, 3 and 1")] {
+      for ending in [", a chief Vert", "and on a chief of the last as many hearts Vert"] {
+        expect parse("Or, {opening} {first} and {number} {place} {load} {ending}")
+          == parse("Or, {opening} {first} and {number} {name} {place} {load} {ending}")
+      }
+    }
+  }
+}
+
+test "a bare number has a color of its own" {
+  expect read("Or, two roses in chief Gules and one in base Vert")
+    == "Or, in chief two roses Gules, in base a rose Vert"
+  expect read("Or, two roses in chief Gules and one in base")
+    == `column 34, at "one": this is never given a color`
+}
+
+table Bare         | clauses: Str                               | problem: Problem {
+  no_earlier_place | "two roses and one in base"                | :expected_figure
+  only_around      | "a fess between two roses and one in base" | :expected_figure
+  after_load       | "on a chief two roses and one in base"     | :expected_figure
+  after_bands      | "two bars in chief and one in base"        | :expected_figure
+  no_and           | "two roses in chief, one in base"          | :expected_figure
+  no_place         | "two roses in chief and one"               | :expected_figure
+  same_place       | "two roses in chief and one in chief"      | :place_taken
+  arrangement      | "two roses, two in chief and one in base"  | :wrong_total(3, 2)
+}
+
+test "no other number repeats a name" {
+  case = each(Bare.all)
+  expect read("Or, {case.clauses} Gules").ends_with(case.problem.message())
+}
+
+test "the last row of an arrangement isn't a bare number" {
+  expect read("Or, three roses, two in chief and one in base Gules") == "Or, three roses Gules"
+  expect read("Or, in chief three roses two and one in base a heart Gules")
+    == "Or, in chief three roses two and one Gules, in base a heart Gules"
+}

@@ -162,3 +162,39 @@ pub proof fn arrangement_names_nothing(tokens: [Token], start: Int, end: Int) {
 
   if start < end { arrangement_names_nothing(tokens, start, end - 1) }
 }
+
+// The typed tokens, with a name added after the number at each of these positions in turn.
+pub spec fn spelled_out(typed: [Token], bare_numbers: [Int]) -> [Token] {
+  at = bare_numbers.last() else return typed
+  with_name_repeated(spelled_out(typed, bare_numbers[..bare_numbers.size - 1]), at)
+}
+
+// Only a number between "and" and a place can get a name, which is that of the latest figure.
+spec fn with_name_repeated(tokens: [Token], at: Int) -> [Token] {
+  (:conjunction, :number(_), :place(_)) = (
+    meaning_at(tokens, at - 1),
+    meaning_at(tokens, at),
+    meaning_at(tokens, at + 1),
+  ) else return tokens
+  name = last_name(tokens, at) else return tokens
+  tokens[..at + 1] + [Token { meaning: name, span: tokens[at].span }] + tokens[at + 1..]
+}
+
+// The name of the latest figure before `end`.
+pub spec fn last_name(tokens: [Token], end: Int) -> Meaning? {
+  if end <= 0 { return none }
+  if is_figure(tokens, end - 1) { meaning_at(tokens, end - 1) } else { last_name(tokens, end - 1) }
+}
+
+// This is why a name can be added to the tokens that are still to be read.
+pub proof fn later_words_change_nothing(a: [Token], b: [Token], end: Int) {
+  require end >= 0
+  require every at in 0..=end { meaning_at(a, at) == meaning_at(b, at) }
+  claim different_colors(a, end) == different_colors(b, end)
+  claim last_color(a, end) == last_color(b, end)
+  claim every at in 0..=end { last_plural(a, at) == last_plural(b, at) }
+  claim figure_positions(a, end) == figure_positions(b, end)
+  claim every at in 0..end { next_color(a, at, end) == next_color(b, at, end) }
+
+  if end > 0 { later_words_change_nothing(a, b, end - 1) }
+}

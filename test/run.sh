@@ -55,3 +55,6 @@ expect_exit 0 compare "$rows" "$rows"
 expect_exit 2 standard "Or $(repeat 10000 'a chief vt ')"
 expect_text err 'something else already lies in this place'
 expect_exit 0 standard "Or $(repeat 120000 ,)"
+expect_exit 2 standard "Or a fess vt betw a hurt & a hurt in base $(repeat 12000 '&1 in base')"
+expect_text err 'something else already lies in this place'
+expect_exit 0 explain "Or a fess and $(repeat 60000 ,) in base $(repeat 60000 ,) a rose Vert"
