@@ -501,6 +501,7 @@ fn Parser.peek_rows(self) -> (List<Count>, Size)? {
     size = ahead
     ahead = @past_separators(ahead)
     if @has_bare_number(ahead - 1)
+        and rows.size >= 2
         and rows.sum(each_row => i128(each_row)) == @last_draft().group.count {
       break
     }

@@ -490,15 +490,16 @@ test "a bare number has a color of its own" {
     == `column 34, at "one": this is never given a color`
 }
 
-table Bare         | clauses: Str                               | problem: Problem {
-  no_earlier_place | "two roses and one in base"                | :expected_figure
-  only_around      | "a fess between two roses and one in base" | :expected_figure
-  after_load       | "on a chief two roses and one in base"     | :expected_figure
-  after_bands      | "two bars in chief and one in base"        | :expected_figure
-  no_and           | "two roses in chief, one in base"          | :expected_figure
-  no_place         | "two roses in chief and one"               | :expected_figure
-  same_place       | "two roses in chief and one in chief"      | :place_taken
-  arrangement      | "two roses, two in chief and one in base"  | :wrong_total(3, 2)
+table Bare         | clauses: Str                                     | problem: Problem {
+  no_earlier_place | "two roses and one in base"                      | :expected_figure
+  only_around      | "a fess between two roses and one in base"       | :expected_figure
+  after_load       | "on a chief two roses and one in base"           | :expected_figure
+  after_bands      | "two bars in chief and one in base"              | :expected_figure
+  no_and           | "two roses in chief, one in base"                | :expected_figure
+  no_place         | "two roses in chief and one"                     | :expected_figure
+  same_place       | "two roses in chief and one in chief"            | :place_taken
+  arrangement      | "two roses, two in chief and one in base"        | :wrong_total(3, 2)
+  second_row       | "in chief two roses two and one in base a heart" | :wrong_total(3, 2)
 }
 
 test "no other number repeats a name" {
