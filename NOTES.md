@@ -2,9 +2,9 @@
 
 ## Open questions
 Each says what the program does for now.
-- **Should a bare number be read in more wordings?** It has to come straight between "and" and its
-  place, after emblems whose place is stated. So "and in base one", "and as many in base" and "a fess
-  between two roses and one in base" are refused.
+- **Should "as many" be able to number a pattern's pieces?** "Paly of as many" is refused.
+- **Do two counterchanged groups differ in color when their fields do?** Only the field's colors are
+  listed, even if each blazon spelled out the colors of its rows.
 
 ## Rules that must always hold
 1. A color goes to every band and emblem before it that is still waiting for one, and never
@@ -16,15 +16,36 @@ Each says what the program does for now.
 6. The standard wording describes the same shield as the blazon that I typed.
 7. No word is skipped. A blazon that can't be understood is refused, and I'm told where and why.
 8. A blazon matches itself with an implied place or emblem spelled out.
+9. Where counterchanging is worked out, the blazon matches the one that spells those colors out, and
+   never the one that swaps them.
+10. No shield has a pattern with an odd number of pieces, or with one color twice.
 
 ## Other rules
 - "Of the second" is the second different color named. "Of the last" is the latest color, even if
-  that was itself a reference. "Of the field" is refused if the field is divided.
+  that was itself a reference. "Of the field" is refused if the field is divided or patterned, and
+  ignores strewn emblems. Both colors of a pattern count. References pass over "counterchanged", even
+  where it's worked out.
 - A named roundel names a color for references, so in "Gules, a plate, a chief of the second" the
   chief is Argent. It doesn't color the figures that are waiting.
-- "As many" is the latest count of figures above one. The numbers of rows don't count.
+- "As many" is the latest count of figures above one, or stated number of a pattern's pieces. The
+  numbers of rows don't count.
 - A color that nothing is waiting for is refused, as in "three bezants Or".
 - A divided field needs two different colors. Colors aren't judged otherwise, so gold on gold passes.
+- A pattern is a name and two different colors, whose order matters. It can be the field, or stand as
+  a color for every waiting figure. "Party" can't come before it.
+- Barry, paly, bendy, chevronny and gyronny may number their pieces. The number is even and at least
+  four, and is six if it isn't stated. For gyronny it's at least six, and usually eight.
+- Barry, paly and bendy may have one line, before or after the number.
+- After any reference and "and", an ordinal needs no "of the", as in "checky of the field and second".
+- "Semy of" and one kind of emblem can come only straight after the field's colors, with or without a
+  comma. So can "semy-de-lis", "crusilly", "billety" and "bezanty".
+- Strewn emblems get their color as any others do, and are part of the field, so the main figure can
+  follow. They have no number, place or arrangement, so "billety Or in chief, a lion" is refused.
+- "Counterchanged" or "all counterchanged" stands as a color for every waiting figure. One that's
+  borne has to lie on a figure that's patterned or stays counterchanged. Any other, even one over
+  all, needs a divided or patterned field. Strewn emblems don't give a field a second color.
+- On a field per fess or per chevron, a counterchanged chief, canton, or figure in chief or in a top
+  corner gets the field's second color, and one in base its first. Anything else stays counterchanged.
 - The main figure comes first. Every later one has to be a chief, a canton or a bordure, or say
   where it goes. Each place holds one kind of figure, in one color.
 - Only the main figure can be "between" others. Only a single figure can bear another, and it has to
@@ -34,8 +55,8 @@ Each says what the program does for now.
 - In "a fess between two roses and a heart in base", the roses read as though they said "in chief",
   and `explain` lists that. This takes a fess, bend, bend sinister or chevron, of any width and
   number, then one or two emblems with no place or arrangement, then "and" and a figure in base.
-- A place or a named pattern between a comma and a figure belongs to that figure. It's refused if
-  that figure can't take it, and a pattern always is, since it has to follow its emblems.
+- A place or a named arrangement between a comma and a figure belongs to that figure. It's refused if
+  that figure can't take it, and an arrangement always is, since it has to follow its emblems.
 - Any other place that's directly followed by a figure, or set off by two commas, belongs to the next
   figure too, unless that's a chief, a canton, a bordure or what a band bears. Otherwise it belongs
   to the one before it.
@@ -49,31 +70,40 @@ Each says what the program does for now.
 - After emblems that have been given a place, "and" with a bare number and then a place repeats their
   name, as in "two roses in chief and one in base". The new emblems need a color like any others.
   "Three roses, two in chief and one in base" is an arrangement, and has to add up.
+- A bare number is read in no other wording. So "and in base one", "and as many in base" and "a fess
+  between two roses and one in base" are refused.
 - Only two or more emblems can have an arrangement. It takes four to be in cross or in saltire, and
   three to be in orle.
 - The usual arrangements are those in src/custom.stet, on a divided field too. Two emblems lie side
   by side, apart from walking lions, which lie one above the other. Where there's no custom, as for
   five emblems, none is assumed, and the blazon only matches one that's silent too.
-- Rows match the named pattern that they draw: 1-1-1 is in pale, 1-2-1 and 1-3-1 are in cross, and
-  2-2 and 2-1-2 are in saltire. No other pattern matches rows, so three emblems "in chevron" don't
+- Rows match the named arrangement that they draw: 1-1-1 is in pale, 1-2-1 and 1-3-1 are in cross,
+  and 2-2 and 2-1-2 are in saltire. No other one matches rows, so three emblems "in chevron" don't
   match "one and two".
 - One row in chief and one row in base, of the same emblem and color, match one group in two rows.
+  On a field per fess or per chevron, so do a row in chief of the second color and a row in base of
+  the first, and that group is counterchanged.
 - Like emblems in the two top corners don't match two "in chief".
 - How a chief, a canton, a bordure and a figure over all overlap isn't compared, so their clauses can
   come in any order.
-- A figure "over all" with only the field under it is the main figure.
+- A figure "over all" with only the field under it, strewn or not, is the main figure.
 - Several bands are narrow ones, so three chevrons match three chevronels. One chevron doesn't match
   one chevronel.
 - A lion is rampant and an eagle displayed, unless the blazon says otherwise. A leopard is a lion
   passant guardant.
-- A comma makes no difference before the "and" between a field's colors, or between "and" or
-  "between" and a place.
+- A comma makes no difference before the first color of a division or a pattern, before the "and"
+  between its colors, or between "and" or "between" and a place.
 - Case, periods, parentheses and the plural of a noun don't matter. Numbers up to twenty-nine can be
   words, and any can be digits.
 - The standard wording has no abbreviations, references or named roundels, and gives an arrangement
-  only if it's unusual.
+  only if it's unusual. It always gives the number of a pattern's pieces, and "semy of" in full.
 - Between a divided field and an undivided one, the division and the colors differ, and the line isn't
   listed. Between one figure and several, the count differs, and the arrangement isn't listed.
+- A field's pattern is listed as its division. Its pieces come next, if both fields have a number, and
+  then its line, which is plain for a pattern that can't have one. A figure's pattern, or
+  "counterchanged", differs as one color.
+- Strewn emblems are listed as a place, straight after the field. If only one shield has them, they're
+  shown as in "semy of billets Or vs. nothing".
 - Differences are listed with a group's two rows in chief and in base, or a lone main figure over all,
   if that pairs up more figures with the other shield's. Two such groups in the same place are
   compared whole.
