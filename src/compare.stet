@@ -3,7 +3,7 @@ import ./align { align }
 import ./shield { Field, Piece, Place, Shield }
 import ./simplify { is_simplified }
 
-pub type FieldAspect = division | line | colors
+pub type FieldAspect = division | pieces | line | colors
 pub type PieceAspect = figure | line | count | color | arrangement
 
 pub type Difference =
@@ -55,16 +55,29 @@ fn differences(first: Shield, second: Shield) -> List<Difference> {
 // These two say what each aspect means. They're kept apart from `fields_differ` and
 // `pieces_differ`, so that a slip in those can't change the claims too.
 spec fn fields_agree(a: Field, b: Field, aspect: FieldAspect) -> Bool {
-  match (a.partition, b.partition) {
-    (none, none) => aspect is not :colors or a.color == b.color
-    (some(x), some(y)) => match aspect {
+  match (a, b) {
+    (:plain(x), :plain(y)) => aspect is not :colors or x == y
+    (:divided(x), :divided(y)) => match aspect {
       :division => x.division == y.division
+      :pieces => true
       :line => x.line == y.line
-      :colors => (a.color, x.second_color) == (b.color, y.second_color)
+      :colors => (x.first, x.second) == (y.first, y.second)
+    }
+    (:patterned(x), :patterned(y)) => match aspect {
+      :division => x.motif == y.motif
+      :pieces => x.piece_count is none or y.piece_count is none or x.piece_count == y.piece_count
+      :line => x.line == y.line
+      :colors => (x.first, x.second) == (y.first, y.second)
+    }
+    (:divided(x), :patterned(y)) | (:patterned(y), :divided(x)) => match aspect {
+      :division => false
+      :pieces => true
+      :line => x.line == y.line
+      :colors => (x.first, x.second) == (y.first, y.second)
     }
 
-    // An undivided field has no line to compare.
-    else => aspect is :line
+    // An undivided field has no pieces or line to compare.
+    else => aspect is :pieces | :line
   }
 }
 
@@ -85,6 +98,7 @@ proof fn equal_if_nothing_differs(first: Shield, second: Shield) {
   claim first == second
 
   prove not differs(first, second, :field(:division))
+  prove not differs(first, second, :field(:pieces))
   prove not differs(first, second, :field(:line))
   prove not differs(first, second, :field(:colors))
   prove every place: Place { first.pieces.get(place) == second.pieces.get(place) } by {
@@ -123,9 +137,15 @@ fn differs(first: Shield, second: Shield, difference: Difference) -> Bool {
 
 fn fields_differ(a: Field, b: Field, aspect: FieldAspect) -> Bool {
   match aspect {
-    :division => a.partition?.division != b.partition?.division
-    :line => a.partition is some(x) and b.partition is some(y) and x.line != y.line
-    :colors => a.color != b.color or a.partition?.second_color != b.partition?.second_color
+    :division => match (a, b) {
+      (:plain(_), :plain(_)) => false
+      (:divided(x), :divided(y)) => x.division != y.division
+      (:patterned(x), :patterned(y)) => x.motif != y.motif
+      else => true
+    }
+    :pieces => a.piece_count() is some(x) and b.piece_count() is some(y) and x != y
+    :line => a is not :plain(_) and b is not :plain(_) and a.line() != b.line()
+    :colors => a.colors() != b.colors()
   }
 }
 

@@ -1,5 +1,4 @@
 import ./parser { parse }
-import ./shield { Field }
 import ./standard { arrangement_wording }
 import ./vocabulary { repeated_form }
 
@@ -11,7 +10,7 @@ test "every usual arrangement fits its count" {
   hosts = Band.all.map(band => Figure.band(band)) + [Figure.emblem(:rose)]
   for host in hosts {
     pieces = Map.of(Place.all, place => (place, gold(1, host)))
-    shield = Shield { field: Field { color: :red }, pieces }
+    shield = Shield { field: :plain(:red), pieces }
     for place in Place.all {
       for count in 1..=12 {
         expect usual_group(shield, place, gold(count, :emblem(:rose))).count == count

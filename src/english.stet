@@ -1,15 +1,16 @@
 // Describes a shield in plain English. Left and right are the viewer's.
 import ./custom { formation_of_host }
 import ./group { Arrangement }
-import ./shield { Field, Piece, Place, Shield, place_upon }
+import ./pattern { Pattern }
+import ./shield { Field, Partition, Piece, Place, Shield, place_upon }
 import ./vocabulary {
-  Band, Color, Division, Emblem, Figure, Formation, Line, counted, listed, number_word,
+  Band, Color, Division, Emblem, Figure, Formation, Line, Motif, counted, listed, number_word,
 }
 
 pub fn describe(shield: Shield) -> Text {
   var text = describe_field(shield.field)
   if with_load(shield, :middle) is some(middle) {
-    text += if shield.field.partition is none { " with {middle}" } else { ", with {middle}" }
+    text += if shield.field is :plain(_) { " with {middle}" } else { ", with {middle}" }
   }
 
   if describe_piece(shield, :around) is some(around) { text += ", between {around}" }
@@ -41,12 +42,26 @@ fn opening(place: Place, is_plural: Bool) -> Text? {
 }
 
 fn describe_field(field: Field) -> Text {
-  first = color_name(field.color)
-  partition = field.partition else return "A{counted(1, first)[1..]} shield"
+  match field {
+    :plain(color) => "A{counted(1, color_name(color))[1..]} shield"
+    :divided(partition) => "A shield {describe_partition(partition)}"
+    :patterned(pattern) => "A shield {describe_pattern(pattern)}"
+  }
+}
+
+fn describe_partition(partition: Partition) -> Text {
   (how, first_part, second_part) = division_words(partition.division)
   line = if partition.line is some(shape) { " by {counted(1, line_name(shape))} line" } else { "" }
-  second = color_name(partition.second_color)
-  "A shield divided {how}{line}, {first} {first_part} and {second} {second_part}"
+  first = color_name(partition.first)
+  second = color_name(partition.second)
+  "divided {how}{line}, {first} {first_part} and {second} {second_part}"
+}
+
+fn describe_pattern(pattern: Pattern) -> Text {
+  var shapes: Text = motif_name(pattern.motif)
+  if pattern.line is some(line) { shapes = "{line_name(line)} {shapes}" }
+  if pattern.piece_count is some(count) { shapes = "{number_word(count)} {shapes}" }
+  "patterned in {shapes}, alternately {color_name(pattern.first)} and {color_name(pattern.second)}"
 }
 
 // Describes the piece at `place`, and whatever it bears.
@@ -111,6 +126,18 @@ pub table division_words(division: Division) -> (Str, Str, Str) {
   :per_chevron       => ("in an upside-down V", "above", "below")
   :per_saltire       => ("in an X", "at the top and bottom", "at the sides")
   :quarterly         => ("into quarters", "at the top left and bottom right", "in the other two")
+}
+
+pub table motif_name(motif: Motif) -> Str {
+  :barry     => "horizontal stripes"
+  :paly      => "vertical stripes"
+  :bendy     => "diagonal stripes"
+  :chevronny => "upside-down V stripes"
+  :gyronny   => "wedges that meet in the middle"
+  :checky    => "checkerboard squares"
+  :lozengy   => "diamonds"
+  :vairy     => "rows of bell shapes"
+  :compony   => "a single row of squares"
 }
 
 pub table line_name(line: Line) -> Str {

@@ -55,3 +55,8 @@ test "a divided field's first color is at the top" {
   )
   expect english("{division} Or and Vert") == "A shield divided {words}."
 }
+
+test "a pattern is described with its number of pieces" {
+  expect english("Barry wavy Argent and Azure, a rose Or")
+    == "A shield patterned in six wavy horizontal stripes, alternately silver and blue, with a gold rose."
+}

@@ -2,7 +2,7 @@
 import unicode
 import ./english
 import ./shield { Place }
-import ./vocabulary { Band, Color, Division, Emblem, Formation, Line, Roundel }
+import ./vocabulary { Band, Color, Division, Emblem, Formation, Line, Motif, Roundel }
 
 pub fn text() -> Text {
   sections = [
@@ -21,6 +21,11 @@ pub fn text() -> Text {
     section("Divisions", Division.all.map(division => {
       row(division.term, "divided {english.division_words(division).0}", division.synonyms)
     })),
+    section(
+      "Patterns",
+      Motif.all.map(motif => row(motif.name, english.motif_name(motif), motif.synonyms))
+        + [row("barry of ten", "in ten pieces, as paly, bendy, chevronny and gyronny can be too")],
+    ),
     section("Lines", Line.all.map(line => row(line.term, english.line_name(line), line.synonyms))),
     section(
       "Bands",

@@ -3,13 +3,14 @@ import unicode
 import ./group { Arrangement }
 import ./problems { Span }
 import ./standard
-import ./vocabulary { Color, Count, Figure, counted }
+import ./vocabulary { Color, Count, Figure, counted, number_word }
 
 pub type Filling =
   | name(Count, Figure)
   | own_color(Color)  // of a named roundel
   | later_color(Color)
   | reference(Color)
+  | piece_count(Count)  // of a pattern
   | in_chief
   | arrangement(Arrangement?)  // none if there's no usual one
 
@@ -31,6 +32,7 @@ fn describe(filling: Filling) -> Text {
     :own_color(color) => "always {color.term}"
     :later_color(color) => "{color.term}, the next color given"
     :reference(color) => color.term
+    :piece_count(usual) => "of {number_word(usual)} pieces, the usual number"
     :in_chief => "in chief, since the next figure is in base"
     :arrangement(some(usual)) => "{standard.arrangement_wording(usual)}, the usual arrangement here"
     :arrangement(none) => "no arrangement is given, and none is assumed"

@@ -34,3 +34,8 @@ test "an implied place is listed" {
 test "an implied emblem is listed" {
   expect filled_in("Or, a rose in chief Vert and one in base Gules") == ["- one: a rose"]
 }
+
+test "the usual number of pieces is listed" {
+  expect filled_in("Gyronny Or and Vert") == ["- Gyronny: of eight pieces, the usual number"]
+  expect filled_in("{each("Gyronny of eight", "Checky")} Or and Vert").is_empty()
+}

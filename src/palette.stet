@@ -7,7 +7,7 @@ pub type Reference =
   | last
 
 pub type Palette {
-  pub readonly field: Color?,       // none if the field is divided, since it then has two colors
+  pub readonly field: Color?,       // none if the field has two colors
   pub readonly named: List<Color>,  // each color once, in the order in which they first appeared
   pub readonly last: Color?,
 }

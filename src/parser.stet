@@ -1,7 +1,8 @@
 // Reads a blazon, by this grammar:
 //
 //     blazon       = field {["and"] [["all"] "within"] [place] clause}
-//     field        = color | ["party"] division [line] color "and" color
+//     field        = color | ["party"] division [line] color "and" color | pattern
+//     pattern      = motif ([line] ["of" number] | "of" number line) color "and" color
 //     clause       = piece [surroundings | "charged with" piece] | "on" piece [surroundings] piece
 //     surroundings = "between" [place] piece {"and" [place] piece}
 //     piece        = count figure [line] {color | reference | place | formation | rows}
@@ -13,12 +14,13 @@ import ./drafts { Draft, finish, number_drafted, paint }
 import ./group { Arrangement, Group }
 import ./implied { Filling, Inference }
 import ./palette { Palette, Reference }
+import ./pattern { Pattern }
 import ./problems { Problem, Refusal, Span }
 import ./rules
 import ./shield { Field, Partition, Place, Shield, edge_place, number_shown, place_upon }
 import ./simplify { is_shown, is_simplified, simplify }
 import ./tokens { Meaning, Token, tokenize }
-import ./vocabulary { Color, Count, Figure, Line, repeated_form }
+import ./vocabulary { Color, Count, Figure, Line, Motif, repeated_form }
 
 type Parser {
   tokens: List<Token>,
@@ -165,21 +167,55 @@ fn Parser.past_commas(self, start: Size) -> Size {
 }
 
 fn Parser.read_field(edit self) -> Field {
-  if @peek() is :color(_) { return Field { color: @read_color() } }
+  match @peek() {
+    :color(_) => :plain(@read_color())
+    :motif(motif) => :patterned(@read_pattern(motif))
+    else => :divided(@read_partition())
+  }
+}
 
+fn Parser.read_partition(edit self) -> Partition {
   _ = @accept(:party)
   :division(division) = @peek() else fail @refusal(:expected_field)
   @at += 1
   line = @read_line()
+  first = @read_first_color(:expected_and)
+  span = @span()
+  second = @read_color()
+  if second == first { fail Refusal { span, problem: :same_colors } }
+  Partition { division, line, first, second }
+}
+
+fn Parser.read_pattern(edit self, motif: Motif) -> Pattern {
+  proved require @peek() == :motif(motif)
+
+  name = @span()
+  @at += 1
+  early_line = @read_line()
+  stated = @read_piece_count()
+  line = early_line else @read_line()
+  if stated is none and motif.usual_pieces is some(usual) { @infer(name, :piece_count(usual)) }
+
+  first = @read_first_color(:expected_pattern_and)
+  span = Span { start: name.start, end: @span().end }
+  second = @read_color()
+  Pattern(motif, line, stated, first, second) catch problem { fail Refusal { span, problem } }
+}
+
+fn Parser.read_piece_count(edit self) -> Int? {
+  :piece_count(count) = @peek() else return none
+  if count > 1 { @last_plural = count }
+  @at += 1
+  count
+}
+
+// Reads the first of two colors, and the "and" after it. `problem` refuses a blazon with no "and".
+fn Parser.read_first_color(edit self, problem: Problem) -> Color {
   @skip_commas()
   color = @read_color()
   @skip_commas()
-  if not @accept(:conjunction) { fail @refusal(:expected_and) }
-
-  span = @span()
-  second_color = @read_color()
-  if second_color == color { fail Refusal { span, problem: :same_colors } }
-  Field { color, partition: Partition { division, line, second_color } }
+  if not @accept(:conjunction) { fail @refusal(problem) }
+  color
 }
 
 fn Parser.read_line(edit self) -> Line? {

@@ -1,5 +1,5 @@
 // Why a blazon is refused, and where.
-import ./vocabulary { Formation }
+import ./vocabulary { Formation, Motif }
 
 // The bytes of the blazon from `start` up to `end`.
 pub data Span { start: Size, end: Size }
@@ -12,11 +12,16 @@ pub type Problem =
   | expected_field
   | expected_color
   | expected_and
+  | expected_pattern_and
   | expected_count
   | expected_figure
   | expected_bordure
   | bad_number
   | same_colors
+  | same_pattern_colors
+  | takes_no_line(Motif)
+  | takes_no_number(Motif)
+  | bad_piece_count(Motif)
   | no_color
   | nothing_waiting
   | divided_field
@@ -45,11 +50,17 @@ pub fn Problem.message(self) -> Text {
     :expected_field => "a blazon begins with a color or a division, such as Azure or Per pale"
     :expected_color => "expected a color"
     :expected_and => "expected \"and\", and then the field's second color"
+    :expected_pattern_and => "expected \"and\", and then the pattern's second color"
     :expected_count => "expected a band or an emblem with its number, as in \"a bend\""
     :expected_figure => "expected the name of a band or an emblem"
     :expected_bordure => "expected a bordure"
     :bad_number => "a number has to be from 1 to {Int.max_value()}"
     :same_colors => "a divided field needs two different colors"
+    :same_pattern_colors => "a pattern needs two different colors"
+    :takes_no_line(motif) => "{motif.name} can't have a line"
+    :takes_no_number(motif) => "{motif.name} can't have a number of pieces"
+    :bad_piece_count(motif) =>
+      "{motif.name} needs an even number of pieces, and at least {motif.fewest_pieces}"
     :no_color => "this is never given a color"
     :nothing_waiting => "nothing is waiting for this color"
     :divided_field => "the field has two colors, so say \"of the first\" or \"of the second\""

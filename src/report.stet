@@ -41,14 +41,18 @@ fn value(shield: Shield, difference: Difference) -> Text {
 }
 
 fn field_value(field: Field, aspect: FieldAspect) -> Text {
-  partition = field.partition else {
-    return if aspect is :colors { color_value(field.color) } else { "undivided" }
-  }
-
   match aspect {
-    :division => partition.division.term.lower_ascii()
-    :line => line_value(partition.line)
-    :colors => "{color_value(field.color)} and {color_value(partition.second_color)}"
+    :division => match field {
+      :plain(_) => "undivided"
+      :divided(partition) => partition.division.term.lower_ascii()
+      :patterned(pattern) => pattern.motif.name
+    }
+    :pieces => number_word(field.piece_count() else panic("only numbered pieces can differ"))
+    :line => line_value(field.line())
+    :colors => match field.colors() {
+      (only, none) => color_value(only)
+      (first, some(second)) => "{color_value(first)} and {color_value(second)}"
+    }
   }
 }
 

@@ -173,3 +173,20 @@ test "what a figure over all bears is compared along with it" {
       "- on the figure over all, color: Argent (silver) vs. Azure (blue)",
     ]
 }
+
+test "a field's pattern is its division, and pieces differ only if both fields have a number" {
+  expect changes("Barry wavy of ten Or and Vert", "Paly Vert and Or") == [
+    "- field, division: barry vs. paly",
+    "- field, pieces: ten vs. six",
+    "- field, line: wavy vs. plain",
+    "- field, colors: Or (gold) and Vert (green) vs. Vert (green) and Or (gold)",
+  ]
+  expect changes("Barry Or and Vert", "Chequy Or and Vert")
+    == ["- field, division: barry vs. checky"]
+  expect changes("Paly wavy Or and Vert", "Per pale Or and Vert")
+    == ["- field, division: paly vs. per pale", "- field, line: wavy vs. plain"]
+  expect changes("Or", "Paly wavy Or and Vert") == [
+    "- field, division: undivided vs. paly",
+    "- field, colors: Or (gold) vs. Or (gold) and Vert (green)",
+  ]
+}

@@ -32,7 +32,7 @@ spec fn named_color(meaning: Meaning) -> Color? {
   }
 }
 
-// It's none if the field is divided.
+// It's none if the field is divided or patterned.
 pub spec fn field_color(tokens: [Token]) -> Color? {
   if meaning_at(tokens, 0) is :color(color) { color } else { none }
 }
@@ -71,9 +71,10 @@ spec fn is_figure(tokens: [Token], at: Int) -> Bool {
   meaning_at(tokens, at) is :figure(_) | :roundel(_)
 }
 
-// The latest number above one that counts a figure before `end`.
+// The latest number above one that counts a figure, or a pattern's pieces, before `end`.
 pub spec fn last_plural(tokens: [Token], end: Int) -> Count? {
   if end <= 0 { return none }
+  if meaning_at(tokens, end - 1) is :piece_count(count) and count > 1 { return count }
   if is_figure(tokens, end - 1) and meaning_at(tokens, end - 2) is :number(number) and number > 1 {
     return number
   }

@@ -1,11 +1,32 @@
 // What a blazon means, with nothing left of how it was worded.
 import ./group { Group }
-import ./vocabulary { Color, Division, Figure, Line }
+import ./pattern { Pattern }
+import ./vocabulary { Color, Count, Division, Figure, Line }
 
-pub data Partition { division: Division, line: Line?, second_color: Color }
+pub data Partition { division: Division, line: Line?, first: Color, second: Color }
 
 // The shield's background.
-pub data Field { color: Color, partition: Partition? = none }
+pub type Field = plain(Color) | divided(Partition) | patterned(Pattern)
+
+pub fn Field.colors(self) -> (Color, Color?) {
+  match self {
+    :plain(color) => (color, none)
+    :divided(partition) => (partition.first, partition.second)
+    :patterned(pattern) => (pattern.first, pattern.second)
+  }
+}
+
+pub fn Field.line(self) -> Line? {
+  match self {
+    :plain(_) => none
+    :divided(partition) => partition.line
+    :patterned(pattern) => pattern.line
+  }
+}
+
+pub fn Field.piece_count(self) -> Count? {
+  if self is :patterned(pattern) { pattern.piece_count } else { none }
+}
 
 // One band or emblem, or several that are alike. Only a band has a `line`.
 pub data Piece { group: Group, figure: Figure, line: Line?, color: Color }

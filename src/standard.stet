@@ -1,6 +1,7 @@
 // Writes a shield as a blazon, in the one standard wording that it has.
 import ./custom { usual_group }
 import ./group { Arrangement }
+import ./pattern { Pattern }
 import ./shield { Field, Piece, Place, Shield, place_beneath, place_upon }
 import ./vocabulary { Line, counted, listed, number_word }
 
@@ -10,9 +11,23 @@ pub fn wording(shield: Shield) -> Text {
 }
 
 fn field_wording(field: Field) -> Text {
-  partition = field.partition else return field.color.term
-  division = with_line(partition.division.term, partition.line)
-  "{division} {field.color.term} and {partition.second_color.term}"
+  match field {
+    :plain(color) => color.term
+    :divided(partition) => {
+      division = with_line(partition.division.term, partition.line)
+      "{division} {partition.first.term} and {partition.second.term}"
+    }
+    :patterned(pattern) => {
+      words = pattern_wording(pattern)
+      "{words[..1].upper_ascii()}{words[1..]}"
+    }
+  }
+}
+
+fn pattern_wording(pattern: Pattern) -> Text {
+  var name = with_line(pattern.motif.name, pattern.line)
+  if pattern.piece_count is some(count) { name += " of {number_word(count)}" }
+  "{name} {pattern.first.term} and {pattern.second.term}"
 }
 
 // Returns none if the place is empty, or if another place's clause covers it.

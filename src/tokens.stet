@@ -3,12 +3,16 @@ import unicode
 import ./palette { Reference }
 import ./problems { Refusal, Span }
 import ./shield { Place }
-import ./vocabulary { Band, Color, Count, Division, Emblem, Figure, Formation, Line, Roundel }
+import ./vocabulary {
+  Band, Color, Count, Division, Emblem, Figure, Formation, Line, Motif, Roundel,
+}
 
 pub type Meaning =
   | color(Color)
   | reference(Reference)
   | division(Division)
+  | motif(Motif)
+  | piece_count(Int)  // "of six"
   | line(Line)
   | figure(Figure)
   | roundel(Roundel)
@@ -55,6 +59,10 @@ fn list_phrases() -> List<(Text, Meaning)> {
   for line in Line.all { define(edit all, :line(line), [line.term, line.synonyms]) }
   for division in Division.all {
     define(edit all, :division(division), [division.term, division.synonyms])
+  }
+
+  for motif in Motif.all {
+    define(edit all, :motif(motif), [motif.name, motif.synonyms])
   }
 
   for band in Band.all {
@@ -140,15 +148,28 @@ fn word_at(blazon: Str, start: Size, end: Size) -> Word {
 
 // Returns the meaning of the longest phrase that `words` begins with, and its number of words.
 fn first_phrase(words: [Word]) -> (Meaning, Size) {
-  for size in reverse 1..=min(longest_phrase, words.size) {
-    if phrases.get(joined(words[..size])) is some(meaning) { return (meaning, size) }
+  if look_up(phrases, words) is some(found) { return found }
+  if words.size > 1 and words[0].text == "of" {
+    if is_digits(words[1]) { return (:piece_count(read_digits(words[1], least: 0)), 2) }
+    if look_up(phrases, words[1..]) is some((:number(count), size)) {
+      return (:piece_count(count), size + 1)
+    }
   }
 
   if known_words.has(words[0].text) {
     fail Refusal { span: broken_phrase(words), problem: :unknown_phrase }
   }
 
-  (:number(read_digits(words[0])), 1)
+  if not is_digits(words[0]) { fail Refusal { span: words[0].span, problem: :unknown_word } }
+  (:number(read_digits(words[0], least: 1)), 1)
+}
+
+fn look_up(meanings: Map<Text, Meaning>, words: [Word]) -> (Meaning, Size)? {
+  for size in reverse 1..=min(longest_phrase, words.size) {
+    if meanings.get(joined(words[..size])) is some(meaning) { return (meaning, size) }
+  }
+
+  none
 }
 
 fn joined(words: [Word]) -> Text { words.map(word => word.text).join(" ") }
@@ -164,12 +185,10 @@ fn broken_phrase(words: [Word]) -> Span {
   Span { start: words[0].span.start, end: words[size - 1].span.end }
 }
 
-fn read_digits(word: Word) -> Count {
-  if not word.text.bytes.all(byte => byte.is_digit()) {
-    fail Refusal { span: word.span, problem: :unknown_word }
-  }
+fn is_digits(word: Word) -> Bool { word.text.bytes.all(byte => byte.is_digit()) }
 
-  if word.text.to_int() is some(number) and number >= 1 { return number }
+fn read_digits(word: Word, least: Int) -> Int {
+  if word.text.to_int() is some(number) and number >= least { return number }
   fail Refusal { span: word.span, problem: :bad_number }
 }
 

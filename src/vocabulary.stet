@@ -24,6 +24,20 @@ pub table Division  | term: Str   | synonyms: Str = "" {
   quarterly         | "Quarterly" | "per cross"
 }
 
+// The names of the patterns. One with no usual number of pieces can't be given a number.
+pub table Motif | takes_line: Bool = false | usual_pieces: Count? = none | fewest_pieces: Count = 4
+    | synonyms: Str = "" {
+  barry     | true | 6
+  paly      | true | 6
+  bendy     | true | 6
+  chevronny | _    | 6
+  gyronny   | _    | 8 | 6
+  checky    | _    | _ | _ | "chequy"
+  lozengy
+  vairy
+  compony   | _    | _ | _ | "gobony"
+}
+
 // The shape of a dividing line, or of a band's edge. It's straight if the blazon names none.
 pub table Line | term: Str   | synonyms: Str = "" {
   wavy         | "wavy"      | "undy"

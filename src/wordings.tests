@@ -4,9 +4,10 @@ import random
 import ./english
 import ./group { Arrangement, Group }
 import ./parser { parse }
+import ./pattern { Pattern }
 import ./shield { Field, Partition, Piece, Place, Shield }
 import ./standard
-import ./vocabulary { Band, Color, Count, Division, Emblem, Figure, Formation, Line }
+import ./vocabulary { Band, Color, Count, Division, Emblem, Figure, Formation, Line, Motif }
 
 type Dice { rng: random.Rng }
 
@@ -28,14 +29,24 @@ fn Dice.line(edit self) -> Line? {
   if @chance(2) { @pick(Line.all) } else { none }
 }
 
+fn Dice.two_colors(edit self) -> (Color, Color) {
+  first = @color()
+  (first, @pick(Color.all.filter(other => other != first)))
+}
+
+fn Dice.pattern(edit self) -> Pattern {
+  motif = @pick(Motif.all)
+  line = if motif.takes_line { @line() } else { none }
+  count: Int? = if motif.usual_pieces is none { none } else { @pick([6, 8]) }
+  (first, second) = @two_colors()
+  Pattern(motif, line, count, first, second)
+}
+
 fn Dice.field(edit self) -> Field {
-  color = @color()
-  if @chance(2) { return Field { color } }
-  second_color = @pick(Color.all.filter(other => other != color))
-  Field {
-    color,
-    partition: Partition { division: @pick(Division.all), line: @line(), second_color },
-  }
+  if @chance(3) { return :plain(@color()) }
+  if @chance(3) { return :patterned(@pattern()) }
+  (first, second) = @two_colors()
+  :divided(Partition { division: @pick(Division.all), line: @line(), first, second })
 }
 
 fn Dice.bands(edit self, count: Count, choices: [Band]) -> Piece {
@@ -223,7 +234,7 @@ fn Herald.color(edit self, color: Color) -> Text {
   var choices: Text = names_of(color).0
   if Set.of(@colors).keys().find(color) is some(index) {
     choices += ", of the {@dice.phrase(ordinals[index])}"
-    if @field == Field { color } { choices += ", of the field" }
+    if @field == :plain(color) { choices += ", of the field" }
     if @colors.last() == color { choices += ", of the last, of the same" }
   }
 
@@ -261,12 +272,33 @@ fn Herald.arrangement(edit self, group: Group) -> Text {
   }
 }
 
+fn Herald.two_colors(edit self, first: Color, second: Color) -> Text {
+  "{@dice.maybe_comma()} {@color(first)} {@dice.maybe_comma()} and {@color(second)}"
+}
+
+fn Herald.pattern(edit self, pattern: Pattern) -> Text {
+  var details: List<Text> = [@line(pattern.line)]
+  usual = if pattern.motif is :gyronny { 8 } else { 6 }
+  if pattern.piece_count is some(count) and (count != usual or @dice.chance(2)) {
+    @counts.push(count)
+    details.push("of {@dice.phrase("{count}, {numbers[count - 1]}")}")
+  }
+
+  @dice.rng.shuffle(edit details)
+  name = @dice.phrase("{pattern.motif.name}, {pattern.motif.synonyms}")
+  "{name} {details.join(" ")} {@two_colors(pattern.first, pattern.second)}"
+}
+
 fn Herald.field_words(edit self) -> Text {
-  first = @color(@field.color)
-  partition = @field.partition else return first
-  division = @dice.phrase("{partition.division.term}, {partition.division.synonyms}")
-  colors = "{first} {@dice.maybe_comma()} and {@color(partition.second_color)}"
-  "{@dice.pick(["", "Party"])} {division} {@line(partition.line)} {colors}"
+  match @field {
+    :plain(color) => @color(color)
+    :divided(partition) => {
+      division = @dice.phrase("{partition.division.term}, {partition.division.synonyms}")
+      colors = @two_colors(partition.first, partition.second)
+      "{@dice.pick(["", "Party"])} {division} {@line(partition.line)} {colors}"
+    }
+    :patterned(pattern) => @pattern(pattern)
+  }
 }
 
 fn Herald.blazon(edit self, pieces: Map<Place, Piece>) -> Text {
@@ -317,15 +349,15 @@ test "each wording of a known shield gives that shield" (seed: u32) {
 
 // Returns the shields that differ from this one in a single detail.
 fn Dice.near_misses(edit self, shield: Shield) -> List<Shield> {
-  var fields: List<Field> = [Field { ..shield.field, color: @color() }]
-  if shield.field.partition is some(partition) {
-    for changed in [
+  fields: List<Field> = match shield.field {
+    :plain(_) => [:plain(@color())]
+    :divided(partition) => [
       Partition { ..partition, division: @pick(Division.all) },
       Partition { ..partition, line: @line() },
-      Partition { ..partition, second_color: @color() },
-    ] {
-      fields.push(Field { ..shield.field, partition: changed })
-    }
+      Partition { ..partition, first: @color() },
+      Partition { ..partition, second: @color() },
+    ].map(changed => Field.divided(changed))
+    :patterned(pattern) => @changed_patterns(pattern).map(changed => Field.patterned(changed))
   }
 
   var others = fields.map(field => Shield { ..shield, field })
@@ -338,6 +370,20 @@ fn Dice.near_misses(edit self, shield: Shield) -> List<Shield> {
   }
 
   others.filter(other => other != shield)
+}
+
+fn Dice.changed_patterns(edit self, pattern: Pattern) -> List<Pattern> {
+  Pattern { motif, line, piece_count, first, second } = pattern
+  changes: List<(Motif, Line?, Count?, Color, Color)> = [
+    (@pick(Motif.all), line, piece_count, first, second),
+    (motif, @line(), piece_count, first, second),
+    (motif, line, 10, first, second),
+    (motif, line, piece_count, @color(), second),
+    (motif, line, piece_count, first, @color()),
+    (motif, line, piece_count, second, first),
+  ]
+
+  changes.filter_map(parts => Pattern(parts.0, parts.1, parts.2, parts.3, parts.4) catch _ { none })
 }
 
 fn Dice.changed_pieces(edit self, piece: Piece) -> List<Piece> {
