@@ -1,16 +1,16 @@
 // Simplifying can move a piece in just one of two shields, and it would then seem to differ. This
 // undoes such a move, so that each piece is compared with its counterpart.
 import ./group { Group }
-import ./shield { Piece, Place, Shield, number_shown }
+import ./shield { Paint, Piece, Place, Shield, number_shown }
 import ./simplify { is_shown, is_simplified }
-import ./vocabulary { Color, Count, Figure }
+import ./vocabulary { Count, Figure }
 
 // Whether `form` has the field and the figures of `shield`, in places that make the same picture.
 spec fn is_form_of(form: Shield, shield: Shield) -> Bool {
   opaque
   form.field == shield.field
     and every place, piece in form.pieces { is_shown(shield.pieces, place, piece) }
-    and every figure: Figure, color: Color {
+    and every figure: Figure, color: Paint {
       number_shown(form.pieces, figure, color) == number_shown(shield.pieces, figure, color)
     }
 }

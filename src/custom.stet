@@ -1,7 +1,7 @@
 // The arrangements that heralds take for granted when a blazon gives none.
 import ./group { Arrangement, Group }
-import ./shield { Piece, Place, Shield, is_as_given, number_shown, place_beneath }
-import ./vocabulary { Band, Color, Count, Emblem, Figure, Formation }
+import ./shield { Paint, Piece, Place, Shield, is_as_given, number_shown, place_beneath }
+import ./vocabulary { Band, Count, Emblem, Figure, Formation }
 
 // Returns the group that `piece` would form at `place` if its arrangement weren't given.
 pub fn usual_group(shield: Shield, place: Place, piece: Piece) -> Group {
@@ -99,7 +99,7 @@ pub fn fill_in_arrangements(edit shield: Shield) {
     shield.pieces.get(place) is some(piece) and is_as_given(piece, given)
   }
 
-  claim every figure: Figure, color: Color {
+  claim every figure: Figure, color: Paint {
     number_shown(shield.pieces, figure, color) == number_shown((old shield).pieces, figure, color)
   }
 

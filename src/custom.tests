@@ -3,7 +3,7 @@ import ./standard { arrangement_wording }
 import ./vocabulary { repeated_form }
 
 fn gold(count: Count, figure: Figure) -> Piece {
-  Piece { group: Group.unarranged(count), figure, line: none, color: :gold }
+  Piece { group: Group.unarranged(count), figure, line: none, color: :plain(:gold) }
 }
 
 test "every usual arrangement fits its count" {

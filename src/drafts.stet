@@ -1,15 +1,15 @@
 // The pieces of a shield while its blazon is being read, when some may not have a color yet.
 import ./group { Arrangement, Group, is_same_pattern }
 import ./problems { Problem, Refusal, Span }
-import ./shield { Piece, Place, number_shown }
-import ./vocabulary { Color, Figure, Line }
+import ./shield { Paint, Piece, Place, number_shown }
+import ./vocabulary { Figure, Line }
 
 pub data Draft {
   span: Span,  // its count and its name
   group: Group,
   figure: Figure,
   line: Line? = none,
-  color: Color? = none,
+  color: Paint? = none,
   place: Place = :middle,
 }
 
@@ -18,7 +18,7 @@ pub spec fn Draft.piece(self) -> Piece? {
   Piece { group: @group, figure: @figure, line: @line, color: try @color }
 }
 
-pub spec fn number_drafted(drafts: [Draft], figure: Figure, color: Color) -> Int {
+pub spec fn number_drafted(drafts: [Draft], figure: Figure, color: Paint) -> Int {
   drafts.sum(draft => if draft.figure == figure and draft.color == color {
     draft.group.count
   } else {
@@ -40,7 +40,7 @@ pub fn Draft.arrange(edit self, arrangement: Arrangement) {
 }
 
 // Gives the color to the drafts that are waiting for one, and returns how many there were.
-pub fn paint(edit drafts: [Draft], color: Color) -> Size {
+pub fn paint(edit drafts: [Draft], color: Paint) -> Size {
   claim drafts.size == (old drafts).size
   claim every at, before in old drafts {
     drafts[at] == Draft { ..before, color: before.color else color }
@@ -73,7 +73,7 @@ pub fn finish(drafts: [Draft]) -> Map<Place, Piece> {
   }
 
   claim if succeeds {
-    every figure: Figure, color: Color {
+    every figure: Figure, color: Paint {
       number_shown(result, figure, color) == number_drafted(drafts, figure, color)
     }
   }

@@ -2,7 +2,7 @@
 import ./custom { formation_of_host }
 import ./group { Arrangement }
 import ./pattern { Pattern }
-import ./shield { Field, Partition, Piece, Place, Shield, place_upon }
+import ./shield { Field, Paint, Partition, Piece, Place, Shield, place_upon }
 import ./vocabulary {
   Band, Color, Division, Emblem, Figure, Formation, Line, Motif, counted, listed, number_word,
 }
@@ -86,9 +86,16 @@ fn describe_piece(shield: Shield, place: Place) -> Text? {
 
 fn piece_name(piece: Piece) -> Text {
   noun = figure_name(piece.figure)
-  var words = "{color_name(piece.color)} {if piece.group.count > 1 { plural(noun) } else { noun }}"
+  var words = painted(if piece.group.count > 1 { plural(noun) } else { noun }, piece.color)
   if piece.line is some(line) { words = "{line_name(line)} {words}" }
   counted(piece.group.count, words)
+}
+
+fn painted(noun: Str, paint: Paint) -> Text {
+  match paint {
+    :plain(color) => "{color_name(color)} {noun}"
+    :patterned(pattern) => "{noun} ({describe_pattern(pattern)})"
+  }
 }
 
 fn plural(noun: Str) -> Text {

@@ -60,3 +60,9 @@ test "a pattern is described with its number of pieces" {
   expect english("Barry wavy Argent and Azure, a rose Or")
     == "A shield patterned in six wavy horizontal stripes, alternately silver and blue, with a gold rose."
 }
+
+test "a figure's pattern follows its name" {
+  expect english("Azure, three roses paly of four Or and Gules")
+    == "A blue shield with three roses (patterned in four vertical stripes, alternately gold and "
+      + "red) in rows of two and one."
+}

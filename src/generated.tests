@@ -102,7 +102,7 @@ fn expect_model_colors(
 
   pieces = parse(blazon).pieces
   expect pieces.size == sentence.size
-  for at, (_, _, place) in sentence { expect pieces[place].color == colors[at] }
+  for at, (_, _, place) in sentence { expect pieces[place].color == :plain(colors[at]) }
 }
 
 test "colors and references agree with a plain model" (
@@ -130,7 +130,14 @@ type Writer { rng: random.Rng }
 
 fn Writer.pick<T: Copy>(edit self, choices: [T]) -> T { choices[@rng.below(choices.size)] }
 fn Writer.chance(edit self, one_in: Int) -> Bool { @rng.below(one_in) == 0 }
-fn Writer.color(edit self) -> Text { @pick([Color.gold, Color.red]).term }
+
+fn Writer.color(edit self) -> Text {
+  if @chance(6) { @pattern() } else { @pick([Color.gold, Color.red]).term }
+}
+
+fn Writer.pattern(edit self) -> Text {
+  "{@pick(["checky", "barry", "paly wavy of four", "gyronny of 12"])} Or and Gules"
+}
 
 fn Writer.line(edit self) -> Text {
   if @chance(3) { @pick(Line.all).term } else { "" }
@@ -168,7 +175,7 @@ fn Writer.maybe_bearing(edit self, host: Str) -> Text {
 
 // Returns the field, and then a clause for each of some places. They make a valid blazon.
 fn Writer.clauses(edit self) -> List<Text> {
-  field = if @chance(2) { "Azure" } else { "{@pick(Division.all).term} {@line()} Vert and Vair" }
+  field = @pick(["Azure", "{@pick(Division.all).term} {@line()} Vert and Vair", @pattern()])
   var clauses: List<Text> = [field]
   match @rng.below(4) {
     0 => {}

@@ -2,13 +2,14 @@
 import unicode
 import ./group { Arrangement }
 import ./problems { Span }
+import ./shield { Paint }
 import ./standard
 import ./vocabulary { Color, Count, Figure, counted, number_word }
 
 pub type Filling =
   | name(Count, Figure)
   | own_color(Color)  // of a named roundel
-  | later_color(Color)
+  | later_color(Paint)
   | reference(Color)
   | piece_count(Count)  // of a pattern
   | in_chief
@@ -30,7 +31,7 @@ fn describe(filling: Filling) -> Text {
   match filling {
     :name(count, figure) => counted(count, figure.term(count > 1))
     :own_color(color) => "always {color.term}"
-    :later_color(color) => "{color.term}, the next color given"
+    :later_color(color) => "{standard.paint_wording(color)}, the next color given"
     :reference(color) => color.term
     :piece_count(usual) => "of {number_word(usual)} pieces, the usual number"
     :in_chief => "in chief, since the next figure is in base"

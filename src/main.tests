@@ -92,3 +92,34 @@ test "emblems before a figure in base lie in chief" with scenarios {
     ) == CommandResult { exit_code: 1, stdout }
   })
 }
+
+test "patterned coats are compared" with scenarios {
+  with_tool(() => {
+    expect run_command(
+      "compare 'Barry of six wavy, ar. and az. in chief three torteaux' "
+        + "'Barry wavy Argent, and Azure, three roundels Gules in chief'"
+    )
+      == CommandResult {
+        stdout: "Same shield: Barry wavy of six Argent and Azure, in chief three roundels Gules\n",
+      }
+
+    stdout = """
+      First:  Barry of ten Argent and Azure, a fess checky Or and Gules
+      Second: Paly of six Argent and Azure, a fess Gules
+      3 differences:
+      - field, division: barry vs. paly
+      - field, pieces: ten vs. six
+      - main figure, color: checky Or and Gules vs. Gules (red)
+
+      """
+    expect run_command(
+      "compare 'Barry of ten Argent and Azure, a fess chequy Or and Gules' "
+        + "'Paly Argent and Azure, a fess Gules'"
+    ) == CommandResult { exit_code: 1, stdout }
+
+    stderr = `blazon: column 15, at "barry of nine Argent and Gules": `
+      + "barry needs an even number of pieces, and at least 4\n"
+    expect run_command("standard 'Azure, a lion barry of nine Argent and Gules'")
+      == CommandResult { exit_code: 2, stderr }
+  })
+}

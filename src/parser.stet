@@ -5,7 +5,7 @@
 //     pattern      = motif ([line] ["of" number] | "of" number line) color "and" color
 //     clause       = piece [surroundings | "charged with" piece] | "on" piece [surroundings] piece
 //     surroundings = "between" [place] piece {"and" [place] piece}
-//     piece        = count figure [line] {color | reference | place | formation | rows}
+//     piece        = count figure [line] {color | reference | pattern | place | formation | rows}
 //     rows         = number ["and"] number {["and"] number} | number "in chief and" number "in base"
 //
 // A name that's left out, as in "two roses in chief and one in base", is added to the tokens.
@@ -17,7 +17,7 @@ import ./palette { Palette, Reference }
 import ./pattern { Pattern }
 import ./problems { Problem, Refusal, Span }
 import ./rules
-import ./shield { Field, Partition, Place, Shield, edge_place, number_shown, place_upon }
+import ./shield { Field, Paint, Partition, Place, Shield, edge_place, number_shown, place_upon }
 import ./simplify { is_shown, is_simplified, simplify }
 import ./tokens { Meaning, Token, tokenize }
 import ./vocabulary { Color, Count, Figure, Line, Motif, repeated_form }
@@ -68,7 +68,7 @@ pub fn read_blazon(blazon: Str) -> Reading {
   // It has just as many of each figure, in each color, as the words name.
   claim if succeeds and tokenize(blazon) returns typed and read_sketch(typed) returns sketch {
     tokens = rules.spelled_out(typed, sketch.bare_numbers)
-    every figure: Figure, color: Color {
+    every figure: Figure, color: Paint {
       number_shown(result.shield.pieces, figure, color) == rules.number_named(tokens, figure, color)
     }
   }
@@ -103,7 +103,7 @@ spec fn is_finished(shield: Shield, sketch: Sketch) -> Bool {
     and every draft in sketch.drafts {
       draft.piece() is some(given) and is_shown(shield.pieces, draft.place, given)
     }
-    and every figure: Figure, color: Color {
+    and every figure: Figure, color: Paint {
       number_shown(shield.pieces, figure, color) == number_drafted(sketch.drafts, figure, color)
     }
 }
@@ -117,7 +117,7 @@ fn read_sketch(take tokens: List<Token>) -> Sketch {
 
   claim if succeeds {
     full = rules.spelled_out(tokens, result.bare_numbers)
-    every figure: Figure, color: Color {
+    every figure: Figure, color: Paint {
       number_drafted(result.drafts, figure, color) == rules.number_named(full, figure, color)
     }
   }
@@ -167,14 +167,22 @@ fn Parser.past_commas(self, start: Size) -> Size {
 }
 
 fn Parser.read_field(edit self) -> Field {
+  proved require @drafts.is_empty()
+
   match @peek() {
     :color(_) => :plain(@read_color())
-    :motif(motif) => :patterned(@read_pattern(motif))
+    :motif(motif) => {
+      pattern = @next_pattern(motif)
+      @pass_color(pattern.second)
+      :patterned(pattern)
+    }
     else => :divided(@read_partition())
   }
 }
 
 fn Parser.read_partition(edit self) -> Partition {
+  proved require @drafts.is_empty()
+
   _ = @accept(:party)
   :division(division) = @peek() else fail @refusal(:expected_field)
   @at += 1
@@ -186,8 +194,11 @@ fn Parser.read_partition(edit self) -> Partition {
   Partition { division, line, first, second }
 }
 
-fn Parser.read_pattern(edit self, motif: Motif) -> Pattern {
+// Returns the pattern that's next, and moves up to its second color but not past it.
+fn Parser.next_pattern(edit self, motif: Motif) -> Pattern {
   proved require @peek() == :motif(motif)
+  claim if succeeds { rules.paint_at(@tokens, @at) == :patterned(result) }
+  claim if succeeds { rules.color_at(@tokens, @at) == result.second }
 
   name = @span()
   @at += 1
@@ -198,7 +209,7 @@ fn Parser.read_pattern(edit self, motif: Motif) -> Pattern {
 
   first = @read_first_color(:expected_pattern_and)
   span = Span { start: name.start, end: @span().end }
-  second = @read_color()
+  second = @next_color()
   Pattern(motif, line, stated, first, second) catch problem { fail Refusal { span, problem } }
 }
 
@@ -225,8 +236,10 @@ fn Parser.read_line(edit self) -> Line? {
 }
 
 fn Parser.read_color(edit self) -> Color {
+  proved require @paints_nothing()
+
   color = @next_color()
-  _ = @apply_color(color)
+  @pass_color(color)
   color
 }
 
@@ -246,14 +259,20 @@ fn Parser.next_color(edit self) -> Color {
   }
 }
 
-// Moves past the token that gives this color, and returns how many drafts were waiting for it.
-fn Parser.apply_color(edit self, color: Color) -> Size {
-  proved require rules.color_at(@tokens, @at) == color
+// Moves past the token that gives this color.
+fn Parser.pass_color(edit self, color: Color) {
+  proved require rules.color_at(@tokens, @at) == color and @paints_nothing()
 
   @at += 1
   @palette.note(color)
-  paint(edit @drafts, color)
 }
+
+// This is so of the field's colors, and of the first color of a pattern.
+spec fn Parser.paints_nothing(self) -> Bool {
+  @drafts.is_empty() or rules.paint_at(@tokens, @at) is none
+}
+
+spec fn Parser.is_in_pattern(self) -> Bool { rules.open_pattern(@tokens, @at) is not none }
 
 fn Parser.resolve(edit self, reference: Reference) -> Color {
   problem: Problem = if reference is :field { :divided_field } else { :too_few_colors }
@@ -379,7 +398,7 @@ fn Parser.has_free_piece(self, ahead: Size) -> Bool {
 fn Parser.read_piece(edit self, place: Place?, is_before_load: Bool = false) -> Draft {
   draft = @read_counted_figure()
   @infer(draft.span, :name(draft.group.count, draft.figure))
-  if draft.color is some(color) { @infer(draft.span, :own_color(color)) }
+  if draft.color is some(:plain(color)) { @infer(draft.span, :own_color(color)) }
 
   edge = edge_place(draft.figure)
   if edge is not none and place is not none {
@@ -395,6 +414,8 @@ fn Parser.last_draft(self) -> edit Draft { @drafts[@drafts.size - 1] }
 
 // Adds a draft for a figure with its count and its line, and returns it.
 fn Parser.read_counted_figure(edit self) -> Draft {
+  claim if succeeds { not @is_in_pattern() }
+
   start = @span().start
   count = @read_count()
   name = @peek()
@@ -411,7 +432,7 @@ fn Parser.read_counted_figure(edit self) -> Draft {
   }
 
   if name is :roundel(roundel) {
-    draft.color = roundel.color
+    draft.color = :plain(roundel.color)
     @palette.note(roundel.color)
   }
 
@@ -435,10 +456,14 @@ fn Parser.read_count(edit self) -> Count {
 
 // Reads all that follows a figure's name.
 fn Parser.read_details(edit self, is_before_load: Bool) {
+  proved require not @is_in_pattern()
+
   loop {
+    invariant not @is_in_pattern()
+
     @skip_commas()
     match @peek() {
-      :color(_) | :reference(_) => @read_paint()
+      :color(_) | :reference(_) | :motif(_) => @read_paint()
       :place(:over_all) => return  // This always begins a new clause.
       :place(_) | :formation(_) if @is_clause_opening() => return
       :place(_) if @is_place_ambiguous() => fail @refusal(:ambiguous_place)
@@ -454,15 +479,36 @@ fn Parser.read_details(edit self, is_before_load: Bool) {
 }
 
 fn Parser.read_paint(edit self) {
-  span = @span()
-  color = @next_color()
+  proved require not @is_in_pattern()
+  claim if succeeds { not @is_in_pattern() }
+
+  start = @span().start
+  color: Paint = match @peek() {
+    :motif(motif) => :patterned(@next_pattern(motif))
+    else => :plain(@next_color())
+  }
+
+  span = Span { start, end: @span().end }
   for draft in @drafts[..@drafts.size - 1] {
     if draft.color is none {
       @inferences.push(Inference { span: draft.span, filling: :later_color(color) })
     }
   }
 
-  if @apply_color(color) == 0 { fail Refusal { span, problem: :nothing_waiting } }
+  if @apply_paint(color) == 0 { fail Refusal { span, problem: :nothing_waiting } }
+}
+
+// Moves past the token that completes this color, and returns how many drafts were waiting for it.
+fn Parser.apply_paint(edit self, color: Paint) -> Size {
+  proved require rules.paint_at(@tokens, @at) == color
+
+  @at += 1
+  match color {
+    :plain(only) => @palette.note(only)
+    :patterned(pattern) => @palette.note(pattern.second)
+  }
+
+  paint(edit @drafts, color)
 }
 
 // Whether the place or formation that's next, or one of each, lies between a comma and a piece, as

@@ -48,7 +48,7 @@ table Faulty    | words: Str                           | problem: Problem {
 
 test "a faulty pattern is refused" {
   case = each(Faulty.all)
-  expect read(case.words).ends_with(case.problem.message())
+  expect read("{each("", "Azure, a fess")} {case.words}").ends_with(case.problem.message())
 }
 
 test "both colors of a patterned field count for references, but it has no one color" {
@@ -67,4 +67,25 @@ test "only a stated number of pieces counts for as many" {
     problem: :no_earlier_count,
     ..,
   }
+}
+
+test "a pattern goes to all that are waiting, and to no others" {
+  expect read("Azure, a fess between three roses, in base a plate and a chief paly Or and Gules")
+    == "Azure, a fess between three roses paly of six Or and Gules, in base a roundel Argent, "
+      + "a chief paly of six Or and Gules"
+  expect read("Azure, a fess Or vairy Or and Gules")
+    == `column 18, at "vairy Or and Gules": nothing is waiting for this color`
+}
+
+test "a band and its pattern each have their own line" {
+  expect read("Azure, a fess indented barry of 4 undy Or and Gules")
+    == "Azure, a fess indented barry wavy of four Or and Gules"
+}
+
+test "a figure's pattern can refer back, and be referred to" {
+  expect read("Azure, a fess checky Or and of the field, a chief of the last, a canton of the 2nd")
+    == "Azure, a fess checky Or and Azure, a chief Azure, a canton Or"
+  (number, count) = each(("", "three"), ("of four", "four"))
+  expect read("Azure, three roses paly {number} Or and Gules, on a chief Or as many hurts")
+    .ends_with("{count} roundels Azure")
 }

@@ -61,7 +61,10 @@ fn piece_value(piece: Piece, aspect: PieceAspect) -> Text {
     :figure => glossed(piece.figure.term(), english.figure_name(piece.figure))
     :line => line_value(piece.line)
     :count => number_word(piece.group.count)
-    :color => color_value(piece.color)
+    :color => match piece.color {
+      :plain(color) => color_value(color)
+      else => standard.paint_wording(piece.color)
+    }
     :arrangement => {
       arrangement = piece.group.arrangement else return "not given"
       standard.arrangement_wording(arrangement)

@@ -1,8 +1,11 @@
 // What a blazon's words mean, defined from the tokens alone. Only claims use these definitions, and
-// the parser is proved to agree with them. They share only the vocabulary with it.
+// the parser is proved to agree with them. They share only the vocabulary with it, and
+// `Pattern.new`, whose own claims say just what it gives.
 import ./drafts { Draft }
+import ./pattern { Pattern }
+import ./shield { Paint }
 import ./tokens { Meaning, Token }
-import ./vocabulary { Color, Count, Figure, Line, repeated_form }
+import ./vocabulary { Color, Count, Figure, Line, Motif, repeated_form }
 
 pub spec fn meaning_at(tokens: [Token], at: Int) -> Meaning { tokens.get(at)?.meaning else :end }
 
@@ -82,14 +85,47 @@ pub spec fn last_plural(tokens: [Token], end: Int) -> Count? {
   last_plural(tokens, end - 1)
 }
 
+// What has been said of a pattern before its second color.
+pub data OpenPattern { motif: Motif, line: Line? = none, stated: Int? = none, first: Color? = none }
+
+// The pattern that has been named before `end`, and is still short of its second color.
+pub spec fn open_pattern(tokens: [Token], end: Int) -> OpenPattern? {
+  if end <= 0 { return none }
+  if meaning_at(tokens, end - 1) is :motif(motif) { return OpenPattern { motif } }
+
+  open = try open_pattern(tokens, end - 1)
+  match meaning_at(tokens, end - 1) {
+    :line(line) => OpenPattern { ..open, line }
+    :piece_count(stated) => OpenPattern { ..open, stated }
+    :color(_) | :reference(_) if open.first is none => OpenPattern {
+      ..open,
+      first: color_at(tokens, end - 1),
+    }
+    :comma | :conjunction => open
+    else => none
+  }
+}
+
+// What a token gives to the figures that are waiting. A pattern is given by its second color.
+pub spec fn paint_at(tokens: [Token], at: Int) -> Paint? {
+  color = try color_at(tokens, at)
+  open = open_pattern(tokens, at) else return :plain(color)
+  first = try open.first
+  if Pattern.new(open.motif, open.line, open.stated, first, color) returns pattern {
+    :patterned(pattern)
+  } else {
+    none
+  }
+}
+
 // The first color that's given after `at` and before `end`.
-spec fn next_color(tokens: [Token], at: Int, end: Int) -> Color? {
+spec fn next_color(tokens: [Token], at: Int, end: Int) -> Paint? {
   decreases end - at
 
   if end <= at + 1 {
     none
   } else {
-    next_color(tokens, at, end - 1) else color_at(tokens, end - 1)
+    next_color(tokens, at, end - 1) else paint_at(tokens, end - 1)
   }
 }
 
@@ -119,9 +155,9 @@ spec fn line_of(tokens: [Token], at: Int) -> Line? {
 }
 
 // It's none if the figure is still waiting for a color at `end`.
-spec fn color_of(tokens: [Token], at: Int, end: Int) -> Color? {
+spec fn color_of(tokens: [Token], at: Int, end: Int) -> Paint? {
   if meaning_at(tokens, at) is :roundel(roundel) {
-    roundel.color
+    :plain(roundel.color)
   } else {
     next_color(tokens, at, end)
   }
@@ -140,7 +176,7 @@ pub spec fn are_drafts_of(drafts: [Draft], tokens: [Token], end: Int) -> Bool {
 }
 
 // How many of this figure a whole blazon names in this color. Its last token only marks the end.
-pub spec fn number_named(tokens: [Token], figure: Figure, color: Color) -> Int {
+pub spec fn number_named(tokens: [Token], figure: Figure, color: Paint) -> Int {
   end = tokens.size - 1
   figure_positions(tokens, end).sum(at => {
     is_counted = figure_of(tokens, at) == figure and color_of(tokens, at, end) == color
@@ -157,6 +193,7 @@ pub proof fn arrangement_names_nothing(tokens: [Token], start: Int, end: Int) {
   require every at in start..end { is_arrangement_word(meaning_at(tokens, at)) }
   claim different_colors(tokens, end) == different_colors(tokens, start)
   claim last_color(tokens, end) == last_color(tokens, start)
+  claim if open_pattern(tokens, start) is none { open_pattern(tokens, end) is none }
   claim last_plural(tokens, end) == last_plural(tokens, start)
   claim figure_positions(tokens, end) == figure_positions(tokens, start)
   claim every at in 0..start { next_color(tokens, at, end) == next_color(tokens, at, start) }
@@ -194,6 +231,7 @@ pub proof fn later_words_change_nothing(a: [Token], b: [Token], end: Int) {
   claim different_colors(a, end) == different_colors(b, end)
   claim last_color(a, end) == last_color(b, end)
   claim every at in 0..=end { last_plural(a, at) == last_plural(b, at) }
+  claim open_pattern(a, end) == open_pattern(b, end)
   claim figure_positions(a, end) == figure_positions(b, end)
   claim every at in 0..end { next_color(a, at, end) == next_color(b, at, end) }
 

@@ -28,8 +28,11 @@ pub fn Field.piece_count(self) -> Count? {
   if self is :patterned(pattern) { pattern.piece_count } else { none }
 }
 
+// What can stand as a figure's color.
+pub type Paint = plain(Color) | patterned(Pattern)
+
 // One band or emblem, or several that are alike. Only a band has a `line`.
-pub data Piece { group: Group, figure: Figure, line: Line?, color: Color }
+pub data Piece { group: Group, figure: Figure, line: Line?, color: Paint }
 
 // Whether `piece` has all that `given` says. It may have an arrangement where `given` has none.
 pub spec fn is_as_given(piece: Piece, given: Piece) -> Bool {
@@ -85,7 +88,7 @@ pub table edge_place(figure: Figure) -> Place? {
 pub data Shield { field: Field, pieces: Map<Place, Piece> }
 
 // How many of this figure there are in this color, wherever they lie.
-pub spec fn number_shown(pieces: Map<Place, Piece>, figure: Figure, color: Color) -> Int {
+pub spec fn number_shown(pieces: Map<Place, Piece>, figure: Figure, color: Paint) -> Int {
   pieces.values().sum(piece => {
     if piece.figure == figure and piece.color == color { piece.group.count } else { 0 }
   })

@@ -1,8 +1,8 @@
 // Some shields can be described with their pieces in either of two places. This picks one way for
 // each, so that such shields compare as equal.
 import ./group { Group, rows_drawn }
-import ./shield { Piece, Place, Shield, is_as_given, number_shown }
-import ./vocabulary { Color, Count, Figure }
+import ./shield { Paint, Piece, Place, Shield, is_as_given, number_shown }
+import ./vocabulary { Count, Figure }
 
 // Whether a piece that was given at `place` is there, or else is where it makes the same picture.
 pub spec fn is_shown(pieces: Map<Place, Piece>, place: Place, given: Piece) -> Bool {
@@ -60,7 +60,7 @@ pub fn simplify(edit shield: Shield) {
   claim every place, given in (old shield).pieces { is_shown(shield.pieces, place, given) }
 
   // No figure is lost, added or recolored.
-  claim every figure: Figure, color: Color {
+  claim every figure: Figure, color: Paint {
     number_shown(shield.pieces, figure, color) == number_shown((old shield).pieces, figure, color)
   }
 
@@ -72,7 +72,7 @@ pub fn simplify(edit shield: Shield) {
 fn lower_lone_top_piece(edit pieces: Map<Place, Piece>) {
   claim identical(pieces, old pieces) or not pieces.has(:in_chief)
   claim every place, given in old pieces { is_shown(pieces, place, given) }
-  claim every figure: Figure, color: Color {
+  claim every figure: Figure, color: Paint {
     number_shown(pieces, figure, color) == number_shown(old pieces, figure, color)
   }
 
@@ -85,7 +85,7 @@ fn lower_lone_top_piece(edit pieces: Map<Place, Piece>) {
 fn join_chief_and_base(edit pieces: Map<Place, Piece>) {
   claim identical(pieces, old pieces) or (old pieces).has(:in_chief)
   claim every place, given in old pieces { is_shown(pieces, place, given) }
-  claim every figure: Figure, color: Color {
+  claim every figure: Figure, color: Paint {
     number_shown(pieces, figure, color) == number_shown(old pieces, figure, color)
   }
 

@@ -2,7 +2,7 @@
 import ./custom { usual_group }
 import ./group { Arrangement }
 import ./pattern { Pattern }
-import ./shield { Field, Piece, Place, Shield, place_beneath, place_upon }
+import ./shield { Field, Paint, Piece, Place, Shield, place_beneath, place_upon }
 import ./vocabulary { Line, counted, listed, number_word }
 
 pub fn wording(shield: Shield) -> Text {
@@ -21,6 +21,13 @@ fn field_wording(field: Field) -> Text {
       words = pattern_wording(pattern)
       "{words[..1].upper_ascii()}{words[1..]}"
     }
+  }
+}
+
+pub fn paint_wording(paint: Paint) -> Text {
+  match paint {
+    :plain(color) => color.term
+    :patterned(pattern) => pattern_wording(pattern)
   }
 }
 
@@ -50,7 +57,7 @@ fn clause(shield: Shield, place: Place) -> Text? {
 }
 
 pub fn colored(shield: Shield, place: Place, piece: Piece) -> Text {
-  "{uncolored(shield, place, piece)} {piece.color.term}"
+  "{uncolored(shield, place, piece)} {paint_wording(piece.color)}"
 }
 
 // The usual arrangement goes without saying.

@@ -5,7 +5,7 @@ import ./english
 import ./group { Arrangement, Group }
 import ./parser { parse }
 import ./pattern { Pattern }
-import ./shield { Field, Partition, Piece, Place, Shield }
+import ./shield { Field, Paint, Partition, Piece, Place, Shield }
 import ./standard
 import ./vocabulary { Band, Color, Count, Division, Emblem, Figure, Formation, Line, Motif }
 
@@ -42,6 +42,10 @@ fn Dice.pattern(edit self) -> Pattern {
   Pattern(motif, line, count, first, second)
 }
 
+fn Dice.paint(edit self) -> Paint {
+  if @chance(5) { :patterned(@pattern()) } else { :plain(@color()) }
+}
+
 fn Dice.field(edit self) -> Field {
   if @chance(3) { return :plain(@color()) }
   if @chance(3) { return :patterned(@pattern()) }
@@ -54,13 +58,13 @@ fn Dice.bands(edit self, count: Count, choices: [Band]) -> Piece {
     group: Group.unarranged(count),
     figure: :band(@pick(choices)),
     line: @line(),
-    color: @color(),
+    color: @paint(),
   }
 }
 
 fn Dice.emblems(edit self, group: Group) -> Piece {
   emblem: Emblem = if @chance(4) { :roundel } else { @pick(Emblem.all) }
-  Piece { group, figure: :emblem(emblem), line: none, color: @color() }
+  Piece { group, figure: :emblem(emblem), line: none, color: @paint() }
 }
 
 fn Dice.single(edit self) -> Piece {
@@ -111,8 +115,8 @@ fn Dice.shield(edit self) -> Shield {
   }
 
   if pieces.has(:in_base) and pieces.get(:in_chief)?.figure == pieces[:in_base].figure {
-    other_color = @pick(Color.all.filter(color => color != pieces[:in_chief].color))
-    pieces[:in_base].color = other_color
+    other_color = @pick(Color.all.filter(color => pieces[:in_chief].color != :plain(color)))
+    pieces[:in_base].color = :plain(other_color)
   }
 
   for edge in Edge.all {
@@ -289,6 +293,18 @@ fn Herald.pattern(edit self, pattern: Pattern) -> Text {
   "{name} {details.join(" ")} {@two_colors(pattern.first, pattern.second)}"
 }
 
+fn Herald.paint(edit self, paint: Paint) -> Text {
+  match paint {
+    :plain(color) => @color(color)
+    :patterned(pattern) => @pattern(pattern)
+  }
+}
+
+fn Herald.named_roundel(edit self, color: Color) -> Text {
+  @colors.push(color)
+  @dice.phrase(names_of(color).1)
+}
+
 fn Herald.field_words(edit self) -> Text {
   match @field {
     :plain(color) => @color(color)
@@ -305,24 +321,29 @@ fn Herald.blazon(edit self, pieces: Map<Place, Piece>) -> Text {
   mentions = @dice.mentions(pieces)
   is_named = mentions.map(mention => {
     mention.piece.figure == :emblem(:roundel)
-      and names_of(mention.piece.color).1 != ""
+      and mention.piece.color is :plain(color)
+      and names_of(color).1 != ""
       and @dice.chance(2)
   })
 
   var text = @field_words()
   for at, mention in mentions {
     piece = mention.piece
-    name = if is_named[at] { @dice.phrase(names_of(piece.color).1) } else { @figure(piece.figure) }
-    if is_named[at] { @colors.push(piece.color) }
+    count = @count(piece.group.count)
+    name = if is_named[at] and piece.color is :plain(color) {
+      @named_roundel(color)
+    } else {
+      @figure(piece.figure)
+    }
 
     // A piece may wait for its color if the next one that needs a color has the same.
     can_wait = is_named[at + 1..].find(false) is some(gap)
       and mentions[at + 1 + gap].piece.color == piece.color
     is_silent = is_named[at] or (can_wait and not @dice.chance(3))
     var details: List<Text> = [mention.place, @arrangement(piece.group)]
-    if not is_silent { details.push(@color(piece.color)) }
+    if not is_silent { details.push(@paint(piece.color)) }
     @dice.rng.shuffle(edit details)
-    text += " {mention.lead} {@count(piece.group.count)} {name} {@line(piece.line)} {details.join(" ")}"
+    text += " {mention.lead} {count} {name} {@line(piece.line)} {details.join(" ")}"
   }
 
   text.words().list().join(" ")
@@ -387,7 +408,7 @@ fn Dice.changed_patterns(edit self, pattern: Pattern) -> List<Pattern> {
 }
 
 fn Dice.changed_pieces(edit self, piece: Piece) -> List<Piece> {
-  recolored = Piece { ..piece, color: @color() }
+  recolored = Piece { ..piece, color: @paint() }
   if piece.figure is :band(_) { return [recolored, Piece { ..piece, line: @line() }] }
 
   count = max(piece.group.count, 2)
