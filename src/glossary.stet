@@ -15,6 +15,7 @@ pub fn text() -> Text {
       [
         row("of the field", "the color of an undivided field"),
         row("of the last", "the latest color", "of the same"),
+        row("of the first and second", "two references, for a pattern's colors"),
         row("as many", "the latest number above one"),
       ] + vocabulary.ordinals.map(word => ordinal_row(word)),
     ),

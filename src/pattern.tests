@@ -89,3 +89,26 @@ test "a figure's pattern can refer back, and be referred to" {
   expect read("Azure, three roses paly {number} Or and Gules, on a chief Or as many hurts")
     .ends_with("{count} roundels Azure")
 }
+
+test "an ordinal can share the words of the reference before it" {
+  colors = each("of the second and first", ", of the 2nd, & 1st", "of the last and first")
+  expect read("Azure, a chief Or, a bordure gobony {colors}")
+    == "Azure, a chief Or, a bordure compony Or and Azure"
+}
+
+test "no other ordinal stands alone" {
+  colors = each("Gules and first", "of the second, first", "first and second")
+  expect parse("Azure, a chief Or, a bordure gobony {colors}") fails Refusal {
+    problem: :unknown_phrase,
+    ..,
+  }
+}
+
+test "references reach both colors of the field, and those after it" {
+  expect read(
+    "Gyronny of eight Or and Sable, on a bordure Gules as many plates, "
+      + "a chief and a canton lozengy of the first and third"
+  )
+    == "Gyronny of eight Or and Sable, a chief lozengy Or and Gules, a canton lozengy Or and Gules, "
+      + "on a bordure Gules eight roundels Argent"
+}

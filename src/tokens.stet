@@ -192,13 +192,22 @@ fn read_digits(word: Word, least: Int) -> Int {
   fail Refusal { span: word.span, problem: :bad_number }
 }
 
+// Like `first_phrase`, for the last word of "of the first and second".
+fn second_ordinal(earlier: [Token], word: Word) -> (Meaning, Size)? {
+  if earlier.last()?.meaning is not some(:conjunction) { return none }
+
+  index = try vocabulary.ordinals.find(word.text)
+  before_and = try earlier[..earlier.size - 1].last_where(token => token.meaning is not :comma)
+  if before_and.meaning is :reference(_) { (:reference(:ordinal(index + 1)), 1) } else { none }
+}
+
 pub fn tokenize(blazon: Str) -> List<Token> {
   claim if succeeds { result.last()?.meaning is some(:end) }
 
   words = split_words(blazon)
   var tokens = List<Token>(), at = 0
   while at < words.size {
-    (meaning, size) = first_phrase(words[at..])
+    (meaning, size) = second_ordinal(tokens, words[at]) else first_phrase(words[at..])
     span = Span { start: words[at].span.start, end: words[at + size - 1].span.end }
     tokens.push(Token { meaning, span })
     at += size
