@@ -99,10 +99,10 @@ fn raised(shield: Shield) -> Shield? {
       and form.pieces.get(:over_all) == shield.pieces.get(:middle)
       and form.pieces.get(:on_over_all) == shield.pieces.get(:on_middle)
       and not form.pieces.has(:in_chief)
-      and every place, _ in shield.pieces { place is :middle | :on_middle }
+      and every place, _ in shield.pieces { place is :strewn | :middle | :on_middle }
   }
 
-  if shield.pieces.keys().any(place => place is not :middle | :on_middle) { return none }
+  if shield.pieces.keys().any(place => place is not :strewn | :middle | :on_middle) { return none }
 
   var pieces = shield.pieces
   main_piece = try pieces.swap_remove(:middle)

@@ -34,6 +34,7 @@ pub fn Draft.arrange(edit self, arrangement: Arrangement) {
       and is_same_pattern(@group.count, kept, arrangement)
   }
 
+  if @place is :strewn { fail Problem.strewn_detail }
   if @group.count == 1 or @figure is :band(_) { fail Problem.not_arrangeable }
   if @group.arrangement is not none { fail Problem.two_arrangements }
   @group = Group.arranged(@group.count, arrangement)

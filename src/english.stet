@@ -9,10 +9,13 @@ import ./vocabulary {
 
 pub fn describe(shield: Shield) -> Text {
   var text = describe_field(shield.field)
-  if with_load(shield, :middle) is some(middle) {
-    text += if shield.field is :plain(_) { " with {middle}" } else { ", with {middle}" }
+  var gap = if shield.field is :plain(_) { " " } else { ", " }
+  if shield.pieces.get(:strewn) is some(strewn) {
+    text += "{gap}scattered with {painted(plural(figure_name(strewn.figure)), strewn.color)}"
+    gap = ", "
   }
 
+  if with_load(shield, :middle) is some(middle) { text += "{gap}with {middle}" }
   if describe_piece(shield, :around) is some(around) { text += ", between {around}" }
   text += "."
 
@@ -37,7 +40,8 @@ fn opening(place: Place, is_plural: Bool) -> Text? {
     :in_base => "At the bottom {verb}"
     :chief | :canton | :bordure => "It has"
     :over_all => "Over everything {verb}"
-    :middle | :around | :on_middle | :on_chief | :on_canton | :on_bordure | :on_over_all => none
+    :strewn | :middle | :around | :on_middle | :on_chief | :on_canton | :on_bordure
+      | :on_over_all => none
   }
 }
 

@@ -66,3 +66,8 @@ test "a figure's pattern follows its name" {
     == "A blue shield with three roses (patterned in four vertical stripes, alternately gold and "
       + "red) in rows of two and one."
 }
+
+test "strewn emblems are described with the field" {
+  expect english("Azure semy-de-lis Or, a bend Gules")
+    == "A blue shield scattered with gold lilies, with a red diagonal band."
+}

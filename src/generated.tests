@@ -32,6 +32,7 @@ const sentences: List<Sentence> = [
     ("charged with a", "heart", :on_over_all),
     ("and a", "canton", :canton),
   ],
+  [("semy of", "billets", :strewn), ("on a", "bend", :middle), ("a", "rose", :on_middle)],
   [("in chief a", "crown", :in_chief), ("in canton a", "sword", :in_dexter_chief)],
 ]
 
@@ -175,7 +176,11 @@ fn Writer.maybe_bearing(edit self, host: Str) -> Text {
 
 // Returns the field, and then a clause for each of some places. They make a valid blazon.
 fn Writer.clauses(edit self) -> List<Text> {
-  field = @pick(["Azure", "{@pick(Division.all).term} {@line()} Vert and Vair", @pattern()])
+  var field = @pick(["Azure", "{@pick(Division.all).term} {@line()} Vert and Vair", @pattern()])
+  if @chance(4) {
+    field += " {@pick(["billety", "semy-de-lis", "semy of roses"])} {@color()}"
+  }
+
   var clauses: List<Text> = [field]
   match @rng.below(4) {
     0 => {}

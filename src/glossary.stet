@@ -38,6 +38,11 @@ pub fn text() -> Text {
     section("Roundels", Roundel.all.map(roundel => {
       row(roundel.name, "{english.color_name(roundel.color)} disc", roundel.synonyms)
     })),
+    section(
+      "Strewn fields",
+      [row("semy of X", "scattered with X")]
+        + vocabulary.strewings.map((short, name) => row(short, "semy of {name}")),
+    ),
     section("Places", [
       row("on X Y", "Y lies on X", "upon X Y, X charged with Y"),
       row("X between Y", "Y lies around X"),

@@ -8,6 +8,7 @@ import ./vocabulary { Color, Count, Figure, counted, number_word }
 
 pub type Filling =
   | name(Count, Figure)
+  | strewing(Figure)
   | own_color(Color)  // of a named roundel
   | later_color(Paint)
   | reference(Color)
@@ -30,6 +31,7 @@ pub fn lines(blazon: Str, inferences: [Inference]) -> List<Text> {
 fn describe(filling: Filling) -> Text {
   match filling {
     :name(count, figure) => counted(count, figure.term(count > 1))
+    :strewing(figure) => standard.strewing_wording(figure)
     :own_color(color) => "always {color.term}"
     :later_color(color) => "{standard.paint_wording(color)}, the next color given"
     :reference(color) => color.term

@@ -39,3 +39,8 @@ test "the usual number of pieces is listed" {
   expect filled_in("Gyronny Or and Vert") == ["- Gyronny: of eight pieces, the usual number"]
   expect filled_in("{each("Gyronny of eight", "Checky")} Or and Vert").is_empty()
 }
+
+test "a short name for strewn emblems is spelled out" {
+  expect filled_in("Gules bezanty") == ["- bezanty: semy of roundels", "- bezanty: always Or"]
+  expect filled_in("Gules semy of billets Or").is_empty()
+}

@@ -123,3 +123,20 @@ test "patterned coats are compared" with scenarios {
       == CommandResult { exit_code: 2, stderr }
   })
 }
+
+test "strewn coats are compared" with scenarios {
+  with_tool(() => {
+    stdout = """
+      First:  Azure semy of billets Or, on a bend Or three roses Azure
+      Second: Azure semy of crosses crosslet Argent, on a bend Or three roses Azure
+      2 differences:
+      - strewn emblems, figure: billet (upright rectangle) vs. cross crosslet (crossed cross)
+      - strewn emblems, color: Or (gold) vs. Argent (silver)
+
+      """
+    expect run_command(
+      "compare 'Az. billety, on a bend or three roses of the field' "
+        + "'Azure, crusilly Argent, over all on a bend Or three roses Azure'"
+    ) == CommandResult { exit_code: 1, stdout }
+  })
+}

@@ -1,8 +1,9 @@
 // Reads a blazon, by this grammar:
 //
-//     blazon       = field {["and"] [["all"] "within"] [place] clause}
+//     blazon       = field [strewing] {["and"] [["all"] "within"] [place] clause}
 //     field        = color | ["party"] division [line] color "and" color | pattern
 //     pattern      = motif ([line] ["of" number] | "of" number line) color "and" color
+//     strewing     = "semy of" emblem [color | reference | pattern]
 //     clause       = piece [surroundings | "charged with" piece] | "on" piece [surroundings] piece
 //     surroundings = "between" [place] piece {"and" [place] piece}
 //     piece        = count figure [line] {color | reference | pattern | place | formation | rows}
@@ -126,6 +127,7 @@ fn read_sketch(take tokens: List<Token>) -> Sketch {
   var parser = Parser { tokens, typed: proof_only(tokens), palette: Palette(field_color) }
   field = parser.read_field()
   parser.skip_commas()
+  if parser.peek() is :semy { parser.read_strewing() }
   while parser.at < parser.tokens.size - 1 { parser.read_clause() }
   Sketch {
     field,
@@ -281,12 +283,26 @@ fn Parser.resolve(edit self, reference: Reference) -> Color {
   color
 }
 
+fn Parser.read_strewing(edit self) {
+  proved require @peek() is :semy
+
+  start = @span().start
+  @at += 1
+  if @peek() is :article | :number(_) | :as_many { fail @refusal(:strewn_detail) }
+  if @peek().named_figure() is not some(:emblem(_)) { fail @refusal(:expected_emblem) }
+
+  draft = @read_figure(start, 1)
+  @infer_name(draft, :strewing(draft.figure))
+  @last_draft().place = :strewn
+  @read_details(is_before_load: false)
+}
+
 fn Parser.read_clause(edit self) {
   _ = @accept(:conjunction)
   is_within = @accept(:within) or @accept(:all_within)
   if is_within and @peek(1) != :figure(:band(:bordure)) { fail @refusal(:expected_bordure) }
 
-  is_first = @drafts.is_empty()
+  is_first = @drafts.all(draft => draft.place is :strewn)
   place = @read_place()
   is_bearing = @accept(:upon)
   host = @read_piece(place)
@@ -396,9 +412,10 @@ fn Parser.has_free_piece(self, ahead: Size) -> Bool {
 // `is_before_load` is true inside "on a fess between …", where what the fess bears is still to
 // come. That can't have a place of its own, so only a comma keeps a place from being this piece's.
 fn Parser.read_piece(edit self, place: Place?, is_before_load: Bool = false) -> Draft {
-  draft = @read_counted_figure()
-  @infer(draft.span, :name(draft.group.count, draft.figure))
-  if draft.color is some(:plain(color)) { @infer(draft.span, :own_color(color)) }
+  start = @span().start
+  count = @read_count()
+  draft = @read_figure(start, count)
+  @infer_name(draft, :name(count, draft.figure))
 
   edge = edge_place(draft.figure)
   if edge is not none and place is not none {
@@ -410,14 +427,18 @@ fn Parser.read_piece(edit self, place: Place?, is_before_load: Bool = false) -> 
   @last_draft()
 }
 
+fn Parser.infer_name(edit self, draft: Draft, name: Filling) {
+  @infer(draft.span, name)
+  if draft.color is some(:plain(color)) { @infer(draft.span, :own_color(color)) }
+}
+
 fn Parser.last_draft(self) -> edit Draft { @drafts[@drafts.size - 1] }
 
-// Adds a draft for a figure with its count and its line, and returns it.
-fn Parser.read_counted_figure(edit self) -> Draft {
+// Adds a draft for a figure with its line, and returns it. Its count began at the byte `start`.
+fn Parser.read_figure(edit self, start: Size, count: Count) -> Draft {
+  proved require rules.count_of(@tokens, @at) == count
   claim if succeeds { not @is_in_pattern() }
 
-  start = @span().start
-  count = @read_count()
   name = @peek()
   figure = name.named_figure() else fail @refusal(:expected_figure)
   span = Span { start, end: @span().end }
@@ -447,6 +468,7 @@ fn Parser.read_count(edit self) -> Count {
     :article => 1
     :number(number) => number
     :as_many => @last_plural else fail @refusal(:no_earlier_count)
+    :semy => fail @refusal(:stray_semy)
     else => fail @refusal(:expected_count)
   }
 
@@ -466,6 +488,8 @@ fn Parser.read_details(edit self, is_before_load: Bool) {
       :color(_) | :reference(_) | :motif(_) => @read_paint()
       :place(:over_all) => return  // This always begins a new clause.
       :place(_) | :formation(_) if @is_clause_opening() => return
+      :place(_) if @last_draft().place is :strewn and not @is_next_piece_placed() =>
+        fail @refusal(:strewn_detail)
       :place(_) if @is_place_ambiguous() => fail @refusal(:ambiguous_place)
       :place(place) if is_before_load or not @is_next_piece_placed() => @move_last_draft(place)
       :formation(formation) => @arrange_last_draft(:formation(formation), 1)

@@ -512,3 +512,48 @@ test "the last row of an arrangement isn't a bare number" {
   expect read("Or, in chief three roses two and one in base a heart Gules")
     == "Or, in chief three roses two and one Gules, in base a heart Gules"
 }
+
+test "any field can be strewn, and the main figure can follow" {
+  field = each("Azure", "Per pale Azure and Vert", "Checky Azure and Vert")
+  expect read(
+    "{field}{each("", ",")} semy of billets Or{each("", ",", " and", ", and")} a lion Gules"
+  ) == "{field} semy of billets Or, a lion rampant Gules"
+}
+
+test "strewn emblems have short names, and get their color as others do" {
+  expect read("Azure semy-de-lis Or") == "Azure semy of fleurs-de-lis Or"
+  expect read("Azure billety and a lion Or") == "Azure semy of billets Or, a lion rampant Or"
+  expect read("Azure crusilly, vairy Or and Gules")
+    == "Azure semy of crosses crosslet vairy Or and Gules"
+  expect read("Azure bezanty, on a fess of the second a rose of the field")
+    == "Azure semy of roundels Or, on a fess Or a rose Azure"
+}
+
+test "a place after strewn emblems can be the next figure's" {
+  place = each("in chief", ", in chief", ", in chief,", "and in chief,")
+  expect read("Azure billety Or {place} a rose Gules")
+    == "Azure semy of billets Or, in chief a rose Gules"
+}
+
+table Strewing  | words: Str                             | problem: Problem {
+  numbered      | "semy of six billets Or"               | :strewn_detail
+  placed        | "billety Or in chief, a lion Gules"    | :strewn_detail
+  before_canton | "billety Or in chief a canton Gules"   | :strewn_detail
+  in_formation  | "billety in orle Or"                   | :strewn_detail
+  in_rows       | "billety Or, three, two and one"       | :strewn_detail
+  bands         | "semy of bars Or"                      | :expected_emblem
+  two_kinds     | "semy of roses and hearts Or"          | :expected_count
+  twice         | "billety and crusilly Or"              | :stray_semy
+  on_figure     | "a bordure Gules bezanty"              | :stray_semy
+  uncolored     | "billety"                              | :no_color
+  recolored     | "bezanty Or"                           | :nothing_waiting
+  surrounded    | "billety between two roses Or"         | :expected_count
+  charged       | "billety Or charged with a rose Gules" | :expected_count
+  counted_back  | "billety Or, as many plates"           | :no_earlier_count
+  repeated      | "billety and one in base Or"           | :expected_figure
+}
+
+test "a faulty strewing is refused" {
+  case = each(Strewing.all)
+  expect read("Azure {case.words}").ends_with(case.problem.message())
+}

@@ -15,6 +15,7 @@ pub type Problem =
   | expected_pattern_and
   | expected_count
   | expected_figure
+  | expected_emblem
   | expected_bordure
   | bad_number
   | same_colors
@@ -34,6 +35,8 @@ pub type Problem =
   | between_one
   | stray_between
   | stray_charged_with
+  | stray_semy
+  | strewn_detail
   | two_places
   | ambiguous_place
   | ambiguous_bordure
@@ -53,6 +56,7 @@ pub fn Problem.message(self) -> Text {
     :expected_pattern_and => "expected \"and\", and then the pattern's second color"
     :expected_count => "expected a band or an emblem with its number, as in \"a bend\""
     :expected_figure => "expected the name of a band or an emblem"
+    :expected_emblem => "expected the name of the emblems that are strewn"
     :expected_bordure => "expected a bordure"
     :bad_number => "a number has to be from 1 to {Int.max_value()}"
     :same_colors => "a divided field needs two different colors"
@@ -73,6 +77,8 @@ pub fn Problem.message(self) -> Text {
     :between_one => "nothing can lie between just one figure"
     :stray_between => "\"between\" has to come straight after the figure in the middle"
     :stray_charged_with => "it isn't clear what is charged, so write \"on\" before that figure"
+    :stray_semy => "strewn emblems have to come straight after the field's colors"
+    :strewn_detail => "strewn emblems have no number, place or arrangement"
     :two_places => "the figure before this already has a place"
     :ambiguous_place =>
       "this is ambiguous before a canton, so put \"and\" after it to place the earlier figure, "

@@ -83,6 +83,7 @@ fn glossed(term: Str, plain: Str) -> Text {
 }
 
 table place_name(place: Place) -> Str {
+  :strewn                       => "strewn emblems"
   :middle                       => "main figure"
   :on_middle                    => "on the main figure"
   :around                       => "around the main figure"

@@ -190,3 +190,13 @@ test "a field's pattern is its division, and pieces differ only if both fields h
     "- field, colors: Or (gold) vs. Or (gold) and Vert (green)",
   ]
 }
+
+test "strewn emblems are listed straight after the field" {
+  expect changes("Azure billety, a lion Or", "Vert, a lion Argent") == [
+    "- field, colors: Azure (blue) vs. Vert (green)",
+    "- strewn emblems: semy of billets Or vs. nothing",
+    "- main figure, color: Or (gold) vs. Argent (silver)",
+  ]
+  expect changes("Azure billety, over all a bend Or", "Azure billety, a lion, over all a bend Or")
+    == ["- main figure: nothing vs. a lion rampant Or"]
+}

@@ -130,9 +130,9 @@ spec fn next_color(tokens: [Token], at: Int, end: Int) -> Paint? {
 }
 
 // These four describe the figure that's named at `at`.
-spec fn count_of(tokens: [Token], at: Int) -> Count? {
+pub spec fn count_of(tokens: [Token], at: Int) -> Count? {
   match meaning_at(tokens, at - 1) {
-    :article => 1
+    :article | :semy => 1
     :number(number) => number
     :as_many => last_plural(tokens, at)
     else => none

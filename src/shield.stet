@@ -31,7 +31,8 @@ pub fn Field.piece_count(self) -> Count? {
 // What can stand as a figure's color.
 pub type Paint = plain(Color) | patterned(Pattern)
 
-// One band or emblem, or several that are alike. Only a band has a `line`.
+// One band or emblem, or several that are alike. Only a band has a `line`. Strewn emblems have no
+// number, and are kept as a group of one.
 pub data Piece { group: Group, figure: Figure, line: Line?, color: Paint }
 
 // Whether `piece` has all that `given` says. It may have an arrangement where `given` has none.
@@ -46,6 +47,7 @@ pub spec fn is_as_given(piece: Piece, given: Piece) -> Bool {
 // Where a piece can lie. Each place holds at most one piece. `prefix` is the words that a blazon
 // uses to put one there, if there are any.
 pub table Place     | prefix: Str = ""    | synonyms: Str = "" {
+  strewn
   middle
   on_middle
   around

@@ -8,7 +8,7 @@ import ./vocabulary { Count, Figure }
 pub spec fn is_shown(pieces: Map<Place, Piece>, place: Place, given: Piece) -> Bool {
   if pieces.get(place) is some(piece) { return is_as_given(piece, given) }
 
-  is_alone = every other, _ in pieces { other is :middle | :on_middle }
+  is_alone = every other, _ in pieces { other is :strewn | :middle | :on_middle }
   match place {
     :over_all => is_alone and pieces.get(:middle) is some(piece) and is_as_given(piece, given)
     :on_over_all => is_alone and pieces.get(:on_middle) is some(piece) and is_as_given(piece, given)
@@ -36,7 +36,7 @@ spec fn is_row_of(joined: Piece?, row: Int, given: Piece) -> Bool {
 // be one group.
 pub spec fn is_simplified(pieces: Map<Place, Piece>) -> Bool {
   is_lone_top = pieces.has(:over_all)
-    and every place, _ in pieces { place is :over_all | :on_over_all }
+    and every place, _ in pieces { place is :strewn | :over_all | :on_over_all }
   has_room = not (pieces.has(:middle) and pieces.has(:around))
   has_like_rows = pieces.get(:in_chief) is some(upper)
     and pieces.get(:in_base) is some(lower)
@@ -68,7 +68,8 @@ pub fn simplify(edit shield: Shield) {
   join_chief_and_base(edit shield.pieces)
 }
 
-// With nothing under it but the field, "over all a bend" is just a bend.
+// With nothing under it but the field, "over all a bend" is just a bend. Strewn emblems are part of
+// the field.
 fn lower_lone_top_piece(edit pieces: Map<Place, Piece>) {
   claim identical(pieces, old pieces) or not pieces.has(:in_chief)
   claim every place, given in old pieces { is_shown(pieces, place, given) }
@@ -76,7 +77,7 @@ fn lower_lone_top_piece(edit pieces: Map<Place, Piece>) {
     number_shown(pieces, figure, color) == number_shown(old pieces, figure, color)
   }
 
-  if pieces.keys().any(place => place is not :over_all | :on_over_all) { return }
+  if pieces.keys().any(place => place is not :strewn | :over_all | :on_over_all) { return }
   if pieces.swap_remove(:over_all) is some(piece) { pieces[:middle] = piece }
   if pieces.swap_remove(:on_over_all) is some(piece) { pieces[:on_middle] = piece }
 }

@@ -3,11 +3,14 @@ import ./custom { usual_group }
 import ./group { Arrangement }
 import ./pattern { Pattern }
 import ./shield { Field, Paint, Piece, Place, Shield, place_beneath, place_upon }
-import ./vocabulary { Line, counted, listed, number_word }
+import ./vocabulary { Figure, Line, counted, listed, number_word }
 
 pub fn wording(shield: Shield) -> Text {
+  var field = field_wording(shield.field)
+  if shield.pieces.get(:strewn) is some(strewn) { field += " {colored(shield, :strewn, strewn)}" }
+
   clauses = Place.all.filter_map(place => clause(shield, place))
-  ([field_wording(shield.field)] + clauses).join(", ")
+  ([field] + clauses).join(", ")
 }
 
 fn field_wording(field: Field) -> Text {
@@ -37,9 +40,9 @@ fn pattern_wording(pattern: Pattern) -> Text {
   "{name} {pattern.first.term} and {pattern.second.term}"
 }
 
-// Returns none if the place is empty, or if another place's clause covers it.
+// Returns none if the place is empty, or if the field or another place's clause covers it.
 fn clause(shield: Shield, place: Place) -> Text? {
-  if place is :around or place_beneath(place) is not none { return none }
+  if place is :strewn | :around or place_beneath(place) is not none { return none }
 
   piece = try shield.pieces.get(place)
   var text = colored(shield, place, piece)
@@ -62,12 +65,16 @@ pub fn colored(shield: Shield, place: Place, piece: Piece) -> Text {
 
 // The usual arrangement goes without saying.
 fn uncolored(shield: Shield, place: Place, piece: Piece) -> Text {
+  if place is :strewn { return strewing_wording(piece.figure) }
+
   count = piece.group.count
   name = with_line(counted(count, piece.figure.term(count > 1)), piece.line)
   arrangement = piece.group.arrangement else return name
   if piece.group == usual_group(shield, place, piece) { return name }
   "{name} {arrangement_wording(arrangement)}"
 }
+
+pub fn strewing_wording(figure: Figure) -> Text { "semy of {figure.term(is_plural: true)}" }
 
 pub fn arrangement_wording(arrangement: Arrangement) -> Text {
   match arrangement {

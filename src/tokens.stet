@@ -1,4 +1,5 @@
 // Splits a blazon into tokens. A token may take several words, as "per bend sinister" does.
+// A word such as "billety" gives two, as though it were "semy of billets".
 import unicode
 import ./palette { Reference }
 import ./problems { Refusal, Span }
@@ -19,6 +20,7 @@ pub type Meaning =
   | number(Count)
   | as_many
   | article
+  | semy
   | place(Place)
   | formation(Formation)
   | upon
@@ -46,6 +48,11 @@ data Word { text: Text, span: Span }
 
 const phrases: Map<Text, Meaning> = Map.of_pairs(list_phrases())
 const longest_phrase: Int = phrases.keys().map(phrase => phrase.count(" ") + 1).max() else 0
+
+// The emblems that a word such as "billety" names.
+const strewn_names: Map<Text, Meaning> = Map.of_pairs(
+  vocabulary.strewings.map((short, name) => (phrase_key(short), phrases[phrase_key(name)]))
+)
 
 const known_words: Set<Text> =
   Set.of(phrases.keys().flat_map(phrase => phrase.split(' ').map(word => "{word}")))
@@ -100,6 +107,7 @@ fn list_phrases() -> List<(Text, Meaning)> {
   define(edit all, :reference(:last), ["of the last, of the same"])
   define(edit all, :as_many, ["as many"])
   define(edit all, :article, ["a, an"])
+  define(edit all, :semy, ["semy of"])
   define(edit all, :upon, ["on, upon"])
   define(edit all, :charged_with, ["charged with"])
   define(edit all, :between, ["between"])
@@ -116,12 +124,12 @@ fn list_phrases() -> List<(Text, Meaning)> {
 fn define(edit all: List<(Text, Meaning)>, meaning: Meaning, lists: [Str]) {
   for list in lists {
     for phrase in list.split(',') {
-      if not phrase.is_blank() {
-        all.push((phrase.trim().lower_ascii().replace("-", " "), meaning))
-      }
+      if not phrase.is_blank() { all.push((phrase_key(phrase), meaning)) }
     }
   }
 }
+
+fn phrase_key(phrase: Str) -> Text { phrase.trim().lower_ascii().replace("-", " ") }
 
 fn is_punctuation(c: Char) -> Bool { c is ',' | ';' | '&' }
 fn is_gap(c: Char) -> Bool { c.is_space() or c is '.' | '(' | ')' }
@@ -149,6 +157,7 @@ fn word_at(blazon: Str, start: Size, end: Size) -> Word {
 // Returns the meaning of the longest phrase that `words` begins with, and its number of words.
 fn first_phrase(words: [Word]) -> (Meaning, Size) {
   if look_up(phrases, words) is some(found) { return found }
+  if look_up(strewn_names, words) is some((_, size)) { return (:semy, size) }
   if words.size > 1 and words[0].text == "of" {
     if is_digits(words[1]) { return (:piece_count(read_digits(words[1], least: 0)), 2) }
     if look_up(phrases, words[1..]) is some((:number(count), size)) {
@@ -210,6 +219,10 @@ pub fn tokenize(blazon: Str) -> List<Token> {
     (meaning, size) = second_ordinal(tokens, words[at]) else first_phrase(words[at..])
     span = Span { start: words[at].span.start, end: words[at + size - 1].span.end }
     tokens.push(Token { meaning, span })
+    if meaning is :semy and look_up(strewn_names, words[at..]) is some((name, _)) {
+      tokens.push(Token { meaning: name, span })
+    }
+
     at += size
   }
 

@@ -113,6 +113,14 @@ pub table Roundel | color: Color | plural: Str | synonyms: Str = "" {
   golpe           | :purple      | "golpes"
 }
 
+// Each is short for "semy of" these emblems.
+pub const strewings: Map<Text, Text> = Map.of_pairs([
+  ("semy-de-lis", "fleurs-de-lis"),
+  ("crusilly", "crosses crosslet"),
+  ("billety", "billets"),
+  ("bezanty", "bezants"),
+])
+
 pub type Figure = band(Band) | emblem(Emblem)
 
 pub fn Figure.term(self, is_plural: Bool = false) -> Str {

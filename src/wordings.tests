@@ -130,11 +130,12 @@ fn Dice.shield(edit self) -> Shield {
     if pieces[:over_all].group.count == 1 and @chance(2) { pieces[:on_over_all] = @piece() }
   }
 
+  if @chance(4) { pieces[:strewn] = @emblems(Group.unarranged(1)) }
   Shield { field: @field(), pieces }
 }
 
 // A piece, with the words that come before it and the place that follows its name.
-data Mention { lead: Text, piece: Piece, place: Text = "" }
+data Mention { lead: Text, piece: Piece, place: Text = "", is_strewn: Bool = false }
 
 fn Dice.placed(edit self, place: Place, piece: Piece) -> List<Mention> {
   words = @phrase("{place.prefix}, {place.synonyms}")
@@ -179,7 +180,7 @@ fn Dice.main_clause(edit self, pieces: Map<Place, Piece>) -> List<Mention> {
       + [Mention { lead: "", piece: borne }]
   }
 
-  is_alone = pieces.all((place, _) => place is :middle | :on_middle)
+  is_alone = pieces.all((place, _) => place is :strewn | :middle | :on_middle)
   if is_alone and @chance(3) { return @bearing("over all", middle, load) }
   if load is none { @whole_or_split("", middle, has_room) } else { @bearing("", middle, load) }
 }
@@ -206,7 +207,20 @@ fn Dice.mentions(edit self, pieces: Map<Place, Piece>) -> List<Mention> {
     clause[0].lead = "{@pick([",", ";", "and", ", &"])} {clause[0].lead}"
   }
 
-  @main_clause(pieces) + clauses.flat_map(clause => clause)
+  var figures = @main_clause(pieces) + clauses.flat_map(clause => clause)
+  strewn = pieces.get(:strewn) else return figures
+  if pieces.has(:middle) {
+    // With nothing before it, "in chief," would be the place of the strewn emblems.
+    joints: List<Text> = if figures[0].lead.ends_with(",") {
+      [",", "and"]
+    } else {
+      [",", "and", ""]
+    }
+
+    figures[0].lead = "{@pick(joints)} {figures[0].lead}"
+  }
+
+  [Mention { lead: @maybe_comma(), piece: strewn, is_strewn: true }] + figures
 }
 
 // These are written out again here, so that a slip in the vocabulary's tables shows.
@@ -329,7 +343,7 @@ fn Herald.blazon(edit self, pieces: Map<Place, Piece>) -> Text {
   var text = @field_words()
   for at, mention in mentions {
     piece = mention.piece
-    count = @count(piece.group.count)
+    count = if mention.is_strewn { "semy of" } else { @count(piece.group.count) }
     name = if is_named[at] and piece.color is :plain(color) {
       @named_roundel(color)
     } else {
@@ -384,6 +398,8 @@ fn Dice.near_misses(edit self, shield: Shield) -> List<Shield> {
   var others = fields.map(field => Shield { ..shield, field })
   for place, piece in shield.pieces {
     for changed in @changed_pieces(piece) {
+      if place is :strewn and changed.group != piece.group { continue }  // These have no number.
+
       var other = shield
       other.pieces[place] = changed
       others.push(other)
