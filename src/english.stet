@@ -99,6 +99,7 @@ fn painted(noun: Str, paint: Paint) -> Text {
   match paint {
     :plain(color) => "{color_name(color)} {noun}"
     :patterned(pattern) => "{noun} ({describe_pattern(pattern)})"
+    :counterchanged => "{noun} (in the two colors beneath, swapped)"
   }
 }
 

@@ -71,3 +71,8 @@ test "strewn emblems are described with the field" {
   expect english("Azure semy-de-lis Or, a bend Gules")
     == "A blue shield scattered with gold lilies, with a red diagonal band."
 }
+
+test "counterchanging is described" {
+  expect english("Per pale Or and Gules, a rose counterchanged")
+    .ends_with(", with a rose (in the two colors beneath, swapped).")
+}

@@ -8,7 +8,8 @@ pub fn text() -> Text {
   sections = [
     section(
       "Colors",
-      Color.all.map(color => row(color.term, english.color_name(color), color.synonyms)),
+      Color.all.map(color => row(color.term, english.color_name(color), color.synonyms))
+        + [row("counterchanged", "in the two colors beneath, swapped", "all counterchanged")],
     ),
     section(
       "References",

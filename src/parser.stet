@@ -3,13 +3,15 @@
 //     blazon       = field [strewing] {["and"] [["all"] "within"] [place] clause}
 //     field        = color | ["party"] division [line] color "and" color | pattern
 //     pattern      = motif ([line] ["of" number] | "of" number line) color "and" color
-//     strewing     = "semy of" emblem [color | reference | pattern]
+//     strewing     = "semy of" emblem [paint]
 //     clause       = piece [surroundings | "charged with" piece] | "on" piece [surroundings] piece
 //     surroundings = "between" [place] piece {"and" [place] piece}
-//     piece        = count figure [line] {color | reference | pattern | place | formation | rows}
+//     piece        = count figure [line] {paint | place | formation | rows}
+//     paint        = color | reference | pattern | ["all"] "counterchanged"
 //     rows         = number ["and"] number {["and"] number} | number "in chief and" number "in base"
 //
 // A name that's left out, as in "two roses in chief and one in base", is added to the tokens.
+import ./counterchange { lies_on_two_colors }
 import ./custom
 import ./drafts { Draft, finish, number_drafted, paint }
 import ./group { Arrangement, Group }
@@ -88,6 +90,10 @@ fn complete(sketch: Sketch) -> Reading {
 
   var inferences = sketch.inferences
   for draft in sketch.drafts {
+    if draft.color is some(:counterchanged) and not lies_on_two_colors(shield, draft.place) {
+      fail Refusal { span: draft.span, problem: :one_color_beneath }
+    }
+
     if draft.group.count > 1 and draft.figure is :emblem(_) and draft.group.arrangement is none {
       usual = shield.pieces[draft.place].group.arrangement
       inferences.push(Inference { span: draft.span, filling: :arrangement(usual) })
@@ -485,7 +491,7 @@ fn Parser.read_details(edit self, is_before_load: Bool) {
 
     @skip_commas()
     match @peek() {
-      :color(_) | :reference(_) | :motif(_) => @read_paint()
+      :color(_) | :reference(_) | :motif(_) | :counterchanged => @read_paint()
       :place(:over_all) => return  // This always begins a new clause.
       :place(_) | :formation(_) if @is_clause_opening() => return
       :place(_) if @last_draft().place is :strewn and not @is_next_piece_placed() =>
@@ -509,6 +515,7 @@ fn Parser.read_paint(edit self) {
   start = @span().start
   color: Paint = match @peek() {
     :motif(motif) => :patterned(@next_pattern(motif))
+    :counterchanged => :counterchanged
     else => :plain(@next_color())
   }
 
@@ -530,6 +537,7 @@ fn Parser.apply_paint(edit self, color: Paint) -> Size {
   match color {
     :plain(only) => @palette.note(only)
     :patterned(pattern) => @palette.note(pattern.second)
+    :counterchanged => {}
   }
 
   paint(edit @drafts, color)

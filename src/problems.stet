@@ -25,6 +25,7 @@ pub type Problem =
   | bad_piece_count(Motif)
   | no_color
   | nothing_waiting
+  | one_color_beneath
   | divided_field
   | too_few_colors
   | no_earlier_count
@@ -67,6 +68,7 @@ pub fn Problem.message(self) -> Text {
       "{motif.name} needs an even number of pieces, and at least {motif.fewest_pieces}"
     :no_color => "this is never given a color"
     :nothing_waiting => "nothing is waiting for this color"
+    :one_color_beneath => "this has to lie on two colors to be counterchanged"
     :divided_field => "the field has two colors, so say \"of the first\" or \"of the second\""
     :too_few_colors => "not that many different colors have been named yet"
     :no_earlier_count => "no number above one comes before this"

@@ -200,3 +200,10 @@ test "strewn emblems are listed straight after the field" {
   expect changes("Azure billety, over all a bend Or", "Azure billety, a lion, over all a bend Or")
     == ["- main figure: nothing vs. a lion rampant Or"]
 }
+
+test "counterchanged differs as one color" {
+  expect changes(
+    "Per pale Or and Vert, a fess counterchanged",
+    "Per pale Or and Vert, a fess paly Vert and Or",
+  ) == ["- main figure, color: counterchanged vs. paly of six Vert and Or"]
+}

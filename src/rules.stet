@@ -108,6 +108,8 @@ pub spec fn open_pattern(tokens: [Token], end: Int) -> OpenPattern? {
 
 // What a token gives to the figures that are waiting. A pattern is given by its second color.
 pub spec fn paint_at(tokens: [Token], at: Int) -> Paint? {
+  if meaning_at(tokens, at) is :counterchanged { return :counterchanged }
+
   color = try color_at(tokens, at)
   open = open_pattern(tokens, at) else return :plain(color)
   first = try open.first

@@ -29,7 +29,7 @@ pub fn Field.piece_count(self) -> Count? {
 }
 
 // What can stand as a figure's color.
-pub type Paint = plain(Color) | patterned(Pattern)
+pub type Paint = plain(Color) | patterned(Pattern) | counterchanged
 
 // One band or emblem, or several that are alike. Only a band has a `line`. Strewn emblems have no
 // number, and are kept as a group of one.

@@ -31,6 +31,7 @@ pub fn paint_wording(paint: Paint) -> Text {
   match paint {
     :plain(color) => color.term
     :patterned(pattern) => pattern_wording(pattern)
+    :counterchanged => "counterchanged"
   }
 }
 

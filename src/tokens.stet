@@ -11,6 +11,7 @@ import ./vocabulary {
 pub type Meaning =
   | color(Color)
   | reference(Reference)
+  | counterchanged
   | division(Division)
   | motif(Motif)
   | piece_count(Int)  // "of six"
@@ -105,6 +106,7 @@ fn list_phrases() -> List<(Text, Meaning)> {
 
   define(edit all, :reference(:field), ["of the field"])
   define(edit all, :reference(:last), ["of the last, of the same"])
+  define(edit all, :counterchanged, ["counterchanged, all counterchanged"])
   define(edit all, :as_many, ["as many"])
   define(edit all, :article, ["a, an"])
   define(edit all, :semy, ["semy of"])

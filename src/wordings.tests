@@ -5,7 +5,7 @@ import ./english
 import ./group { Arrangement, Group }
 import ./parser { parse }
 import ./pattern { Pattern }
-import ./shield { Field, Paint, Partition, Piece, Place, Shield }
+import ./shield { Field, Paint, Partition, Piece, Place, Shield, place_beneath }
 import ./standard
 import ./vocabulary { Band, Color, Count, Division, Emblem, Figure, Formation, Line, Motif }
 
@@ -114,11 +114,6 @@ fn Dice.shield(edit self) -> Shield {
     if @chance(rarity) { pieces[place] = @piece() }
   }
 
-  if pieces.has(:in_base) and pieces.get(:in_chief)?.figure == pieces[:in_base].figure {
-    other_color = @pick(Color.all.filter(color => pieces[:in_chief].color != :plain(color)))
-    pieces[:in_base].color = :plain(other_color)
-  }
-
   for edge in Edge.all {
     if not @chance(rarity) { continue }
     pieces[edge.place] = @bands(1, [edge.band])
@@ -131,7 +126,25 @@ fn Dice.shield(edit self) -> Shield {
   }
 
   if @chance(4) { pieces[:strewn] = @emblems(Group.unarranged(1)) }
-  Shield { field: @field(), pieces }
+
+  field = @field()
+  for place in Place.all {
+    if pieces.has(place) and can_stay_counterchanged(field, pieces, place) and @chance(4) {
+      pieces[place].color = :counterchanged
+    }
+  }
+
+  if pieces.has(:in_base) and pieces.get(:in_chief)?.figure == pieces[:in_base].figure {
+    other_color = @pick(Color.all.filter(color => pieces[:in_chief].color != :plain(color)))
+    pieces[:in_base].color = :plain(other_color)
+  }
+
+  Shield { field, pieces }
+}
+
+fn can_stay_counterchanged(field: Field, pieces: Map<Place, Piece>, place: Place) -> Bool {
+  if place_beneath(place) is some(host) { return pieces[host].color is not :plain(_) }
+  field is not :plain(_)
 }
 
 // A piece, with the words that come before it and the place that follows its name.
@@ -309,6 +322,7 @@ fn Herald.pattern(edit self, pattern: Pattern) -> Text {
 
 fn Herald.paint(edit self, paint: Paint) -> Text {
   match paint {
+    :counterchanged => @dice.phrase("counterchanged, all counterchanged")
     :plain(color) => @color(color)
     :patterned(pattern) => @pattern(pattern)
   }
