@@ -1,23 +1,22 @@
 // Simplifying can move a piece in just one of two shields, and it would then seem to differ. This
 // undoes such a move, so that each piece is compared with its counterpart.
+import ./counterchange { have_same_figures, worked_out }
 import ./group { Group }
-import ./shield { Paint, Piece, Place, Shield, number_shown }
+import ./shield { Piece, Place, Shield }
 import ./simplify { is_shown, is_simplified }
-import ./vocabulary { Count, Figure }
+import ./vocabulary { Count }
 
 // Whether `form` has the field and the figures of `shield`, in places that make the same picture.
 spec fn is_form_of(form: Shield, shield: Shield) -> Bool {
   opaque
   form.field == shield.field
-    and every place, piece in form.pieces { is_shown(shield.pieces, place, piece) }
-    and every figure: Figure, color: Paint {
-      number_shown(form.pieces, figure, color) == number_shown(shield.pieces, figure, color)
-    }
+    and every place, piece in form.pieces { is_shown(shield.field, shield.pieces, place, piece) }
+    and have_same_figures(shield.field, form.pieces, shield.pieces)
 }
 
 // Returns the shields in the forms that are most alike. They stay as they are if that's as good.
 pub fn align(first: Shield, second: Shield) -> (Shield, Shield) {
-  proved require is_simplified(first.pieces) and is_simplified(second.pieces)
+  proved require is_simplified(first) and is_simplified(second)
   claim is_form_of(result.0, first) and is_form_of(result.1, second)
 
   // It never makes or breaks a match.
@@ -74,7 +73,7 @@ fn has_counterpart(shield: Shield, other: Shield) -> Bool {
 }
 
 proof fn forms_stay_apart(first: Shield, second: Shield) {
-  require is_simplified(first.pieces) and is_simplified(second.pieces) and first != second
+  require is_simplified(first) and is_simplified(second) and first != second
   claim every a in forms(first, second) {
     every b in forms(second, first) { a != b }
   }
@@ -93,7 +92,7 @@ proof fn forms_stay_apart(first: Shield, second: Shield) {
 
 // Puts a lone main figure over all, with what it bears.
 fn raised(shield: Shield) -> Shield? {
-  claim if result is some(form) { is_form_of(form, shield) and not is_simplified(form.pieces) }
+  claim if result is some(form) { is_form_of(form, shield) and not is_simplified(form) }
   claim if result is some(form) {
     form.field == shield.field
       and form.pieces.get(:over_all) == shield.pieces.get(:middle)
@@ -113,7 +112,7 @@ fn raised(shield: Shield) -> Shield? {
 
 // Splits a group in two rows into one row in chief and one in base.
 fn split(shield: Shield) -> Shield? {
-  claim if result is some(form) { is_form_of(form, shield) and not is_simplified(form.pieces) }
+  claim if result is some(form) { is_form_of(form, shield) and not is_simplified(form) }
   claim if result is some(form) {
     form.pieces.has(:in_chief) and form.pieces.has(:middle) == (place_of_rows(shield) is :around)
   }
@@ -125,8 +124,18 @@ fn split(shield: Shield) -> Shield? {
   if whole.figure is :band(_) { return none }
 
   (top, bottom) = try two_rows(whole.group)
-  pieces[:in_chief] = Piece { ..whole, group: row_of(top) }
-  pieces[:in_base] = Piece { ..whole, group: row_of(bottom) }
+  pieces[:in_chief] = Piece {
+    ..whole,
+    group: row_of(top),
+    color: worked_out(shield.field, :in_chief, whole.color),
+  }
+
+  pieces[:in_base] = Piece {
+    ..whole,
+    group: row_of(bottom),
+    color: worked_out(shield.field, :in_base, whole.color),
+  }
+
   Shield { field: shield.field, pieces }
 }
 

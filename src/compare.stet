@@ -15,7 +15,7 @@ pub type Difference =
 pub data Comparison { first: Shield, second: Shield, differences: List<Difference> }
 
 pub fn compare(first: Shield, second: Shield) -> Comparison {
-  proved require is_simplified(first.pieces) and is_simplified(second.pieces)
+  proved require is_simplified(first) and is_simplified(second)
   claim result.differences.is_empty() == (first == second)
   claim (result.first, result.second) == align(first, second)
   claim result.differences == differences(result.first, result.second)

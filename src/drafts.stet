@@ -1,7 +1,8 @@
 // The pieces of a shield while its blazon is being read, when some may not have a color yet.
+import ./counterchange { tallies_agree, worked_out }
 import ./group { Arrangement, Group, is_same_pattern }
 import ./problems { Problem, Refusal, Span }
-import ./shield { Paint, Piece, Place, number_shown }
+import ./shield { Field, Paint, Piece, Place, number_shown }
 import ./vocabulary { Figure, Line }
 
 pub data Draft {
@@ -14,8 +15,13 @@ pub data Draft {
 }
 
 // This is none while the draft waits for a color.
-pub spec fn Draft.piece(self) -> Piece? {
-  Piece { group: @group, figure: @figure, line: @line, color: try @color }
+pub spec fn Draft.piece(self, field: Field) -> Piece? {
+  Piece {
+    group: @group,
+    figure: @figure,
+    line: @line,
+    color: worked_out(field, @place, try @color),
+  }
 }
 
 pub spec fn number_drafted(drafts: [Draft], figure: Figure, color: Paint) -> Int {
@@ -58,6 +64,22 @@ pub fn paint(edit drafts: [Draft], color: Paint) -> Size {
   }
 
   painted
+}
+
+// This has to wait until every draft has its place.
+pub fn work_out_colors(field: Field, drafts: [Draft]) -> List<Draft> {
+  claim every figure: Figure {
+    tallies_agree(
+      field,
+      color => number_drafted(result, figure, color),
+      color => number_drafted(drafts, figure, color),
+    )
+  }
+
+  drafts.map(draft => Draft {
+    ..draft,
+    color: draft.color.map(color => worked_out(field, draft.place, color)),
+  })
 }
 
 pub fn finish(drafts: [Draft]) -> Map<Place, Piece> {

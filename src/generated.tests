@@ -252,3 +252,18 @@ test "any text is read or refused" (text: Text) {
   expect_read_or_refused(text)
   expect_read_or_refused("Or, three roses {text}")
 }
+
+test "a blazon with some colors counterchanged is read or refused" (seed: u32) {
+  var writer = Writer { rng: random.new(seed) }
+  for field in ["Per fess", "Per chevron", "Per pale", "Barry"] {
+    figures = writer.clauses()[1..].map(clause => {
+      if writer.chance(2) and not clause.contains("and Gules") {
+        clause.replace("Gules", "counterchanged")
+      } else {
+        clause
+      }
+    })
+
+    expect_read_or_refused("{field} Or and Gules, {figures.join(", ")}")
+  }
+}

@@ -12,6 +12,7 @@ pub type Filling =
   | own_color(Color)  // of a named roundel
   | later_color(Paint)
   | reference(Color)
+  | counterchange(Color)
   | piece_count(Count)  // of a pattern
   | in_chief
   | arrangement(Arrangement?)  // none if there's no usual one
@@ -35,6 +36,7 @@ fn describe(filling: Filling) -> Text {
     :own_color(color) => "always {color.term}"
     :later_color(color) => "{standard.paint_wording(color)}, the next color given"
     :reference(color) => color.term
+    :counterchange(color) => "{color.term}, counterchanged from the field's other half"
     :piece_count(usual) => "of {number_word(usual)} pieces, the usual number"
     :in_chief => "in chief, since the next figure is in base"
     :arrangement(some(usual)) => "{standard.arrangement_wording(usual)}, the usual arrangement here"

@@ -44,3 +44,10 @@ test "a short name for strewn emblems is spelled out" {
   expect filled_in("Gules bezanty") == ["- bezanty: semy of roundels", "- bezanty: always Or"]
   expect filled_in("Gules semy of billets Or").is_empty()
 }
+
+test "a color that's worked out is listed" {
+  expect filled_in("Per fess Or and Gules, a fess and a chief counterchanged") == [
+    "- a fess: counterchanged, the next color given",
+    "- a chief: Gules, counterchanged from the field's other half",
+  ]
+}

@@ -140,3 +140,15 @@ test "strewn coats are compared" with scenarios {
     ) == CommandResult { exit_code: 1, stdout }
   })
 }
+
+test "counterchanged coats are compared" with scenarios {
+  with_tool(() => {
+    expect run_command(
+      "compare 'Per chevron Sable and Argent, in chief two roses of the second, in base a rose of the first' "
+        + "'Per chev. sa. and ar. three roses counterchanged'"
+    )
+      == CommandResult {
+        stdout: "Same shield: Per chevron Sable and Argent, three roses counterchanged\n",
+      }
+  })
+}

@@ -11,9 +11,9 @@
 //     rows         = number ["and"] number {["and"] number} | number "in chief and" number "in base"
 //
 // A name that's left out, as in "two roses in chief and one in base", is added to the tokens.
-import ./counterchange { lies_on_two_colors }
+import ./counterchange { lies_on_two_colors, tallies_agree }
 import ./custom
-import ./drafts { Draft, finish, number_drafted, paint }
+import ./drafts { Draft, finish, number_drafted, paint, work_out_colors }
 import ./group { Arrangement, Group }
 import ./implied { Filling, Inference }
 import ./palette { Palette, Reference }
@@ -71,27 +71,38 @@ pub fn read_blazon(blazon: Str) -> Reading {
   // It has just as many of each figure, in each color, as the words name.
   claim if succeeds and tokenize(blazon) returns typed and read_sketch(typed) returns sketch {
     tokens = rules.spelled_out(typed, sketch.bare_numbers)
-    every figure: Figure, color: Paint {
-      number_shown(result.shield.pieces, figure, color) == rules.number_named(tokens, figure, color)
+    every figure: Figure {
+      tallies_agree(
+        sketch.field,
+        color => number_shown(result.shield.pieces, figure, color),
+        color => rules.number_named(tokens, figure, color),
+      )
     }
   }
 
-  claim if succeeds { is_simplified(result.shield.pieces) }
+  claim if succeeds { is_simplified(result.shield) }
 
   complete(read_sketch(tokenize(blazon)))
 }
 
 fn complete(sketch: Sketch) -> Reading {
   claim if succeeds { is_finished(result.shield, sketch) }
-  claim if succeeds { is_simplified(result.shield.pieces) }
+  claim if succeeds { is_simplified(result.shield) }
 
-  var shield = Shield { field: sketch.field, pieces: finish(sketch.drafts) }
+  pieces = finish(work_out_colors(sketch.field, sketch.drafts))
+  var shield = Shield { field: sketch.field, pieces }
   custom.fill_in_arrangements(edit shield)
 
   var inferences = sketch.inferences
   for draft in sketch.drafts {
-    if draft.color is some(:counterchanged) and not lies_on_two_colors(shield, draft.place) {
-      fail Refusal { span: draft.span, problem: :one_color_beneath }
+    if draft.color is some(:counterchanged) {
+      if not lies_on_two_colors(shield, draft.place) {
+        fail Refusal { span: draft.span, problem: :one_color_beneath }
+      }
+
+      if shield.pieces[draft.place].color is :plain(color) {
+        inferences.push(Inference { span: draft.span, filling: :counterchange(color) })
+      }
     }
 
     if draft.group.count > 1 and draft.figure is :emblem(_) and draft.group.arrangement is none {
@@ -108,10 +119,15 @@ spec fn is_finished(shield: Shield, sketch: Sketch) -> Bool {
   opaque
   shield.field == sketch.field
     and every draft in sketch.drafts {
-      draft.piece() is some(given) and is_shown(shield.pieces, draft.place, given)
+      draft.piece(sketch.field) is some(given)
+        and is_shown(shield.field, shield.pieces, draft.place, given)
     }
-    and every figure: Figure, color: Paint {
-      number_shown(shield.pieces, figure, color) == number_drafted(sketch.drafts, figure, color)
+    and every figure: Figure {
+      tallies_agree(
+        sketch.field,
+        color => number_shown(shield.pieces, figure, color),
+        color => number_drafted(sketch.drafts, figure, color),
+      )
     }
 }
 

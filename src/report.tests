@@ -207,3 +207,13 @@ test "counterchanged differs as one color" {
     "Per pale Or and Vert, a fess paly Vert and Or",
   ) == ["- main figure, color: counterchanged vs. paly of six Vert and Or"]
 }
+
+test "a counterchanged group is compared row by row in the colors that it works out to" {
+  group = "Per fess Or and Gules, three roses counterchanged"
+  expect changes(group, "Per fess Or and Gules, in chief two roses Gules, in base a rose Vert")
+    == ["- in base, color: Or (gold) vs. Vert (green)"]
+  expect changes(group, "Per pale Or and Gules, in chief two roses Gules, in base a rose Or")
+    == ["- field, division: per fess vs. per pale"]
+  expect changes(group, "Per fess Or and Gules, three roses Gules")
+    == ["- main figure, color: counterchanged vs. Gules (red)"]
+}

@@ -4,6 +4,7 @@ import ./pattern { Pattern }
 import ./vocabulary { Color, Count, Division, Figure, Line }
 
 pub data Partition { division: Division, line: Line?, first: Color, second: Color }
+  where first != second
 
 // The shield's background.
 pub type Field = plain(Color) | divided(Partition) | patterned(Pattern)

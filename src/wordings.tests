@@ -29,9 +29,13 @@ fn Dice.line(edit self) -> Line? {
   if @chance(2) { @pick(Line.all) } else { none }
 }
 
+fn Dice.color_other_than(edit self, taken: Color) -> Color {
+  @pick(Color.all.filter(color => color != taken))
+}
+
 fn Dice.two_colors(edit self) -> (Color, Color) {
   first = @color()
-  (first, @pick(Color.all.filter(other => other != first)))
+  (first, @color_other_than(first))
 }
 
 fn Dice.pattern(edit self) -> Pattern {
@@ -135,16 +139,30 @@ fn Dice.shield(edit self) -> Shield {
   }
 
   if pieces.has(:in_base) and pieces.get(:in_chief)?.figure == pieces[:in_base].figure {
-    other_color = @pick(Color.all.filter(color => pieces[:in_chief].color != :plain(color)))
+    other_color =
+      @pick(Color.all.filter(color => not would_join(field, pieces[:in_chief].color, color)))
     pieces[:in_base].color = :plain(other_color)
   }
 
   Shield { field, pieces }
 }
 
+fn would_join(field: Field, upper: Paint, lower: Color) -> Bool {
+  upper is :plain(color)
+    and (color == lower or (is_divided_across(field) and field.colors() == (lower, some(color))))
+}
+
 fn can_stay_counterchanged(field: Field, pieces: Map<Place, Piece>, place: Place) -> Bool {
   if place_beneath(place) is some(host) { return pieces[host].color is not :plain(_) }
-  field is not :plain(_)
+  if is_divided_across(field) {
+    place is :strewn | :middle | :around | :bordure | :over_all
+  } else {
+    field is not :plain(_)
+  }
+}
+
+fn is_divided_across(field: Field) -> Bool {
+  field is :divided(partition) and partition.division is :per_fess | :per_chevron
 }
 
 // A piece, with the words that come before it and the place that follows its name.
@@ -403,8 +421,8 @@ fn Dice.near_misses(edit self, shield: Shield) -> List<Shield> {
     :divided(partition) => [
       Partition { ..partition, division: @pick(Division.all) },
       Partition { ..partition, line: @line() },
-      Partition { ..partition, first: @color() },
-      Partition { ..partition, second: @color() },
+      Partition { ..partition, first: @color_other_than(partition.second) },
+      Partition { ..partition, second: @color_other_than(partition.first) },
     ].map(changed => Field.divided(changed))
     :patterned(pattern) => @changed_patterns(pattern).map(changed => Field.patterned(changed))
   }
