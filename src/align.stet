@@ -2,9 +2,9 @@
 // undoes such a move, so that each piece is compared with its counterpart.
 import ./counterchange { have_same_figures, worked_out }
 import ./group { Group }
-import ./shield { Piece, Place, Shield }
+import ./shield { Paint, Piece, Place, Shield, number_shown }
 import ./simplify { is_shown, is_simplified }
-import ./vocabulary { Count }
+import ./vocabulary { Count, Figure }
 
 // Whether `form` has the field and the figures of `shield`, in places that make the same picture.
 spec fn is_form_of(form: Shield, shield: Shield) -> Bool {
@@ -78,11 +78,13 @@ proof fn forms_stay_apart(first: Shield, second: Shield) {
     every b in forms(second, first) { a != b }
   }
 
-  prove raised(first) != second and split(first) != second
-  prove raised(second) != first and split(second) != first
-  prove if raised(first) is some(a) and raised(second) is some(b) { a != b }
-  prove if raised(first) is some(a) and split(second) is some(b) { a != b }
-  prove if split(first) is some(a) and raised(second) is some(b) { a != b }
+  undoing_keeps_apart(first, second)
+  undoing_keeps_apart(second, first)
+
+  if raised(first) is some(a) and raised(second) is some(b) {
+    raising_keeps_apart(first, second, a, b)
+  }
+
   prove if split(first) is some(a)
       and split(second) is some(b)
       and place_of_rows(first) != place_of_rows(second) {
@@ -90,23 +92,54 @@ proof fn forms_stay_apart(first: Shield, second: Shield) {
   }
 }
 
+proof fn undoing_keeps_apart(shield: Shield, other: Shield) {
+  require is_simplified(other)
+  claim raised(shield) != other and split(shield) != other
+  claim if split(shield) is some(a) and raised(other) is some(b) { a != b and b != a }
+
+  if raised(shield) is some(form) { only_simplified_can_match(form, other) }
+  if split(shield) is some(form) { only_simplified_can_match(form, other) }
+}
+
+proof fn only_simplified_can_match(form: Shield, other: Shield) {
+  require is_simplified(other) and not is_simplified(form)
+  claim form != other
+}
+
+proof fn raising_keeps_apart(first: Shield, second: Shield, a: Shield, b: Shield) {
+  require is_raised(a, first) and is_raised(b, second) and first != second
+  claim a != b
+}
+
+spec fn is_raised(form: Shield, shield: Shield) -> Bool {
+  form.field == shield.field
+    and form.pieces.get(:strewn) == shield.pieces.get(:strewn)
+    and form.pieces.get(:over_all) == shield.pieces.get(:middle)
+    and form.pieces.get(:on_over_all) == shield.pieces.get(:on_middle)
+    and not form.pieces.has(:in_chief)
+    and every place, _ in shield.pieces { place is :strewn | :middle | :on_middle }
+}
+
 // Puts a lone main figure over all, with what it bears.
 fn raised(shield: Shield) -> Shield? {
   claim if result is some(form) { is_form_of(form, shield) and not is_simplified(form) }
-  claim if result is some(form) {
-    form.field == shield.field
-      and form.pieces.get(:over_all) == shield.pieces.get(:middle)
-      and form.pieces.get(:on_over_all) == shield.pieces.get(:on_middle)
-      and not form.pieces.has(:in_chief)
-      and every place, _ in shield.pieces { place is :strewn | :middle | :on_middle }
-  }
+  claim if result is some(form) { is_raised(form, shield) }
 
   if shield.pieces.keys().any(place => place is not :strewn | :middle | :on_middle) { return none }
 
   var pieces = shield.pieces
   main_piece = try pieces.swap_remove(:middle)
   pieces[:over_all] = main_piece
+  prove not shield.pieces.has(:over_all) and not pieces.has(:on_over_all)
+  prove every figure: Figure, color: Paint {
+    number_shown(pieces, figure, color) == number_shown(shield.pieces, figure, color)
+  }
+
   if pieces.swap_remove(:on_middle) is some(borne) { pieces[:on_over_all] = borne }
+  prove every figure: Figure, color: Paint {
+    number_shown(pieces, figure, color) == number_shown(shield.pieces, figure, color)
+  }
+
   Shield { field: shield.field, pieces }
 }
 

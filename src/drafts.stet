@@ -68,18 +68,43 @@ pub fn paint(edit drafts: [Draft], color: Paint) -> Size {
 
 // This has to wait until every draft has its place.
 pub fn work_out_colors(field: Field, drafts: [Draft]) -> List<Draft> {
+  claim result.size == drafts.size
+  claim every at, draft in drafts { result[at] == draft.with_color_worked_out(field) }
   claim every figure: Figure {
     tallies_agree(
       field,
       color => number_drafted(result, figure, color),
       color => number_drafted(drafts, figure, color),
     )
+      and 0
+        <= number_drafted(result, figure, :counterchanged)
+        <= number_drafted(drafts, figure, :counterchanged)
+  } by {
+    working_out_keeps_tallies(field, drafts, result, figure)
   }
 
-  drafts.map(draft => Draft {
-    ..draft,
-    color: draft.color.map(color => worked_out(field, draft.place, color)),
-  })
+  drafts.map(draft => draft.with_color_worked_out(field))
+}
+
+fn Draft.with_color_worked_out(self, field: Field) -> Draft {
+  Draft { ..self, color: @color.map(color => worked_out(field, @place, color)) }
+}
+
+proof fn working_out_keeps_tallies(field: Field, given: [Draft], worked: [Draft], figure: Figure) {
+  require worked.size == given.size
+  require every at, draft in given { worked[at] == draft.with_color_worked_out(field) }
+  claim tallies_agree(
+    field,
+    color => number_drafted(worked, figure, color),
+    color => number_drafted(given, figure, color),
+  )
+  claim 0
+    <= number_drafted(worked, figure, :counterchanged)
+    <= number_drafted(given, figure, :counterchanged)
+
+  if given.size > 0 {
+    working_out_keeps_tallies(field, given[..given.size - 1], worked[..given.size - 1], figure)
+  }
 }
 
 pub fn finish(drafts: [Draft]) -> Map<Place, Piece> {

@@ -231,6 +231,7 @@ fn Parser.next_pattern(edit self, motif: Motif) -> Pattern {
   line = early_line else @read_line()
   if stated is none and motif.usual_pieces is some(usual) { @infer(name, :piece_count(usual)) }
 
+  prove rules.open_pattern(@tokens, @at) == rules.OpenPattern { motif, line, stated }
   first = @read_first_color(:expected_pattern_and)
   span = Span { start: name.start, end: @span().end }
   second = @next_color()
@@ -246,6 +247,11 @@ fn Parser.read_piece_count(edit self) -> Int? {
 
 // Reads the first of two colors, and the "and" after it. `problem` refuses a blazon with no "and".
 fn Parser.read_first_color(edit self, problem: Problem) -> Color {
+  proved require @paints_nothing()
+  claim if succeeds and rules.open_pattern(@tokens, old @at) is some(open) and open.first is none {
+    rules.open_pattern(@tokens, @at) == rules.OpenPattern { ..open, first: result }
+  }
+
   @skip_commas()
   color = @read_color()
   @skip_commas()
@@ -293,7 +299,7 @@ fn Parser.pass_color(edit self, color: Color) {
 
 // This is so of the field's colors, and of the first color of a pattern.
 spec fn Parser.paints_nothing(self) -> Bool {
-  @drafts.is_empty() or rules.paint_at(@tokens, @at) is none
+  @drafts.is_empty() or (rules.open_pattern(@tokens, @at) is some(open) and open.first is none)
 }
 
 spec fn Parser.is_in_pattern(self) -> Bool { rules.open_pattern(@tokens, @at) is not none }

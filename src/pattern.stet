@@ -11,6 +11,7 @@ pub type Pattern {
 }
   claim @first != @second
   claim if @piece_count is some(count) { count % 2 == 0 and count >= 4 }
+  claim (@piece_count is none) == (@motif.usual_pieces is none)
 
 // `stated` is the number of pieces, if the blazon gives one.
 pub fn Pattern.new(

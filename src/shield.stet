@@ -92,7 +92,9 @@ pub data Shield { field: Field, pieces: Map<Place, Piece> }
 
 // How many of this figure there are in this color, wherever they lie.
 pub spec fn number_shown(pieces: Map<Place, Piece>, figure: Figure, color: Paint) -> Int {
-  pieces.values().sum(piece => {
-    if piece.figure == figure and piece.color == color { piece.group.count } else { 0 }
-  })
+  pieces.values().sum(piece => piece.number_of(figure, color))
+}
+
+pub spec fn Piece.number_of(self, figure: Figure, color: Paint) -> Int {
+  if @figure == figure and @color == color { @group.count } else { 0 }
 }

@@ -107,6 +107,13 @@ fn join_chief_and_base(field: Field, edit pieces: Map<Place, Piece>) {
   joined = stacked(field, upper, lower) else return
   pieces.retain((key, _) => key is not :in_chief | :in_base)
   pieces[place] = joined
+  prove every figure: Figure, color: Paint {
+    number_shown(pieces, figure, color)
+      == number_shown(old pieces, figure, color)
+        + pieces[place].number_of(figure, color)
+        - (old pieces)[:in_chief].number_of(figure, color)
+        - (old pieces)[:in_base].number_of(figure, color)
+  }
 }
 
 // Returns two rows of the same emblem as one piece. With more rows than that, it would no longer
