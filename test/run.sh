@@ -58,3 +58,9 @@ expect_exit 0 standard "Or $(repeat 120000 ,)"
 expect_exit 2 standard "Or a fess vt betw a hurt & a hurt in base $(repeat 12000 '&1 in base')"
 expect_text err 'something else already lies in this place'
 expect_exit 0 explain "Or a fess and $(repeat 60000 ,) in base $(repeat 60000 ,) a rose Vert"
+expect_exit 0 explain "Or a chief vt a canton paly $(repeat 60000 ,) of the 1st $(repeat 60000 ,) & 2nd"
+expect_text out 'a canton paly of six Or and Vert'
+expect_exit 2 standard "Or billety $(repeat 6000 'a chief paly or&gu ')"
+expect_text err 'something else already lies in this place'
+expect_exit 2 standard "Per fess or&gu $(repeat 15000 'a chief ') counterchanged"
+expect_text err 'something else already lies in this place'
