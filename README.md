@@ -25,6 +25,12 @@ Build it with `stet release -o out/blazon`, and put each blazon in quotes:
     - main figure, color: Gules (red) vs. Vert (green)
     - around the main figure, arrangement: two and one vs. one and two
 
+    $ out/blazon standard "Barry ar. and az. crusilly gu. a bordure gobony of the first and third"
+    Barry of six Argent and Azure semy of crosses crosslet Gules, a bordure compony Argent and Gules
+
+    $ out/blazon standard "Per fess Or and Gules, a lion and a chief counterchanged"
+    Per fess Or and Gules, a lion rampant counterchanged, a chief Gules
+
     $ out/blazon standard "Or, five roses Vert, three and one"
     blazon: column 22, at "three and one": these rows add up to 4, but there are 5 emblems
 
@@ -32,46 +38,62 @@ It exits with 1 if the shields differ, with 2 if a blazon or the command line is
 its output can't be written, and otherwise with 0.
 
 `out/blazon words` lists the vocabulary. A blazon with any other word is refused, so quartered coats,
-patterned fields, "proper", "counterchanged" and details such as "armed and langued" can't be read.
+"proper" and details such as "armed and langued" can't be read.
 NOTES.md has the conventions that it follows. Take care with these:
 - Overlaps aren't compared. Two shields can match although a chief, a canton, a bordure or a figure
   over all lies on top in one and underneath in the other.
 - "A fess between two roses and a heart in base" has both roses in chief. But three or more emblems
   before "and a heart in base" keep their usual arrangement, so one of three roses lies below the
   fess. Write "three roses in chief" if they're all above it.
+- Counterchanging is worked out only on a field per fess or per chevron, and only for a chief, a
+  canton, or a figure in chief, in a top corner or in base. There, a counterchanged group in two rows
+  also matches those rows spelled out in chief and in base. Anything else stays "counterchanged" and
+  matches only that, even if naming its colors would draw the same picture. So on "Per pale Or and
+  Gules", "a canton counterchanged" doesn't match "a canton Gules".
 
 ## What's proved
 The proofs begin once each word or phrase has been looked up in the vocabulary, and they cover the
 blazons that are accepted. src/rules.stet defines what the words mean.
 - The shield has just as many of each figure, in each color, as the words name. None is lost, added
-  or recolored, and a band has the line that follows its name.
+  or recolored, and a band has the line that follows its name. Strewn emblems count as one
+  figure. Where a figure is counterchanged on a field per fess or per chevron, in the words or in the
+  shield, it's counted together with like figures in the field's two colors.
 - The only name that's added to the words is the latest figure's, after a number between "and" and a
   place, as in "and one in base". The other proofs count it as though it had been typed.
 - Each figure has the first color that's given after it, unless it's a named roundel, which has its
-  own.
+  own. That may be "counterchanged", or a pattern with the name, line, number and colors that its
+  words give.
+- No shield can hold a pattern with an odd number of pieces, fewer than four, or one color twice.
+- On a field per fess or per chevron, a counterchanged chief, canton, or figure in chief or in a top
+  corner gets the field's second color, and one in base its first. Nothing else is worked out.
 - "Of the field", "of the second", "of the last" and "as many" mean what they point back to.
 - After the last word is read, the field stays as it is, and a usual arrangement never replaces a
   given one. A figure then moves in only two ways: a lone one over all goes to the middle with what
-  it bears, and like rows in chief and in base become the two rows of one group. Those moves
-  are always made if there's room and the count fits in a number.
+  it bears, and like rows in chief and in base become the two rows of one group. On those two
+  fields, so do rows of the second and first colors, as a counterchanged group. Those moves are
+  always made if there's room and the count fits in a number.
 - No shield can hold rows that don't add up to the number of emblems, or too few emblems for their
-  pattern. The check on those refuses nothing else.
-- Two arrangements of the same emblems match exactly when they name the same pattern or draw the same
-  rows. NOTES.md lists the rows that a named pattern draws.
+  arrangement. The check on those refuses nothing else.
+- Two arrangements of the same emblems match exactly when they have the same name or draw the same
+  rows. NOTES.md lists the rows that a named one draws.
 - Once two shields have been read, they match exactly when they have the same field, and the same
   figure, line, count, color and arrangement in every place. The comparison's code is 0 if so, and 1
   if not.
 - Each difference is found once, under the right place and aspect, and nothing else is. NOTES.md has
-  the two cases in which one difference stands for another too. The comparison may first undo one of
-  the moves above, which never loses, adds or recolors a figure, or makes or breaks a match.
+  the three cases in which one difference stands for another too. The comparison may first undo one of
+  the moves above, which never loses or adds a figure, or makes or breaks a match. It recolors only
+  the rows of a counterchanged group, by working them out.
 
 ## What's only tested
 - Looking up the words, abbreviations and numbers, the colors of named roundels, and which band is
   the narrow form of which.
 - That a valid blazon is accepted, how its field is read, and which place and arrangement its words
   give each figure. Known shields are worded in many ways, and each wording has to give that shield.
-  Colors and references, and the refusals about them, are also compared with a plain model.
+  Single colors and references, and the refusals about them, are also compared with a plain model.
 - Which numbers have a name left out, when "in chief" is implied, and which wordings are ambiguous.
+- That a counterchanged figure is refused unless it lies on two colors.
+- That a whole blazon whose counterchanging is worked out matches the one that spells those colors
+  out, and not the one that swaps them.
 - Which arrangement is the usual one, and whether joined rows go to the middle or around it.
 - When a comparison undoes a move, and so which figures it pairs up.
 - That the standard wording reads back as the same shield, for known shields and for generated and
