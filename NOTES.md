@@ -2,9 +2,11 @@
 
 ## Open questions
 Each says what the program does for now.
-- **Should "as many" be able to number a pattern's pieces?** "Paly of as many" is refused.
-- **Do two counterchanged groups differ in color when their fields do?** Only the field's colors are
-  listed, even if each blazon spelled out the colors of its rows.
+- **Should the color after "armed" or "langued" also go to figures that are still waiting?** It does,
+  by rule 1. So in "a lion armed Azure between three roses Gules" the lion is all Azure, and "a lion
+  armed Azure Gules" is refused.
+- **Should "armed" after a bare number reach the earlier beasts too?** In "two lions in chief and one
+  in base Gules armed Azure", only the one in base has blue claws, as if it said "one lion" (rule 8).
 
 ## Rules that must always hold
 1. A color goes to every band and emblem before it that is still waiting for one, and never
@@ -19,6 +21,7 @@ Each says what the program does for now.
 9. Where counterchanging is worked out, the blazon matches the one that spells those colors out, and
    never the one that swaps them.
 10. No shield has a pattern with an odd number of pieces, or with one color twice.
+11. Two blazons that give a beast's claws or tongue different colors never match.
 
 ## Other rules
 - "Of the second" is the second different color named. "Of the last" is the latest color, even if
@@ -28,7 +31,7 @@ Each says what the program does for now.
 - A named roundel names a color for references, so in "Gules, a plate, a chief of the second" the
   chief is Argent. It doesn't color the figures that are waiting.
 - "As many" is the latest count of figures above one, or stated number of a pattern's pieces. The
-  numbers of rows don't count.
+  numbers of rows don't count. It can't number a pattern's pieces, so "paly of as many" is refused.
 - A color that nothing is waiting for is refused, as in "three bezants Or".
 - A divided field needs two different colors. Colors aren't judged otherwise, so gold on gold passes.
 - A pattern is a name and two different colors, whose order matters. It can be the field, or stand as
@@ -46,6 +49,17 @@ Each says what the program does for now.
   all, needs a divided or patterned field. Strewn emblems don't give a field a second color.
 - On a field per fess or per chevron, a counterchanged chief, canton, or figure in chief or in a top
   corner gets the field's second color, and one in base its first. Anything else stays counterchanged.
+- A beast is any lion or eagle, even a strewn one. "Armed" colors its claws, which include an eagle's
+  beak, and "langued" its tongue. Each is followed by one color, or they share one, as in "armed and
+  langued Azure". Either can come first.
+- A part's color may be a reference, and counts for later ones. It can't be a pattern or
+  "counterchanged".
+- "Armed" and "langued" describe only the latest figure, and can come on either side of its
+  arrangement or place. They're refused after anything but a beast, and so is a part that's named twice.
+- A comma makes no difference before or after "armed" or "langued", or before an "and" that joins them.
+  They need that "and" only to share a color. It can't come before the first of them, or before a comma.
+- A part that isn't mentioned has the beast's own color, even a pattern or "counterchanged". So "a lion
+  Or armed Or" is "a lion Or", as it is if the lion's color was worked out to be Or.
 - The main figure comes first. Every later one has to be a chief, a canton or a bordure, or say
   where it goes. Each place holds one kind of figure, in one color.
 - Only the main figure can be "between" others. Only a single figure can bear another, and it has to
@@ -83,6 +97,9 @@ Each says what the program does for now.
 - One row in chief and one row in base, of the same emblem and color, match one group in two rows.
   On a field per fess or per chevron, so do a row in chief of the second color and a row in base of
   the first, and that group is counterchanged.
+- Rows of beasts match one group only if each part has the same color in both rows, or each row's own.
+  So on "Per fess Or and Gules", "three lions counterchanged armed Or" match "in chief two lions Gules
+  armed Or, in base a lion Or".
 - Like emblems in the two top corners don't match two "in chief".
 - How a chief, a canton, a bordure and a figure over all overlap isn't compared, so their clauses can
   come in any order.
@@ -97,11 +114,17 @@ Each says what the program does for now.
   words, and any can be digits.
 - The standard wording has no abbreviations, references or named roundels, and gives an arrangement
   only if it's unusual. It always gives the number of a pattern's pieces, and "semy of" in full.
+- The standard wording gives the parts that aren't of a beast's own color straight after that color,
+  claws first. Such a beast's color is named even if the figures around it share it.
 - Between a divided field and an undivided one, the division and the colors differ, and the line isn't
   listed. Between one figure and several, the count differs, and the arrangement isn't listed.
 - A field's pattern is listed as its division. Its pieces come next, if both fields have a number, and
   then its line, which is plain for a pattern that can't have one. A figure's pattern, or
   "counterchanged", differs as one color.
+- Two counterchanged groups don't differ in color just because their fields do, even if each blazon
+  spelled out the colors of its rows.
+- Where both figures are beasts, "claws" and then "tongue" are listed after "color", if their colors
+  differ. If that part has the beast's own color on both shields, "color" stands for it.
 - Strewn emblems are listed as a place, straight after the field. If only one shield has them, they're
   shown as in "semy of billets Or vs. nothing".
 - Differences are listed with a group's two rows in chief and in base, or a lone main figure over all,
