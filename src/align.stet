@@ -2,7 +2,7 @@
 // undoes such a move, so that each piece is compared with its counterpart.
 import ./counterchange { have_same_figures, worked_out }
 import ./group { Group }
-import ./shield { Paint, Piece, Place, Shield, number_shown }
+import ./shield { Field, Paint, Piece, Place, Shield, contrasting, number_shown }
 import ./simplify { is_shown, is_simplified }
 import ./vocabulary { Count, Figure }
 
@@ -157,19 +157,14 @@ fn split(shield: Shield) -> Shield? {
   if whole.figure is :band(_) { return none }
 
   (top, bottom) = try two_rows(whole.group)
-  pieces[:in_chief] = Piece {
-    ..whole,
-    group: row_of(top),
-    color: worked_out(shield.field, :in_chief, whole.color),
-  }
-
-  pieces[:in_base] = Piece {
-    ..whole,
-    group: row_of(bottom),
-    color: worked_out(shield.field, :in_base, whole.color),
-  }
-
+  pieces[:in_chief] = row_at(shield.field, :in_chief, whole, top)
+  pieces[:in_base] = row_at(shield.field, :in_base, whole, bottom)
   Shield { field: shield.field, pieces }
+}
+
+fn row_at(field: Field, place: Place, whole: Piece, count: Count) -> Piece {
+  color = worked_out(field, place, whole.color)
+  Piece { ..whole, group: row_of(count), color, parts: contrasting(whole.parts, color) }
 }
 
 // Where rows in chief and in base would be, if they had been joined.

@@ -1,8 +1,9 @@
 // The pieces of a shield while its blazon is being read, when some may not have a color yet.
 import ./counterchange { tallies_agree, worked_out }
 import ./group { Arrangement, Group, is_same_pattern }
+import ./parts { Parts }
 import ./problems { Problem, Refusal, Span }
-import ./shield { Field, Paint, Piece, Place, number_shown }
+import ./shield { Field, Paint, Piece, Place, contrasting, number_shown }
 import ./vocabulary { Figure, Line }
 
 pub data Draft {
@@ -11,17 +12,14 @@ pub data Draft {
   figure: Figure,
   line: Line? = none,
   color: Paint? = none,
+  parts: Parts = Parts {},  // all that were named, even in the beast's own color
   place: Place = :middle,
 }
 
 // This is none while the draft waits for a color.
 pub spec fn Draft.piece(self, field: Field) -> Piece? {
-  Piece {
-    group: @group,
-    figure: @figure,
-    line: @line,
-    color: worked_out(field, @place, try @color),
-  }
+  color = worked_out(field, @place, try @color)
+  Piece { group: @group, figure: @figure, line: @line, color, parts: contrasting(@parts, color) }
 }
 
 pub spec fn number_drafted(drafts: [Draft], figure: Figure, color: Paint) -> Int {
@@ -114,6 +112,7 @@ pub fn finish(drafts: [Draft]) -> Map<Place, Piece> {
     every draft in drafts {
       result.get(draft.place) is some(piece)
         and piece.color == draft.color
+        and piece.parts == contrasting(draft.parts, piece.color)
         and piece.figure == draft.figure
         and piece.line == draft.line
         and piece.group == draft.group
@@ -135,6 +134,7 @@ pub fn finish(drafts: [Draft]) -> Map<Place, Piece> {
       figure: draft.figure,
       line: draft.line,
       color,
+      parts: contrasting(draft.parts, color),
     }
   }
 

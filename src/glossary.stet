@@ -36,6 +36,11 @@ pub fn text() -> Text {
     section("Emblems", Emblem.all.map(emblem => {
       row(emblem.term, english.figure_name(:emblem(emblem)), emblem.synonyms)
     })),
+    section("Lions and eagles", [
+      row("armed X", "with claws, and an eagle's beak, of the color X"),
+      row("langued X", "with a tongue of the color X"),
+      row("armed and langued X", "with both of the color X", "langued and armed X"),
+    ]),
     section("Roundels", Roundel.all.map(roundel => {
       row(roundel.name, "{english.color_name(roundel.color)} disc", roundel.synonyms)
     })),

@@ -51,3 +51,9 @@ test "a color that's worked out is listed" {
     "- a chief: Gules, counterchanged from the field's other half",
   ]
 }
+
+test "a beast that takes its color from a part is listed" {
+  expect filled_in("Or, a lion rampant armed Gules")
+    == ["- a lion rampant: Gules, the next color given"]
+  expect filled_in("Or, a lion rampant Gules armed of the field") == ["- of the field: Or"]
+}

@@ -6,8 +6,10 @@
 //     strewing     = "semy of" emblem [paint]
 //     clause       = piece [surroundings | "charged with" piece] | "on" piece [surroundings] piece
 //     surroundings = "between" [place] piece {"and" [place] piece}
-//     piece        = count figure [line] {paint | place | formation | rows}
+//     piece        = count figure [line] {paint | parts | place | formation | rows}
 //     paint        = color | reference | pattern | ["all"] "counterchanged"
+//     parts        = part ["and" part] (color | reference) ["and" parts]
+//     part         = "armed" | "langued"
 //     rows         = number ["and"] number {["and"] number} | number "in chief and" number "in base"
 //
 // A name that's left out, as in "two roses in chief and one in base", is added to the tokens.
@@ -23,7 +25,7 @@ import ./rules
 import ./shield { Field, Paint, Partition, Place, Shield, edge_place, number_shown, place_upon }
 import ./simplify { is_shown, is_simplified, simplify }
 import ./tokens { Meaning, Token, tokenize }
-import ./vocabulary { Color, Count, Figure, Line, Motif, repeated_form }
+import ./vocabulary { Color, Count, Figure, Line, Motif, Part, repeated_form }
 
 type Parser {
   tokens: List<Token>,
@@ -168,7 +170,11 @@ fn Parser.peek(self, ahead: Size = 0) -> Meaning { @tokens.get(@at + ahead)?.mea
 
 fn Parser.is_after_comma(self) -> Bool { @tokens[@at - 1].meaning is :comma }
 fn Parser.span(self) -> Span { @tokens[@at].span }
-fn Parser.refusal(self, problem: Problem) -> Refusal { Refusal { span: @span(), problem } }
+
+// Refuses the next token. "Armed" and "langued" have their own message, whatever was expected.
+fn Parser.refusal(self, problem: Problem) -> Refusal {
+  Refusal { span: @span(), problem: if @peek() is :part(_) { :stray_part } else { problem } }
+}
 
 // Moves past the next token, if it has this meaning.
 fn Parser.accept(edit self, meaning: Meaning) -> Bool {
@@ -513,7 +519,9 @@ fn Parser.read_details(edit self, is_before_load: Bool) {
 
     @skip_commas()
     match @peek() {
-      :color(_) | :reference(_) | :motif(_) | :counterchanged => @read_paint()
+      :color(_) | :reference(_) | :motif(_) | :counterchanged => @read_paint([])
+      :part(_) => @read_parts()
+      :conjunction if @peek(1) is :part(_) and not @last_draft().parts.is_empty() => @at += 1
       :place(:over_all) => return  // This always begins a new clause.
       :place(_) | :formation(_) if @is_clause_opening() => return
       :place(_) if @last_draft().place is :strewn and not @is_next_piece_placed() =>
@@ -530,7 +538,32 @@ fn Parser.read_details(edit self, is_before_load: Bool) {
   }
 }
 
-fn Parser.read_paint(edit self) {
+// Reads "armed", "langued" or both, and the color that follows.
+fn Parser.read_parts(edit self) {
+  if not @last_draft().figure.is_beast() { fail @refusal(:stray_part) }
+
+  var named = List<Part>()
+  while @peek() is :part(part) {
+    if named.has(part) or @last_draft().parts.get(part) is not none {
+      fail Refusal { span: @span(), problem: :repeated_part }
+    }
+
+    named.push(part)
+    @at += 1
+    @skip_commas()
+    if (@peek(), @peek(1)) is not (:conjunction, :part(_)) { break }
+    @at += 1
+  }
+
+  match @peek() {
+    :color(_) | :reference(_) => @read_paint(named)
+    :motif(_) | :counterchanged => fail @refusal(:two_colored_part)
+    else => fail Refusal { span: @span(), problem: :expected_color }
+  }
+}
+
+// Reads a color for the waiting figures, and for these parts of the latest one.
+fn Parser.read_paint(edit self, parts: [Part]) {
   proved require not @is_in_pattern()
   claim if succeeds { not @is_in_pattern() }
 
@@ -542,22 +575,28 @@ fn Parser.read_paint(edit self) {
   }
 
   span = Span { start, end: @span().end }
-  for draft in @drafts[..@drafts.size - 1] {
-    if draft.color is none {
+  for index, draft in @drafts {
+    is_own_color = index == @drafts.size - 1 and parts.is_empty()
+    if draft.color is none and not is_own_color {
       @inferences.push(Inference { span: draft.span, filling: :later_color(color) })
     }
   }
 
-  if @apply_paint(color) == 0 { fail Refusal { span, problem: :nothing_waiting } }
+  if @apply_paint(color, parts) == 0 and parts.is_empty() {
+    fail Refusal { span, problem: :nothing_waiting }
+  }
 }
 
 // Moves past the token that completes this color, and returns how many drafts were waiting for it.
-fn Parser.apply_paint(edit self, color: Paint) -> Size {
+fn Parser.apply_paint(edit self, color: Paint, parts: [Part]) -> Size {
   proved require rules.paint_at(@tokens, @at) == color
 
   @at += 1
   match color {
-    :plain(only) => @palette.note(only)
+    :plain(only) => {
+      @palette.note(only)
+      @drafts[@drafts.size - 1].parts.paint(parts, only)
+    }
     :patterned(pattern) => @palette.note(pattern.second)
     :counterchanged => {}
   }

@@ -37,6 +37,9 @@ pub type Problem =
   | stray_between
   | stray_charged_with
   | stray_semy
+  | stray_part
+  | repeated_part
+  | two_colored_part
   | strewn_detail
   | two_places
   | ambiguous_place
@@ -80,6 +83,9 @@ pub fn Problem.message(self) -> Text {
     :stray_between => "\"between\" has to come straight after the figure in the middle"
     :stray_charged_with => "it isn't clear what is charged, so write \"on\" before that figure"
     :stray_semy => "strewn emblems have to come straight after the field's colors"
+    :stray_part => "this has to follow a lion or an eagle, or its color, arrangement or place"
+    :repeated_part => "this is said twice of the same figure"
+    :two_colored_part => "claws and tongues take one color, not a pattern or \"counterchanged\""
     :strewn_detail => "strewn emblems have no number, place or arrangement"
     :two_places => "the figure before this already has a place"
     :ambiguous_place =>

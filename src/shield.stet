@@ -1,5 +1,6 @@
 // What a blazon means, with nothing left of how it was worded.
 import ./group { Group }
+import ./parts { Parts }
 import ./pattern { Pattern }
 import ./vocabulary { Color, Count, Division, Figure, Line }
 
@@ -34,13 +35,24 @@ pub type Paint = plain(Color) | patterned(Pattern) | counterchanged
 
 // One band or emblem, or several that are alike. Only a band has a `line`. Strewn emblems have no
 // number, and are kept as a group of one.
-pub data Piece { group: Group, figure: Figure, line: Line?, color: Paint }
+pub data Piece { group: Group, figure: Figure, line: Line?, color: Paint, parts: Parts = Parts {} }
+  where (figure.is_beast() or parts.is_empty()) and parts == contrasting(parts, color)
+
+// Leaves out the parts that have the beast's own color, so that pieces can be compared with `==`.
+pub fn contrasting(parts: Parts, own: Paint) -> Parts {
+  :plain(color) = own else return parts
+  Parts {
+    claws: if parts.claws == color { none } else { parts.claws },
+    tongue: if parts.tongue == color { none } else { parts.tongue },
+  }
+}
 
 // Whether `piece` has all that `given` says. It may have an arrangement where `given` has none.
 pub spec fn is_as_given(piece: Piece, given: Piece) -> Bool {
   piece.figure == given.figure
     and piece.line == given.line
     and piece.color == given.color
+    and piece.parts == given.parts
     and piece.group.count == given.group.count
     and (given.group.arrangement is none or piece.group.arrangement == given.group.arrangement)
 }

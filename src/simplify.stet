@@ -126,6 +126,7 @@ fn stacked(field: Field, upper: Piece, lower: Piece) -> Piece? {
   }
 
   if upper.figure is :band(_) or upper.figure != lower.figure { return none }
+  if upper.parts != lower.parts { return none }
 
   color = try joint_color(field, upper.color, lower.color)
   top = try row_size(upper.group)

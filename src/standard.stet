@@ -1,9 +1,10 @@
 // Writes a shield as a blazon, in the one standard wording that it has.
 import ./custom { usual_group }
 import ./group { Arrangement }
+import ./parts { Parts }
 import ./pattern { Pattern }
 import ./shield { Field, Paint, Piece, Place, Shield, place_beneath, place_upon }
-import ./vocabulary { Figure, Line, counted, listed, number_word }
+import ./vocabulary { Figure, Line, Part, counted, listed, number_word }
 
 pub fn wording(shield: Shield) -> Text {
   var field = field_wording(shield.field)
@@ -48,8 +49,11 @@ fn clause(shield: Shield, place: Place) -> Text? {
   piece = try shield.pieces.get(place)
   var text = colored(shield, place, piece)
   if place is :middle and shield.pieces.get(:around) is some(around) {
-    // A color that the two share is named once, after both.
-    if around.color == piece.color { text = uncolored(shield, place, piece) }
+    // A color that the two share is named once, after both, unless parts have to follow it.
+    if around.color == piece.color and piece.parts.is_empty() {
+      text = uncolored(shield, place, piece)
+    }
+
     text += " between {colored(shield, :around, around)}"
   }
 
@@ -61,7 +65,16 @@ fn clause(shield: Shield, place: Place) -> Text? {
 }
 
 pub fn colored(shield: Shield, place: Place, piece: Piece) -> Text {
-  "{uncolored(shield, place, piece)} {paint_wording(piece.color)}"
+  text = "{uncolored(shield, place, piece)} {paint_wording(piece.color)}"
+  if piece.parts.is_empty() { text } else { "{text} {parts_wording(piece.parts)}" }
+}
+
+fn parts_wording(parts: Parts) -> Text {
+  if parts.claws is some(color) and parts.tongue == color {
+    return "armed and langued {color.term}"
+  }
+
+  listed(Part.all.filter_map(part => parts.get(part).map(color => "{part.term} {color.term}")))
 }
 
 // The usual arrangement goes without saying.

@@ -5,7 +5,7 @@ import ./palette { Reference }
 import ./problems { Refusal, Span }
 import ./shield { Place }
 import ./vocabulary {
-  Band, Color, Count, Division, Emblem, Figure, Formation, Line, Motif, Roundel,
+  Band, Color, Count, Division, Emblem, Figure, Formation, Line, Motif, Part, Roundel,
 }
 
 pub type Meaning =
@@ -18,6 +18,7 @@ pub type Meaning =
   | line(Line)
   | figure(Figure)
   | roundel(Roundel)
+  | part(Part)
   | number(Count)
   | as_many
   | article
@@ -81,6 +82,7 @@ fn list_phrases() -> List<(Text, Meaning)> {
     define(edit all, :figure(:emblem(emblem)), [emblem.term, emblem.plural, emblem.synonyms])
   }
 
+  for part in Part.all { define(edit all, :part(part), [part.term]) }
   for formation in Formation.all {
     define(edit all, :formation(formation), [formation.term, formation.synonyms])
   }

@@ -130,6 +130,16 @@ pub fn Figure.term(self, is_plural: Bool = false) -> Str {
   }
 }
 
+pub fn Figure.is_beast(self) -> Bool {
+  self is :emblem(:eagle | :lion_rampant | :lion_passant | :lion_passant_guardant)
+}
+
+// The parts of a beast that can have a color of their own. An eagle's claws include its beak.
+pub table Part | term: Str {
+  claws        | "armed"
+  tongue       | "langued"
+}
+
 // The arrangements that have a name, and the fewest emblems that can form each.
 pub table Formation | term: Str    | fewest: Int = 2 | synonyms: Str = "" {
   in_fess           | "in fess"    | _               | "in fesse"
