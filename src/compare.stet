@@ -1,10 +1,11 @@
 // Finds where two shields differ.
 import ./align { align }
-import ./shield { Field, Piece, Place, Shield }
+import ./shield { Field, Piece, Place, Shield, is_part_alike }
 import ./simplify { is_simplified }
+import ./vocabulary { Color, Part }
 
 pub type FieldAspect = division | pieces | line | colors
-pub type PieceAspect = figure | line | count | color | arrangement
+pub type PieceAspect = figure | line | count | color | claws | tongue | arrangement
 
 pub type Difference =
   | field(FieldAspect)
@@ -52,7 +53,7 @@ fn differences(first: Shield, second: Shield) -> List<Difference> {
   found
 }
 
-// These two say what each aspect means. They're kept apart from `fields_differ` and
+// These three say what each aspect means. They're kept apart from `fields_differ` and
 // `pieces_differ`, so that a slip in those can't change the claims too.
 spec fn fields_agree(a: Field, b: Field, aspect: FieldAspect) -> Bool {
   match (a, b) {
@@ -87,9 +88,22 @@ spec fn pieces_agree(a: Piece, b: Piece, aspect: PieceAspect) -> Bool {
     :line => a.line == b.line
     :count => a.group.count == b.group.count
     :color => a.color == b.color
+    :claws => parts_agree(a, b, a.parts.claws, b.parts.claws)
+    :tongue => parts_agree(a, b, a.parts.tongue, b.parts.tongue)
     :arrangement => a.group.arrangement == b.group.arrangement
       or (a.group.count == 1 and b.group.count > 1)
       or (a.group.count > 1 and b.group.count == 1)
+  }
+}
+
+// `in_a` and `in_b` are the colors of one part, where it doesn't have the beast's own.
+spec fn parts_agree(a: Piece, b: Piece, in_a: Color?, in_b: Color?) -> Bool {
+  if not a.figure.is_beast() or not b.figure.is_beast() { return true }
+  match (in_a, in_b) {
+    (none, none) => true
+    (some(x), none) => b.color == :plain(x)
+    (none, some(y)) => a.color == :plain(y)
+    (some(x), some(y)) => x == y
   }
 }
 
@@ -107,6 +121,8 @@ proof fn equal_if_nothing_differs(first: Shield, second: Shield) {
     prove not differs(first, second, :piece(place, :line))
     prove not differs(first, second, :piece(place, :count))
     prove not differs(first, second, :piece(place, :color))
+    prove not differs(first, second, :piece(place, :claws))
+    prove not differs(first, second, :piece(place, :tongue))
     prove not differs(first, second, :piece(place, :arrangement))
   }
 }
@@ -155,9 +171,15 @@ fn pieces_differ(a: Piece, b: Piece, aspect: PieceAspect) -> Bool {
     :line => a.line != b.line
     :count => a.group.count != b.group.count
     :color => a.color != b.color
+    :claws => parts_differ(a, b, :claws)
+    :tongue => parts_differ(a, b, :tongue)
 
     // One figure has no arrangement to compare with that of several.
     :arrangement =>
       (a.group.count == 1) == (b.group.count == 1) and a.group.arrangement != b.group.arrangement
   }
+}
+
+fn parts_differ(a: Piece, b: Piece, part: Part) -> Bool {
+  a.figure.is_beast() and b.figure.is_beast() and not is_part_alike(a, b, part)
 }

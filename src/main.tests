@@ -152,3 +152,43 @@ test "counterchanged coats are compared" with scenarios {
       }
   })
 }
+
+test "claws and tongues are compared" with scenarios {
+  with_tool(() => {
+    expect run_command(
+      "compare 'Or, a lion ramp. gu., langued and armed az., a chief of the last' "
+        + "'Or, a lion Gules armed Azure, langued of the third, a chief Azure'"
+    )
+      == CommandResult {
+        stdout: "Same shield: Or, a lion rampant Gules armed and langued Azure, a chief Azure\n",
+      }
+
+    stdout = """
+      First:  Gules, three lions passant guardant Or armed and langued Azure
+      Second: Gules, three lions passant guardant Or
+      2 differences:
+      - main figure, claws: Azure (blue) vs. Or (gold)
+      - main figure, tongue: Azure (blue) vs. Or (gold)
+
+      """
+    expect run_command(
+      "compare 'Gules, three leopards Or armed and langued Azure' 'Gules, three leopards Or'"
+    ) == CommandResult { exit_code: 1, stdout }
+  })
+}
+
+test "a beast's color stands for the parts that share it" with scenarios {
+  with_tool(() => {
+    stdout = """
+      First:  Azure, a lion rampant Or langued Gules
+      Second: Azure, a lion rampant Argent langued Gules
+      1 difference:
+      - main figure, color: Or (gold) vs. Argent (silver)
+
+      """
+    expect run_command(
+      "compare 'Azure, a lion Or armed of the same langued Gules' "
+        + "'Azure, a lion Argent langued Gules'"
+    ) == CommandResult { exit_code: 1, stdout }
+  })
+}

@@ -1,7 +1,7 @@
 // Words the result of a comparison.
 import ./compare { Comparison, Difference, FieldAspect, PieceAspect }
 import ./english
-import ./shield { Field, Piece, Place, Shield }
+import ./shield { Field, Paint, Piece, Place, Shield }
 import ./standard
 import ./vocabulary { Color, Line, number_word }
 
@@ -61,15 +61,18 @@ fn piece_value(piece: Piece, aspect: PieceAspect) -> Text {
     :figure => glossed(piece.figure.term(), english.figure_name(piece.figure))
     :line => line_value(piece.line)
     :count => number_word(piece.group.count)
-    :color => match piece.color {
-      :plain(color) => color_value(color)
-      else => standard.paint_wording(piece.color)
-    }
+    :color => paint_value(piece.color)
+    :claws => paint_value(piece.color_of(:claws))
+    :tongue => paint_value(piece.color_of(:tongue))
     :arrangement => {
       arrangement = piece.group.arrangement else return "not given"
       standard.arrangement_wording(arrangement)
     }
   }
+}
+
+fn paint_value(paint: Paint) -> Text {
+  if paint is :plain(color) { color_value(color) } else { standard.paint_wording(paint) }
 }
 
 fn color_value(color: Color) -> Text { glossed(color.term, english.color_name(color)) }

@@ -217,3 +217,38 @@ test "a counterchanged group is compared row by row in the colors that it works 
   expect changes(group, "Per fess Or and Gules, three roses Gules")
     == ["- main figure, color: counterchanged vs. Gules (red)"]
 }
+
+test "claws and then the tongue are listed after the color" {
+  expect changes("Or, 3 lions Gules armed Azure", "Or, 3 eagles in pale Vert langued Sable") == [
+    "- main figure, figure: lion rampant (rearing lion) vs. eagle displayed (spread eagle)",
+    "- main figure, color: Gules (red) vs. Vert (green)",
+    "- main figure, claws: Azure (blue) vs. Vert (green)",
+    "- main figure, tongue: Gules (red) vs. Sable (black)",
+    "- main figure, arrangement: two and one vs. in pale",
+  ]
+}
+
+test "a part isn't listed if its color is the same, or is each beast's own" {
+  expect changes("Azure, a lion Or {each("armed", "langued")} Gules", "Azure, a lion Gules")
+    == ["- main figure, color: Or (gold) vs. Gules (red)"]
+}
+
+test "parts are listed only between two beasts" {
+  expect changes("Or, a lion Gules armed Azure", "Or, a rose Gules")
+    == ["- main figure, figure: lion rampant (rearing lion) vs. rose"]
+  expect changes("Or semy of lions Gules armed Azure", "Or")
+    == ["- strewn emblems: semy of lions rampant Gules armed Azure vs. nothing"]
+}
+
+test "a part that isn't mentioned is patterned or counterchanged with its beast" {
+  color = each("checky Or and Gules", "counterchanged")
+  blazon = "Per pale Or and Gules, a lion {color}"
+  expect changes(blazon, "{blazon} langued Or") == ["- main figure, tongue: {color} vs. Or (gold)"]
+}
+
+test "one row's claws are just one difference" {
+  expect changes(
+    "Or, three lions Gules armed Azure",
+    "Or, two lions in chief Gules armed Azure and one in base Gules",
+  ) == ["- in base, claws: Azure (blue) vs. Gules (red)"]
+}

@@ -2,7 +2,7 @@
 import ./group { Group }
 import ./parts { Parts }
 import ./pattern { Pattern }
-import ./vocabulary { Color, Count, Division, Figure, Line }
+import ./vocabulary { Color, Count, Division, Figure, Line, Part }
 
 pub data Partition { division: Division, line: Line?, first: Color, second: Color }
   where first != second
@@ -45,6 +45,15 @@ pub fn contrasting(parts: Parts, own: Paint) -> Parts {
     claws: if parts.claws == color { none } else { parts.claws },
     tongue: if parts.tongue == color { none } else { parts.tongue },
   }
+}
+
+pub fn Piece.color_of(self, part: Part) -> Paint {
+  if @parts.get(part) is some(color) { :plain(color) } else { @color }
+}
+
+// Whether this part has the same color in both pieces, or else each piece's own.
+pub fn is_part_alike(a: Piece, b: Piece, part: Part) -> Bool {
+  a.parts.get(part) == b.parts.get(part) or a.color_of(part) == b.color_of(part)
 }
 
 // Whether `piece` has all that `given` says. It may have an arrangement where `given` has none.
