@@ -1,5 +1,6 @@
 import ./parser { parse }
 import ./problems { Problem }
+import ./shield { Shield }
 import ./standard
 import ./vocabulary { Band, Emblem }
 
@@ -136,4 +137,54 @@ table Faulty     | words: Str                              | problem: Problem {
 test "a part needs just one color" {
   case = each(Faulty.all)
   expect read("Per pale Or and Gules, a lion {case.words}").ends_with(case.problem.message())
+}
+
+test "a counterchanged group's parts can have one row's own color" {
+  expect read(
+    "Per fess Or and Gules, in chief 2 lions Gules armed Or, in base a lion Or langued gu."
+  ) == "Per fess Or and Gules, three lions rampant counterchanged armed Or and langued Gules"
+}
+
+// The words for a beast's colors. A part that isn't mentioned has none.
+data Coloring { body: Text, claws: Text?, tongue: Text? }
+
+fn every_coloring() -> List<Coloring> {
+  choices: List<Text?> = [none, "Or", "Gules", "Vert"]
+  ["Or", "Gules", "Vert", "counterchanged"].flat_map(body => {
+    choices.flat_map(claws => choices.map(tongue => Coloring { body, claws, tongue }))
+  })
+}
+
+fn Coloring.words(self) -> Text {
+  var text = @body
+  if @claws is some(color) { text += " armed {color}" }
+  if @tongue is some(color) { text += " langued {color}" }
+  text
+}
+
+// A plain model: the colors that are painted, where counterchanging gives `swapped`.
+fn Coloring.picture(self, swapped: Str) -> Text {
+  body: Text = if @body == "counterchanged" { swapped } else { @body }
+  "{body} {@claws else body} {@tongue else body}"
+}
+
+test "two rows of beasts match exactly when each body, claw and tongue is painted alike" {
+  colorings = every_coloring()
+  var cases = colorings.map(both => ("three lions {both.words()}", both, both))
+  for upper in colorings {
+    for lower in colorings {
+      cases.push(
+        ("in chief two lions {upper.words()}, in base a lion {lower.words()}", upper, lower)
+      )
+    }
+  }
+
+  var shields = Map<Text, Shield>(), pictures = Map<Text, Text>()
+  for (clauses, upper, lower) in cases {
+    shield = parse("Per fess Or and Gules, {clauses}")
+    picture = "{upper.picture("Gules")} above {lower.picture("Or")}"
+    first_shield = copy shields.get_or_insert(picture, shield)
+    first_picture = copy pictures.get_or_insert(standard.wording(shield), picture)
+    expect (clauses, shield, picture) == (clauses, first_shield, first_picture)
+  }
 }

@@ -2,8 +2,9 @@
 // each, so that such shields compare as equal.
 import ./counterchange { have_same_figures, worked_out }
 import ./group { Group, rows_drawn }
-import ./shield { Field, Paint, Piece, Place, Shield, is_as_given, number_shown }
-import ./vocabulary { Count, Figure }
+import ./parts { Parts }
+import ./shield { Field, Paint, Piece, Place, Shield, is_as_given, is_part_alike, number_shown }
+import ./vocabulary { Count, Figure, Part }
 
 // Whether a piece that was given at `place` is there, or else is where it makes the same picture.
 pub spec fn is_shown(field: Field, pieces: Map<Place, Piece>, place: Place, given: Piece) -> Bool {
@@ -27,9 +28,16 @@ spec fn is_row_of(field: Field, joined: Piece?, place: Place, given: Piece) -> B
   given.figure is :emblem(_)
     and given.figure == piece.figure
     and (given.color == piece.color or given.color == worked_out(field, place, piece.color))
+    and has_part_of(piece, given, :claws)
+    and has_part_of(piece, given, :tongue)
     and given.group.arrangement is none | some(:formation(:in_fess))
     and rows.size == 2
     and rows.get(if place is :in_chief { 0 } else { 1 }) == given.group.count
+}
+
+// Whether a row's part has the color that its group gives it, which is otherwise the row's own.
+spec fn has_part_of(whole: Piece, row: Piece, part: Part) -> Bool {
+  row.color_of(part) == if whole.parts.get(part) is some(color) { :plain(color) } else { row.color }
 }
 
 // Whether there's no lone piece over all, and no like rows in chief and in base that have room to
@@ -43,6 +51,8 @@ pub spec fn is_simplified(shield: Shield) -> Bool {
     and pieces.get(:in_base) is some(lower)
     and upper.figure == lower.figure
     and (upper.color == lower.color or are_counterchanged(field, upper.color, lower.color))
+    and is_part_alike(upper, lower, :claws)
+    and is_part_alike(upper, lower, :tongue)
     and is_one_row(upper)
     and is_one_row(lower)
     and upper.group.count <= Int.max_value() - lower.group.count
@@ -126,16 +136,16 @@ fn stacked(field: Field, upper: Piece, lower: Piece) -> Piece? {
   }
 
   if upper.figure is :band(_) or upper.figure != lower.figure { return none }
-  if upper.parts != lower.parts { return none }
 
   color = try joint_color(field, upper.color, lower.color)
+  parts = try joint_parts(upper, lower)
   top = try row_size(upper.group)
   bottom = try row_size(lower.group)
   group = Group.arranged(try top.checked_add(bottom), :rows([top, bottom])) catch _ {
     panic("two rows add up to their sum")
   }
 
-  Piece { ..upper, group, color }
+  Piece { ..upper, group, color, parts }
 }
 
 // The one color that gives these two to a row in chief and a row in base, if there is one.
@@ -145,6 +155,19 @@ fn joint_color(field: Field, upper: Paint, lower: Paint) -> Paint? {
   is_counterchanged = upper == worked_out(field, :in_chief, :counterchanged)
     and lower == worked_out(field, :in_base, :counterchanged)
   if is_counterchanged { :counterchanged } else { none }
+}
+
+// The parts that give both rows theirs, if there are any. In a counterchanged group, a part's color
+// may be one row's own, so that only the other row has it.
+fn joint_parts(upper: Piece, lower: Piece) -> Parts? {
+  if not is_part_alike(upper, lower, :claws) or not is_part_alike(upper, lower, :tongue) {
+    return none
+  }
+
+  Parts {
+    claws: upper.parts.claws else lower.parts.claws,
+    tongue: upper.parts.tongue else lower.parts.tongue,
+  }
 }
 
 // Returns none unless the group is a single row.
