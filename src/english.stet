@@ -11,7 +11,7 @@ pub fn describe(shield: Shield) -> Text {
   var text = describe_field(shield.field)
   var gap = if shield.field is :plain(_) { " " } else { ", " }
   if shield.pieces.get(:strewn) is some(strewn) {
-    text += "{gap}scattered with {painted(plural(figure_name(strewn.figure)), strewn.color)}"
+    text += "{gap}scattered with {painted(strewn, is_plural: true)}"
     gap = ", "
   }
 
@@ -89,18 +89,39 @@ fn describe_piece(shield: Shield, place: Place) -> Text? {
 }
 
 fn piece_name(piece: Piece) -> Text {
-  noun = figure_name(piece.figure)
-  var words = painted(if piece.group.count > 1 { plural(noun) } else { noun }, piece.color)
+  var words = painted(piece, is_plural: piece.group.count > 1)
   if piece.line is some(line) { words = "{line_name(line)} {words}" }
   counted(piece.group.count, words)
 }
 
-fn painted(noun: Str, paint: Paint) -> Text {
-  match paint {
-    :plain(color) => "{color_name(color)} {noun}"
-    :patterned(pattern) => "{noun} ({describe_pattern(pattern)})"
-    :counterchanged => "{noun} (in the two colors beneath, swapped)"
+fn painted(piece: Piece, is_plural: Bool) -> Text {
+  name = figure_name(piece.figure)
+  var noun: Text = if is_plural { plural(name) } else { name }, asides = List<Text>()
+  match piece.color {
+    :plain(color) => noun = "{color_name(color)} {noun}"
+    :patterned(pattern) => asides.push(describe_pattern(pattern))
+    :counterchanged => asides.push("in the two colors beneath, swapped")
   }
+
+  if not piece.parts.is_empty() { asides.push(describe_parts(piece, is_plural)) }
+  if asides.is_empty() { noun } else { "{noun} ({asides.join("; ")})" }
+}
+
+fn describe_parts(piece: Piece, is_plural: Bool) -> Text {
+  var items = List<Text>()
+  if piece.parts.claws is some(color) {
+    if piece.figure is :emblem(:eagle) { items.push(one_each("beak", color, is_plural)) }
+    items.push("{color_name(color)} claws")
+  }
+
+  if piece.parts.tongue is some(color) { items.push(one_each("tongue", color, is_plural)) }
+  "with {listed(items)}"
+}
+
+// Names something that each beast has one of, as in "a red tongue" or "red tongues".
+fn one_each(noun: Str, color: Color, is_plural: Bool) -> Text {
+  words = "{color_name(color)} {noun}"
+  if is_plural { plural(words) } else { counted(1, words) }
 }
 
 fn plural(noun: Str) -> Text {

@@ -76,3 +76,20 @@ test "counterchanging is described" {
   expect english("Per pale Or and Gules, a rose counterchanged")
     .ends_with(", with a rose (in the two colors beneath, swapped).")
 }
+
+test "claws and tongues are described, unless they have the beast's own color" {
+  expect english("Gules, three leopards Or armed and langued Azure")
+    == "A red shield with three gold full-faced walking lions (with blue claws and blue tongues) "
+      + "one above another."
+  expect english("Azure, a lion Or armed Or langued Gules")
+    == "A blue shield with a gold rearing lion (with a red tongue)."
+  expect english("Per pale Or and Gules, a lion counterchanged armed Vert")
+    .ends_with("a rearing lion (in the two colors beneath, swapped; with green claws).")
+}
+
+test "an eagle's claws include its beak" {
+  expect english("Argent, an eagle Sable langued Gules and armed Or")
+    == "A silver shield with a black spread eagle (with a gold beak, gold claws and a red tongue)."
+  expect english("Or semy of eagles Sable armed Gules")
+    == "A gold shield scattered with black spread eagles (with red beaks and red claws)."
+}
