@@ -6,7 +6,7 @@ import ./parser { parse, read_blazon }
 import ./problems { Problem }
 import ./shield { Place }
 import ./standard
-import ./vocabulary { Band, Color, Division, Emblem, Formation, Line, Roundel }
+import ./vocabulary { Band, Color, Division, Emblem, Figure, Formation, Line, Roundel }
 
 type Position = Int where 1 <= it <= 4
 
@@ -144,8 +144,17 @@ fn Writer.line(edit self) -> Text {
   if @chance(3) { @pick(Line.all).term } else { "" }
 }
 
+fn Writer.parts(edit self, emblem: Emblem) -> Text {
+  if not Figure.emblem(emblem).is_beast() { return "" }
+  @pick(["", "armed Or", "armed and langued Azure", "langued Or and armed of the first"])
+}
+
 fn Writer.single(edit self) -> Text {
-  if @chance(3) { return "a {@pick(Emblem.all).term} {@color()}" }
+  if @chance(3) {
+    emblem = @pick(Emblem.all)
+    return "a {emblem.term} {@color()} {@parts(emblem)}"
+  }
+
   band = @pick(Band.all.filter(band => band is not :chief | :canton | :bordure))
   "a {band.term} {@line()} {@color()}"
 }
@@ -163,7 +172,7 @@ fn Writer.several(edit self) -> Text {
   if @chance(6) { return "{count} {@pick(Roundel.all).plural} {arrangement}" }
 
   emblem: Emblem = if @chance(2) { :rose } else { @pick(Emblem.all) }
-  "{count} {emblem.plural} {@color()} {arrangement}"
+  "{count} {emblem.plural} {@color()} {arrangement} {@parts(emblem)}"
 }
 
 fn Writer.piece(edit self) -> Text {

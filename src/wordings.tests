@@ -4,8 +4,9 @@ import random
 import ./english
 import ./group { Arrangement, Group }
 import ./parser { parse }
+import ./parts { Parts }
 import ./pattern { Pattern }
-import ./shield { Field, Paint, Partition, Piece, Place, Shield, place_beneath }
+import ./shield { Field, Paint, Partition, Piece, Place, Shield, contrasting, place_beneath }
 import ./standard
 import ./vocabulary { Band, Color, Count, Division, Emblem, Figure, Formation, Line, Motif }
 
@@ -144,7 +145,24 @@ fn Dice.shield(edit self) -> Shield {
     pieces[:in_base].color = :plain(other_color)
   }
 
+  for place in Place.all {
+    if pieces.has(place) { pieces[place] = @with_parts(pieces[place]) }
+  }
+
   Shield { field, pieces }
+}
+
+fn Dice.with_parts(edit self, piece: Piece) -> Piece {
+  if not piece.figure.is_beast() { return piece }
+
+  claws = @part_color(piece.color)
+  tongue = if @chance(3) { claws } else { @part_color(piece.color) }
+  Piece { ..piece, parts: Parts { claws, tongue } }
+}
+
+fn Dice.part_color(edit self, own: Paint) -> Color? {
+  color = @color()
+  if own == :plain(color) or @chance(3) { none } else { color }
 }
 
 fn would_join(field: Field, upper: Paint, lower: Color) -> Bool {
@@ -346,6 +364,19 @@ fn Herald.paint(edit self, paint: Paint) -> Text {
   }
 }
 
+fn Herald.parts(edit self, parts: Parts) -> Text {
+  var named = List<(Text, Color)>()
+  if parts.claws is some(color) { named.push(("armed", color)) }
+  if parts.tongue is some(color) { named.push(("langued", color)) }
+  @dice.rng.shuffle(edit named)
+  if parts.claws == parts.tongue and @dice.chance(2) {
+    return "{named[0].0} and {named[1].0} {@color(named[0].1)}"
+  }
+
+  joint = @dice.pick([" ", ", ", " and "])
+  named.map(((word, color)) => "{word} {@color(color)}").join(joint)
+}
+
 fn Herald.named_roundel(edit self, color: Color) -> Text {
   @colors.push(color)
   @dice.phrase(names_of(color).1)
@@ -382,13 +413,21 @@ fn Herald.blazon(edit self, pieces: Map<Place, Piece>) -> Text {
       @figure(piece.figure)
     }
 
-    // A piece may wait for its color if the next one that needs a color has the same.
-    can_wait = is_named[at + 1..].find(false) is some(gap)
+    // A piece may wait for its color if the next one that needs a color has the same, and no part's
+    // color comes first.
+    can_wait = piece.parts.is_empty()
+      and is_named[at + 1..].find(false) is some(gap)
       and mentions[at + 1 + gap].piece.color == piece.color
     is_silent = is_named[at] or (can_wait and not @dice.chance(3))
     var details: List<Text> = [mention.place, @arrangement(piece.group)]
-    if not is_silent { details.push(@paint(piece.color)) }
+    paint = if is_silent { "" } else { @paint(piece.color) }
+    details.push(paint)
     @dice.rng.shuffle(edit details)
+    if not piece.parts.is_empty() and details.find(paint) is some(paint_at) {
+      parts_at = paint_at + 1 + @dice.rng.below(details.size - paint_at)
+      details.insert(parts_at, "{@dice.maybe_comma()} {@parts(piece.parts)}")
+    }
+
     text += " {mention.lead} {count} {name} {@line(piece.line)} {details.join(" ")}"
   }
 
@@ -456,14 +495,17 @@ fn Dice.changed_patterns(edit self, pattern: Pattern) -> List<Pattern> {
 }
 
 fn Dice.changed_pieces(edit self, piece: Piece) -> List<Piece> {
-  recolored = Piece { ..piece, color: @paint() }
+  color = @paint()
+  recolored = Piece { ..piece, color, parts: contrasting(piece.parts, color) }
   if piece.figure is :band(_) { return [recolored, Piece { ..piece, line: @line() }] }
 
   count = max(piece.group.count, 2)
   formation = @pick(Formation.all.filter(formation => formation.fewest <= count))
+  figure: Figure = :emblem(@pick(Emblem.all))
   [
     recolored,
-    Piece { ..piece, figure: :emblem(@pick(Emblem.all)) },
+    @with_parts(piece),
+    Piece { ..piece, figure, parts: if figure.is_beast() { piece.parts } else { Parts {} } },
     Piece { ..piece, group: Group.arranged(count, :formation(formation)) },
   ]
 }
