@@ -21,6 +21,14 @@ pub fn compare(first: Shield, second: Shield) -> Comparison {
   claim (result.first, result.second) == align(first, second)
   claim result.differences == differences(result.first, result.second)
 
+  // Whatever one difference may stand for, claws or tongues of different colors never match.
+  claim if result.differences.is_empty() {
+    every place, piece in first.pieces {
+      second.pieces.get(place) is some(other)
+        and every part: Part { piece.color_of(part) == other.color_of(part) }
+    }
+  }
+
   (a, b) = align(first, second)
   Comparison { first: a, second: b, differences: differences(a, b) }
 }

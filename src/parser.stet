@@ -22,8 +22,10 @@ import ./palette { Palette, Reference }
 import ./pattern { Pattern }
 import ./problems { Problem, Refusal, Span }
 import ./rules
-import ./shield { Field, Paint, Partition, Place, Shield, edge_place, number_shown, place_upon }
-import ./simplify { is_shown, is_simplified, simplify }
+import ./shield {
+  Field, Paint, Partition, Place, Shield, edge_place, is_as_given, number_shown, place_upon,
+}
+import ./simplify { is_shown, is_simplified, shown_as_given, simplify }
 import ./tokens { Meaning, Token, tokenize }
 import ./vocabulary { Color, Count, Figure, Line, Motif, Part, repeated_form }
 
@@ -47,7 +49,7 @@ type Parser {
   claim @palette.named == rules.different_colors(@tokens, @at)
   claim @palette.last == rules.last_color(@tokens, @at)
 
-  // Each figure that has been read has a draft, with the count and the color that its words give
+  // Each figure that has been read has a draft, with the count and the colors that its words give
   // it.
   claim rules.are_drafts_of(@drafts, @tokens, @at)
   claim @last_plural == rules.last_plural(@tokens, @at)
@@ -113,7 +115,21 @@ fn complete(sketch: Sketch) -> Reading {
     }
   }
 
+  spec filled = shield.pieces
   simplify(edit shield)
+  prove every draft in sketch.drafts {
+    draft.piece(sketch.field) is some(given)
+      and is_shown(shield.field, shield.pieces, draft.place, given)
+  } by {
+    prove draft.piece(sketch.field) is some(given)
+      and filled.get(draft.place) is some(piece)
+      and is_as_given(piece, given)
+      and is_shown(shield.field, shield.pieces, draft.place, piece)
+    if draft.piece(sketch.field) is some(given) and filled.get(draft.place) is some(piece) {
+      shown_as_given(shield, draft.place, piece, given)
+    }
+  }
+
   Reading { shield, inferences }
 }
 
@@ -310,6 +326,11 @@ spec fn Parser.paints_nothing(self) -> Bool {
 
 spec fn Parser.is_in_pattern(self) -> Bool { rules.open_pattern(@tokens, @at) is not none }
 
+// Whether just these parts have been named, and are still short of their color.
+spec fn Parser.are_waiting(self, parts: [Part]) -> Bool {
+  every part: Part { rules.is_part_waiting(@tokens, @at, part) == parts.has(part) }
+}
+
 fn Parser.resolve(edit self, reference: Reference) -> Color {
   problem: Problem = if reference is :field { :divided_field } else { :too_few_colors }
   color = @palette.resolve(reference) else fail @refusal(problem)
@@ -471,7 +492,7 @@ fn Parser.last_draft(self) -> edit Draft { @drafts[@drafts.size - 1] }
 // Adds a draft for a figure with its line, and returns it. Its count began at the byte `start`.
 fn Parser.read_figure(edit self, start: Size, count: Count) -> Draft {
   proved require rules.count_of(@tokens, @at) == count
-  claim if succeeds { not @is_in_pattern() }
+  claim if succeeds { not @is_in_pattern() and @are_waiting([]) }
 
   name = @peek()
   figure = name.named_figure() else fail @refusal(:expected_figure)
@@ -512,10 +533,10 @@ fn Parser.read_count(edit self) -> Count {
 
 // Reads all that follows a figure's name.
 fn Parser.read_details(edit self, is_before_load: Bool) {
-  proved require not @is_in_pattern()
+  proved require not @is_in_pattern() and @are_waiting([])
 
   loop {
-    invariant not @is_in_pattern()
+    invariant not @is_in_pattern() and @are_waiting([])
 
     @skip_commas()
     match @peek() {
@@ -540,10 +561,15 @@ fn Parser.read_details(edit self, is_before_load: Bool) {
 
 // Reads "armed", "langued" or both, and the color that follows.
 fn Parser.read_parts(edit self) {
+  proved require not @is_in_pattern() and @are_waiting([])
+  claim if succeeds { not @is_in_pattern() and @are_waiting([]) }
+
   if not @last_draft().figure.is_beast() { fail @refusal(:stray_part) }
 
   var named = List<Part>()
   while @peek() is :part(part) {
+    invariant not @is_in_pattern() and @are_waiting(named)
+
     if named.has(part) or @last_draft().parts.get(part) is not none {
       fail Refusal { span: @span(), problem: :repeated_part }
     }
@@ -564,8 +590,8 @@ fn Parser.read_parts(edit self) {
 
 // Reads a color for the waiting figures, and for these parts of the latest one.
 fn Parser.read_paint(edit self, parts: [Part]) {
-  proved require not @is_in_pattern()
-  claim if succeeds { not @is_in_pattern() }
+  proved require not @is_in_pattern() and @are_waiting(parts)
+  claim if succeeds { not @is_in_pattern() and @are_waiting([]) }
 
   start = @span().start
   color: Paint = match @peek() {
@@ -590,17 +616,18 @@ fn Parser.read_paint(edit self, parts: [Part]) {
 // Moves past the token that completes this color, and returns how many drafts were waiting for it.
 fn Parser.apply_paint(edit self, color: Paint, parts: [Part]) -> Size {
   proved require rules.paint_at(@tokens, @at) == color
+  proved require if color is :plain(_) { @are_waiting(parts) }
 
   @at += 1
   match color {
-    :plain(only) => {
-      @palette.note(only)
-      @drafts[@drafts.size - 1].parts.paint(parts, only)
-    }
+    :plain(only) => @palette.note(only)
     :patterned(pattern) => @palette.note(pattern.second)
     :counterchanged => {}
   }
 
+  prove @palette.named == rules.different_colors(@tokens, @at)
+  prove @palette.last == rules.last_color(@tokens, @at)
+  if color is :plain(only) { @drafts[@drafts.size - 1].parts.paint(parts, only) }
   paint(edit @drafts, color)
 }
 

@@ -5,7 +5,7 @@ import ./drafts { Draft }
 import ./pattern { Pattern }
 import ./shield { Paint }
 import ./tokens { Meaning, Token }
-import ./vocabulary { Color, Count, Figure, Line, Motif, repeated_form }
+import ./vocabulary { Color, Count, Figure, Line, Motif, Part, repeated_form }
 
 pub spec fn meaning_at(tokens: [Token], at: Int) -> Meaning { tokens.get(at)?.meaning else :end }
 
@@ -64,6 +64,7 @@ pub spec fn last_color(tokens: [Token], end: Int) -> Color? {
 // Where the figures are named, among the tokens before `end`.
 spec fn figure_positions(tokens: [Token], end: Int) -> [Int] {
   claim every at in result { 0 <= at < end }
+  claim every index, at in result { (result.last() == at) == (index == result.size - 1) }
 
   if end <= 0 { return [] }
   earlier = figure_positions(tokens, end - 1)
@@ -131,7 +132,17 @@ spec fn next_color(tokens: [Token], at: Int, end: Int) -> Paint? {
   }
 }
 
-// These four describe the figure that's named at `at`.
+// Whether this part has been named just before `end`, and is still short of its color.
+pub spec fn is_part_waiting(tokens: [Token], end: Int, part: Part) -> Bool {
+  if end <= 0 { return false }
+  match meaning_at(tokens, end - 1) {
+    :part(named) => named == part or is_part_waiting(tokens, end - 1, part)
+    :comma | :conjunction => is_part_waiting(tokens, end - 1, part)
+    else => false
+  }
+}
+
+// These five describe the figure that's named at `at`.
 pub spec fn count_of(tokens: [Token], at: Int) -> Count? {
   match meaning_at(tokens, at - 1) {
     :article | :semy => 1
@@ -165,6 +176,20 @@ spec fn color_of(tokens: [Token], at: Int, end: Int) -> Paint? {
   }
 }
 
+// The color that follows this part's word, if that comes before `end` and before any other figure.
+spec fn part_color_of(tokens: [Token], at: Int, end: Int, part: Part) -> Color? {
+  decreases end - at
+
+  if end <= at + 1 { return none }
+  if is_part_waiting(tokens, end - 1, part)
+      and figure_positions(tokens, end - 1).last() == at
+      and paint_at(tokens, end - 1) is some(:plain(color)) {
+    return color
+  }
+
+  part_color_of(tokens, at, end - 1, part)
+}
+
 // Whether there's one draft for each figure before `end`, in order, and it's what the words say.
 pub spec fn are_drafts_of(drafts: [Draft], tokens: [Token], end: Int) -> Bool {
   positions = figure_positions(tokens, end)
@@ -174,6 +199,8 @@ pub spec fn are_drafts_of(drafts: [Draft], tokens: [Token], end: Int) -> Bool {
       and draft.line == line_of(tokens, at)
       and draft.group.count == count_of(tokens, at)
       and draft.color == color_of(tokens, at, end)
+      and draft.parts.claws == part_color_of(tokens, at, end, :claws)
+      and draft.parts.tongue == part_color_of(tokens, at, end, :tongue)
   }
 }
 
@@ -199,6 +226,15 @@ pub proof fn arrangement_names_nothing(tokens: [Token], start: Int, end: Int) {
   claim last_plural(tokens, end) == last_plural(tokens, start)
   claim figure_positions(tokens, end) == figure_positions(tokens, start)
   claim every at in 0..start { next_color(tokens, at, end) == next_color(tokens, at, start) }
+  claim every part: Part {
+    if is_part_waiting(tokens, end, part) { is_part_waiting(tokens, start, part) }
+  }
+
+  claim every part: Part {
+    every at in 0..start {
+      part_color_of(tokens, at, end, part) == part_color_of(tokens, at, start, part)
+    }
+  }
 
   if start < end { arrangement_names_nothing(tokens, start, end - 1) }
 }
@@ -236,6 +272,15 @@ pub proof fn later_words_change_nothing(a: [Token], b: [Token], end: Int) {
   claim open_pattern(a, end) == open_pattern(b, end)
   claim figure_positions(a, end) == figure_positions(b, end)
   claim every at in 0..end { next_color(a, at, end) == next_color(b, at, end) }
+  claim every part: Part {
+    is_part_waiting(a, end, part) == is_part_waiting(b, end, part)
+  }
+
+  claim every part: Part {
+    every at in 0..end {
+      part_color_of(a, at, end, part) == part_color_of(b, at, end, part)
+    }
+  }
 
   if end > 0 { later_words_change_nothing(a, b, end - 1) }
 }

@@ -36,7 +36,8 @@ pub type Paint = plain(Color) | patterned(Pattern) | counterchanged
 // One band or emblem, or several that are alike. Only a band has a `line`. Strewn emblems have no
 // number, and are kept as a group of one.
 pub data Piece { group: Group, figure: Figure, line: Line?, color: Paint, parts: Parts = Parts {} }
-  where (figure.is_beast() or parts.is_empty()) and parts == contrasting(parts, color)
+  where (figure.is_beast() or parts.is_empty())
+    and if color is :plain(own) { parts.claws != own and parts.tongue != own }
 
 // Leaves out the parts that have the beast's own color, so that pieces can be compared with `==`.
 pub fn contrasting(parts: Parts, own: Paint) -> Parts {
@@ -49,6 +50,12 @@ pub fn contrasting(parts: Parts, own: Paint) -> Parts {
 
 pub fn Piece.color_of(self, part: Part) -> Paint {
   if @parts.get(part) is some(color) { :plain(color) } else { @color }
+}
+
+pub proof fn parts_keep_their_colors(piece: Piece, named: Parts) {
+  require piece.parts == contrasting(named, piece.color)
+  claim piece.color_of(:claws) == (named.claws.map(color => Paint.plain(color)) else piece.color)
+  claim piece.color_of(:tongue) == (named.tongue.map(color => Paint.plain(color)) else piece.color)
 }
 
 // Whether this part has the same color in both pieces, or else each piece's own.

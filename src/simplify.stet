@@ -20,6 +20,12 @@ pub spec fn is_shown(field: Field, pieces: Map<Place, Piece>, place: Place, give
   }
 }
 
+// Filling in a piece's arrangement doesn't keep what was given from being shown.
+pub proof fn shown_as_given(shield: Shield, place: Place, piece: Piece, given: Piece) {
+  require is_as_given(piece, given) and is_shown(shield.field, shield.pieces, place, piece)
+  claim is_shown(shield.field, shield.pieces, place, given)
+}
+
 // Whether `joined` has two rows, and `given` is the one at `place`, which is in chief or in base.
 spec fn is_row_of(field: Field, joined: Piece?, place: Place, given: Piece) -> Bool {
   piece = joined else return false
@@ -51,8 +57,8 @@ pub spec fn is_simplified(shield: Shield) -> Bool {
     and pieces.get(:in_base) is some(lower)
     and upper.figure == lower.figure
     and (upper.color == lower.color or are_counterchanged(field, upper.color, lower.color))
-    and is_part_alike(upper, lower, :claws)
-    and is_part_alike(upper, lower, :tongue)
+    and can_share_part(upper, lower, :claws)
+    and can_share_part(upper, lower, :tongue)
     and is_one_row(upper)
     and is_one_row(lower)
     and upper.group.count <= Int.max_value() - lower.group.count
@@ -64,6 +70,10 @@ spec fn are_counterchanged(field: Field, upper: Paint, lower: Paint) -> Bool {
     and partition.division is :per_fess | :per_chevron
     and upper == :plain(partition.second)
     and lower == :plain(partition.first)
+}
+
+spec fn can_share_part(upper: Piece, lower: Piece, part: Part) -> Bool {
+  has_part_of(upper, lower, part) or has_part_of(lower, upper, part)
 }
 
 spec fn is_one_row(piece: Piece) -> Bool {
