@@ -25,7 +25,7 @@ import ./rules
 import ./shield {
   Field, Paint, Partition, Place, Shield, edge_place, is_as_given, number_shown, place_upon,
 }
-import ./simplify { is_shown, is_simplified, shown_as_given, simplify }
+import ./simplify { is_shown, is_simplified, simplify }
 import ./tokens { Meaning, Token, tokenize }
 import ./vocabulary { Color, Count, Figure, Line, Motif, Part, repeated_form }
 
@@ -125,9 +125,6 @@ fn complete(sketch: Sketch) -> Reading {
       and filled.get(draft.place) is some(piece)
       and is_as_given(piece, given)
       and is_shown(shield.field, shield.pieces, draft.place, piece)
-    if draft.piece(sketch.field) is some(given) and filled.get(draft.place) is some(piece) {
-      shown_as_given(shield, draft.place, piece, given)
-    }
   }
 
   Reading { shield, inferences }

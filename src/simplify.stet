@@ -20,12 +20,6 @@ pub spec fn is_shown(field: Field, pieces: Map<Place, Piece>, place: Place, give
   }
 }
 
-// Filling in a piece's arrangement doesn't keep what was given from being shown.
-pub proof fn shown_as_given(shield: Shield, place: Place, piece: Piece, given: Piece) {
-  require is_as_given(piece, given) and is_shown(shield.field, shield.pieces, place, piece)
-  claim is_shown(shield.field, shield.pieces, place, given)
-}
-
 // Whether `joined` has two rows, and `given` is the one at `place`, which is in chief or in base.
 spec fn is_row_of(field: Field, joined: Piece?, place: Place, given: Piece) -> Bool {
   piece = joined else return false
