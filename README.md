@@ -31,6 +31,9 @@ Build it with `stet release -o out/blazon`, and put each blazon in quotes:
     $ out/blazon standard "Per fess Or and Gules, a lion and a chief counterchanged"
     Per fess Or and Gules, a lion rampant counterchanged, a chief Gules
 
+    $ out/blazon standard "Gu. three leopards in pale or, langued and armed az."
+    Gules, three lions passant guardant Or armed and langued Azure
+
     $ out/blazon standard "Or, five roses Vert, three and one"
     blazon: column 22, at "three and one": these rows add up to 4, but there are 5 emblems
 
@@ -38,7 +41,7 @@ It exits with 1 if the shields differ, with 2 if a blazon or the command line is
 its output can't be written, and otherwise with 0.
 
 `out/blazon words` lists the vocabulary. A blazon with any other word is refused, so quartered coats,
-"proper" and details such as "armed and langued" can't be read.
+"proper" and details such as "crowned" can't be read.
 NOTES.md has the conventions that it follows. Take care with these:
 - Overlaps aren't compared. Two shields can match although a chief, a canton, a bordure or a figure
   over all lies on top in one and underneath in the other.
@@ -50,6 +53,8 @@ NOTES.md has the conventions that it follows. Take care with these:
   also matches those rows spelled out in chief and in base. Anything else stays "counterchanged" and
   matches only that, even if naming its colors would draw the same picture. So on "Per pale Or and
   Gules", "a canton counterchanged" doesn't match "a canton Gules".
+- Give a lion or an eagle its own color before "armed" or "langued". Their color goes to every figure
+  that's still waiting, so in "a lion armed Azure between three roses Gules" the whole lion is Azure.
 
 ## What's proved
 The proofs begin once each word or phrase has been looked up in the vocabulary, and they cover the
@@ -63,7 +68,9 @@ blazons that are accepted. src/rules.stet defines what the words mean.
 - Each figure has the first color that's given after it, unless it's a named roundel, which has its
   own. That may be "counterchanged", or a pattern with the name, line, number and colors that its
   words give.
-- No shield can hold a pattern with an odd number of pieces, fewer than four, or one color twice.
+- A figure's claws have the color that follows "armed", and its tongue the one that follows "langued",
+  where those words come after it and before any other figure. Otherwise they have its own color.
+ with an odd number of pieces, fewer than four, or one color twice.
 - On a field per fess or per chevron, a counterchanged chief, canton, or figure in chief or in a top
   corner gets the field's second color, and one in base its first. Nothing else is worked out.
 - "Of the field", "of the second", "of the last" and "as many" mean what they point back to.
@@ -71,16 +78,17 @@ blazons that are accepted. src/rules.stet defines what the words mean.
   given one. A figure then moves in only two ways: a lone one over all goes to the middle with what
   it bears, and like rows in chief and in base become the two rows of one group. On those two
   fields, so do rows of the second and first colors, as a counterchanged group. Those moves are
-  always made if there's room and the count fits in a number.
+  always made if there's room, the count fits in a number, and the claws and tongues each have the
+  same color in both rows, or each row's own. No move recolors claws or a tongue.
 - No shield can hold rows that don't add up to the number of emblems, or too few emblems for their
   arrangement. The check on those refuses nothing else.
 - Two arrangements of the same emblems match exactly when they have the same name or draw the same
   rows. NOTES.md lists the rows that a named one draws.
 - Once two shields have been read, they match exactly when they have the same field, and the same
-  figure, line, count, color and arrangement in every place. The comparison's code is 0 if so, and 1
-  if not.
+  figure, line, count, color, claws, tongue and arrangement in every place. The comparison's code is
+  0 if so, and 1 if not.
 - Each difference is found once, under the right place and aspect, and nothing else is. NOTES.md has
-  the three cases in which one difference stands for another too. The comparison may first undo one of
+  the five cases in which one difference stands for another too. The comparison may first undo one of
   the moves above, which never loses or adds a figure, or makes or breaks a match. It recolors only
   the rows of a counterchanged group, by working them out.
 
@@ -91,6 +99,10 @@ blazons that are accepted. src/rules.stet defines what the words mean.
   give each figure. Known shields are worded in many ways, and each wording has to give that shield.
   Single colors and references, and the refusals about them, are also compared with a plain model.
 - Which numbers have a name left out, when "in chief" is implied, and which wordings are ambiguous.
+- Which figures are lions or eagles, and that "armed" and "langued" are refused after anything else,
+  twice over, or without one color.
+- That two whole blazons with different claws or tongues never match. Reading them and comparing
+  their shields are proved separately, as above.
 - That a counterchanged figure is refused unless it lies on two colors.
 - That a whole blazon whose counterchanging is worked out matches the one that spells those colors
   out, and not the one that swaps them.
