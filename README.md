@@ -57,40 +57,50 @@ NOTES.md has the conventions that it follows. Take care with these:
   that's still waiting, so in "a lion armed Azure between three roses Gules" the whole lion is Azure.
 
 ## What's proved
-The proofs begin once each word or phrase has been looked up in the vocabulary, and they cover the
-blazons that are accepted. src/rules.stet defines what the words mean.
-- The shield has just as many of each figure, in each color, as the words name. None is lost, added
-  or recolored, and a band has the line that follows its name. Strewn emblems count as one
-  figure. Where a figure is counterchanged on a field per fess or per chevron, in the words or in the
-  shield, it's counted together with like figures in the field's two colors.
-- The only name that's added to the words is the latest figure's, after a number between "and" and a
-  place, as in "and one in base". The other proofs count it as though it had been typed.
-- Each figure has the first color that's given after it, unless it's a named roundel, which has its
-  own. That may be "counterchanged", or a pattern with the name, line, number and colors that its
-  words give.
-- A figure's claws have the color that follows "armed", and its tongue the one that follows "langued",
+The proofs cover blazons that are accepted, once their words have been looked up in the vocabulary.
+src/rules.stet defines what the words mean. Reading the field, and each figure's place and
+arrangement, is only tested, so the rules below take those as they were read.
+
+Reading a blazon:
+- The shield has just as many of each figure, in each color, as the words name, and a band has the
+  line that follows its name. Strewn emblems count as one figure. On a field per fess or per chevron,
+  counterchanged figures are counted together with like ones in the field's two colors.
+- A bare number, as in "and one in base", can only repeat the latest figure's name. The other rules
+  treat that name as though it had been typed.
+- Each figure has the first color that's given after it, even if that follows "armed" or "langued".
+  The color may be "counterchanged", or a pattern just as its words give it. A named roundel has its
+  own color.
+- A beast's claws have the color that follows "armed", and its tongue the one that follows "langued",
   where those words come after it and before any other figure. Otherwise they have its own color.
- with an odd number of pieces, fewer than four, or one color twice.
+- "Of the field", "of the second", "of the last" and "as many" mean what they point back to. After a
+  pattern, "of the last" is just its second color.
 - On a field per fess or per chevron, a counterchanged chief, canton, or figure in chief or in a top
   corner gets the field's second color, and one in base its first. Nothing else is worked out.
-- "Of the field", "of the second", "of the last" and "as many" mean what they point back to.
-- After the last word is read, the field stays as it is, and a usual arrangement never replaces a
-  given one. A figure then moves in only two ways: a lone one over all goes to the middle with what
-  it bears, and like rows in chief and in base become the two rows of one group. On those two
-  fields, so do rows of the second and first colors, as a counterchanged group. Those moves are
-  always made if there's room, the count fits in a number, and the claws and tongues each have the
-  same color in both rows, or each row's own. No move recolors claws or a tongue.
+- No shield can hold a pattern with an odd number of pieces, fewer than four, or one color twice.
 - No shield can hold rows that don't add up to the number of emblems, or too few emblems for their
   arrangement. The check on those refuses nothing else.
+
+Putting a shield in its standard form:
+- The field stays as it is, and a usual arrangement never replaces a given one.
+- Figures move in only the next two ways, and neither recolors claws or a tongue.
+- A lone figure over all always goes to the middle, with what it bears.
+- One row in chief and one in base, of the same emblem and color, become one group. On a field per
+  fess or per chevron, so do rows in the colors that counterchanging would give them. They're always
+  joined, unless their claws or tongues disagree, their total is too large to hold, or the shield
+  already has a main figure with others around it. Bands are never joined.
+
+Comparing two shields in that form:
+- They match exactly when they have the same field, and the same figure, line, count, color, claws,
+  tongue and arrangement in every place. The comparison's code is 0 if so, and 1 if not. It isn't
+  proved that two blazons of the same picture reach the same form, and REVIEWS.md has a pair that don't.
 - Two arrangements of the same emblems match exactly when they have the same name or draw the same
   rows. NOTES.md lists the rows that a named one draws.
-- Once two shields have been read, they match exactly when they have the same field, and the same
-  figure, line, count, color, claws, tongue and arrangement in every place. The comparison's code is
-  0 if so, and 1 if not.
-- Each difference is found once, under the right place and aspect, and nothing else is. NOTES.md has
-  the five cases in which one difference stands for another too. The comparison may first undo one of
-  the moves above, which never loses or adds a figure, or makes or breaks a match. It recolors only
-  the rows of a counterchanged group, by working them out.
+- To pair up the figures, a comparison may undo one of the two moves. That never loses or adds a
+  figure, or makes or breaks a match. It recolors only the rows of a counterchanged group, by working
+  them out.
+- Once the figures are paired, each difference is found once, under the right place and aspect, and
+  nothing else is. NOTES.md says when one difference stands for another too. Pairing the right
+  figures is only tested, and a poor pairing lists a figure as missing when it only differs.
 
 ## What's only tested
 - Looking up the words, abbreviations and numbers, the colors of named roundels, and which band is
