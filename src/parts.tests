@@ -86,6 +86,15 @@ test "a part's color goes to the figures that are waiting, as any color does" {
     == "Or, a fess between two lions rampant Azure langued Gules, a chief Vert"
 }
 
+test "a beast needs its own color before its parts" {
+  expect read("Argent, a lion rampant armed and langued Azure between three roses Gules")
+    == `column 24, at "armed": the beast needs its own color first, as in "a lion Gules armed Azure"`
+
+  beast = each("semy of eagles", "a fess between two lions", "a chief Vert, a leopard in base,")
+  parts = each("armed Azure", "langued of the field", "langued and armed Azure", "armed az. Vert")
+  expect read("Or, {beast} {parts}, a bordure Gules").contains("own color")
+}
+
 test "only a lion or an eagle has parts" {
   name = each(Band.all.map(band => band.term) + Emblem.all.map(emblem => emblem.term))
   expect read("Or, a {name} Gules {each("armed", "langued")} Azure").contains("lion or an eagle")
