@@ -121,12 +121,14 @@ pub spec fn paint_at(tokens: [Token], at: Int) -> Paint? {
   }
 }
 
-// The first color that's given after `at` and before `end`.
+// The first color that's given after `at` and before `end`, apart from those of claws and tongues.
 spec fn next_color(tokens: [Token], at: Int, end: Int) -> Paint? {
   decreases end - at
 
   if end <= at + 1 {
     none
+  } else if is_part_waiting(tokens, end - 1, :claws) or is_part_waiting(tokens, end - 1, :tongue) {
+    next_color(tokens, at, end - 1)
   } else {
     next_color(tokens, at, end - 1) else paint_at(tokens, end - 1)
   }
