@@ -2,9 +2,6 @@
 
 ## Open questions
 Each says what the program does for now.
-- **Should the color after "armed" or "langued" also go to figures that are still waiting?** It does,
-  by rule 1. So in "a lion armed Azure between three roses Gules" the lion is all Azure, and "a lion
-  armed Azure Gules" is refused.
 - **Should "armed" after a bare number reach the earlier beasts too?** In "two lions in chief and one
   in base Gules armed Azure", only the one in base has blue claws, as if it said "one lion" (rule 8).
 
@@ -22,6 +19,7 @@ Each says what the program does for now.
    never the one that swaps them.
 10. No shield has a pattern with an odd number of pieces, or with one color twice.
 11. Two blazons that give a beast's claws or tongue different colors never match.
+12. The color of claws or a tongue never colors a figure that's waiting.
 
 ## Other rules
 - "Of the second" is the second different color named. "Of the last" is the latest color, even if
@@ -55,7 +53,8 @@ Each says what the program does for now.
 - A part's color may be a reference, and counts for later ones. It can't be a pattern or
   "counterchanged".
 - "Armed" and "langued" describe only the latest figure, and can come on either side of its
-  arrangement or place. They're refused after anything but a beast, and so is a part that's named twice.
+  arrangement or place. They're refused after anything but a beast that already has its own color,
+  and so is a part that's named twice.
 - A comma makes no difference before or after "armed" or "langued", or before an "and" that joins them.
   They need that "and" only to share a color. It can't come before the first of them, or before a comma.
 - A part that isn't mentioned has the beast's own color, even a pattern or "counterchanged". So "a lion

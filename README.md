@@ -53,8 +53,8 @@ NOTES.md has the conventions that it follows. Take care with these:
   also matches those rows spelled out in chief and in base. Anything else stays "counterchanged" and
   matches only that, even if naming its colors would draw the same picture. So on "Per pale Or and
   Gules", "a canton counterchanged" doesn't match "a canton Gules".
-- Give a lion or an eagle its own color before "armed" or "langued". Their color goes to every figure
-  that's still waiting, so in "a lion armed Azure between three roses Gules" the whole lion is Azure.
+- Give a lion or an eagle its own color before "armed" or "langued". It can't wait for a later
+  figure's, so "a lion armed Azure between three roses Gules" is refused.
 
 ## What's proved
 The proofs cover blazons that are accepted, once their words have been looked up in the vocabulary.
@@ -67,9 +67,9 @@ Reading a blazon:
   counterchanged figures are counted together with like ones in the field's two colors.
 - A bare number, as in "and one in base", can only repeat the latest figure's name. The other rules
   treat that name as though it had been typed.
-- Each figure has the first color that's given after it, even if that follows "armed" or "langued".
-  The color may be "counterchanged", or a pattern just as its words give it. A named roundel has its
-  own color.
+- Each figure has the first color that's given after it, and never takes one that follows "armed" or
+  "langued". The color may be "counterchanged", or a pattern just as its words give it. A named
+  roundel has its own color.
 - A beast's claws have the color that follows "armed", and its tongue the one that follows "langued",
   where those words come after it and before any other figure. Otherwise they have its own color.
 - "Of the field", "of the second", "of the last" and "as many" mean what they point back to. After a
@@ -110,7 +110,7 @@ Comparing two shields in that form:
   Single colors and references, and the refusals about them, are also compared with a plain model.
 - Which numbers have a name left out, when "in chief" is implied, and which wordings are ambiguous.
 - Which figures are lions or eagles, and that "armed" and "langued" are refused after anything else,
-  twice over, or without one color.
+  before the beast's own color, twice over, or without one color.
 - That two whole blazons with different claws or tongues never match. Reading them and comparing
   their shields are proved separately, as above.
 - That a counterchanged figure is refused unless it lies on two colors.

@@ -52,8 +52,6 @@ test "a color that's worked out is listed" {
   ]
 }
 
-test "a beast that takes its color from a part is listed" {
-  expect filled_in("Or, a lion rampant armed Gules")
-    == ["- a lion rampant: Gules, the next color given"]
+test "a reference for a part is listed" {
   expect filled_in("Or, a lion rampant Gules armed of the field") == ["- of the field: Or"]
 }

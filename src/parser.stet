@@ -537,7 +537,7 @@ fn Parser.read_details(edit self, is_before_load: Bool) {
 
     @skip_commas()
     match @peek() {
-      :color(_) | :reference(_) | :motif(_) | :counterchanged => @read_paint([])
+      :color(_) | :reference(_) | :motif(_) | :counterchanged => @read_paint()
       :part(_) => @read_parts()
       :conjunction if @peek(1) is :part(_) and not @last_draft().parts.is_empty() => @at += 1
       :place(:over_all) => return  // This always begins a new clause.
@@ -558,10 +558,11 @@ fn Parser.read_details(edit self, is_before_load: Bool) {
 
 // Reads "armed", "langued" or both, and the color that follows.
 fn Parser.read_parts(edit self) {
-  proved require not @is_in_pattern() and @are_waiting([])
+  proved require @peek() is :part(_) and not @is_in_pattern() and @are_waiting([])
   claim if succeeds { not @is_in_pattern() and @are_waiting([]) }
 
   if not @last_draft().figure.is_beast() { fail @refusal(:stray_part) }
+  if @last_draft().color is none { fail Refusal { span: @span(), problem: :part_before_color } }
 
   var named = List<Part>()
   while @peek() is :part(part) {
@@ -579,15 +580,26 @@ fn Parser.read_parts(edit self) {
   }
 
   match @peek() {
-    :color(_) | :reference(_) => @read_paint(named)
+    :color(_) | :reference(_) => @read_part_color(named)
     :motif(_) | :counterchanged => fail @refusal(:two_colored_part)
     else => fail Refusal { span: @span(), problem: :expected_color }
   }
 }
 
-// Reads a color for the waiting figures, and for these parts of the latest one.
-fn Parser.read_paint(edit self, parts: [Part]) {
-  proved require not @is_in_pattern() and @are_waiting(parts)
+// Reads a color for these parts of the latest figure.
+fn Parser.read_part_color(edit self, parts: [Part]) {
+  proved require not @is_in_pattern() and @are_waiting(parts) and not parts.is_empty()
+  claim if succeeds { not @is_in_pattern() and @are_waiting([]) }
+
+  color = @next_color()
+  @at += 1
+  @palette.note(color)
+  @drafts[@drafts.size - 1].parts.paint(parts, color)
+}
+
+// Reads a color for the waiting figures.
+fn Parser.read_paint(edit self) {
+  proved require not @is_in_pattern() and @are_waiting([])
   claim if succeeds { not @is_in_pattern() and @are_waiting([]) }
 
   start = @span().start
@@ -599,21 +611,17 @@ fn Parser.read_paint(edit self, parts: [Part]) {
 
   span = Span { start, end: @span().end }
   for index, draft in @drafts {
-    is_own_color = index == @drafts.size - 1 and parts.is_empty()
-    if draft.color is none and not is_own_color {
+    if draft.color is none and index < @drafts.size - 1 {
       @inferences.push(Inference { span: draft.span, filling: :later_color(color) })
     }
   }
 
-  if @apply_paint(color, parts) == 0 and parts.is_empty() {
-    fail Refusal { span, problem: :nothing_waiting }
-  }
+  if @apply_paint(color) == 0 { fail Refusal { span, problem: :nothing_waiting } }
 }
 
 // Moves past the token that completes this color, and returns how many drafts were waiting for it.
-fn Parser.apply_paint(edit self, color: Paint, parts: [Part]) -> Size {
-  proved require rules.paint_at(@tokens, @at) == color
-  proved require if color is :plain(_) { @are_waiting(parts) }
+fn Parser.apply_paint(edit self, color: Paint) -> Size {
+  proved require rules.paint_at(@tokens, @at) == color and @are_waiting([])
 
   @at += 1
   match color {
@@ -624,7 +632,6 @@ fn Parser.apply_paint(edit self, color: Paint, parts: [Part]) -> Size {
 
   prove @palette.named == rules.different_colors(@tokens, @at)
   prove @palette.last == rules.last_color(@tokens, @at)
-  if color is :plain(only) { @drafts[@drafts.size - 1].parts.paint(parts, only) }
   paint(edit @drafts, color)
 }
 

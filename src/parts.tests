@@ -81,11 +81,6 @@ test "the parts are only the latest figure's" {
     == "Or, in chief two lions rampant Gules armed Azure, in base a lion rampant Gules"
 }
 
-test "a part's color goes to the figures that are waiting, as any color does" {
-  expect read("Or, a fess between two lions armed Azure langued Gules, a chief Vert")
-    == "Or, a fess between two lions rampant Azure langued Gules, a chief Vert"
-}
-
 test "a beast needs its own color before its parts" {
   expect read("Argent, a lion rampant armed and langued Azure between three roses Gules")
     == `column 24, at "armed": the beast needs its own color first, as in "a lion Gules armed Azure"`
@@ -139,7 +134,7 @@ table Faulty     | words: Str                              | problem: Problem {
   waiting        | "Vert armed and a chief Azure"          | :expected_color
   unjoined       | "Vert armed langued Azure"              | :expected_color
   two_colors     | "Vert armed Azure Sable"                | :nothing_waiting
-  late_color     | "armed Azure Vert"                      | :nothing_waiting
+  late_color     | "armed Azure Vert"                      | :part_before_color
   no_one_color   | "Vert armed of the field"               | :divided_field
 }
 

@@ -38,6 +38,7 @@ pub type Problem =
   | stray_charged_with
   | stray_semy
   | stray_part
+  | part_before_color
   | repeated_part
   | two_colored_part
   | strewn_detail
@@ -84,6 +85,7 @@ pub fn Problem.message(self) -> Text {
     :stray_charged_with => "it isn't clear what is charged, so write \"on\" before that figure"
     :stray_semy => "strewn emblems have to come straight after the field's colors"
     :stray_part => "this has to follow a lion or an eagle, or its color, arrangement or place"
+    :part_before_color => "the beast needs its own color first, as in \"a lion Gules armed Azure\""
     :repeated_part => "this is said twice of the same figure"
     :two_colored_part => "claws and tongues take one color, not a pattern or \"counterchanged\""
     :strewn_detail => "strewn emblems have no number, place or arrangement"

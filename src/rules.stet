@@ -136,6 +136,8 @@ spec fn next_color(tokens: [Token], at: Int, end: Int) -> Paint? {
 
 // Whether this part has been named just before `end`, and is still short of its color.
 pub spec fn is_part_waiting(tokens: [Token], end: Int, part: Part) -> Bool {
+  claim if result { open_pattern(tokens, end) is none }
+
   if end <= 0 { return false }
   match meaning_at(tokens, end - 1) {
     :part(named) => named == part or is_part_waiting(tokens, end - 1, part)

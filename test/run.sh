@@ -69,7 +69,7 @@ expect_exit 0 explain "$armed"
 expect_text out 'a lion rampant Gules armed and langued Azure'
 expect_exit 1 compare "$armed" 'Or a lion gu armed az'
 expect_text out 'tongue: Azure (blue) vs. Gules (red)'
-expect_exit 2 standard "Or $(repeat 5000 'overall a lion armed az ')"
+expect_exit 2 standard "Or $(repeat 4800 'overall a lion gu armed az ')"
 expect_text err 'something else already lies in this place'
 expect_exit 2 standard "Or a lion gu $(repeat 20000 'armed&')langued az"
 expect_text err twice
