@@ -305,6 +305,16 @@ test "a place or a pattern after a comma can still end its clause" {
     == parse("Or, three roses {detail} Gules {next}")
 }
 
+test "two places after a comma are refused" {
+  expect read("Or, a fess Gules, in chief and in base a rose Azure")
+    == `column 19, at "in chief": a figure can't have two places, so name one for each, or else `
+      + "put a comma after this place if it's the earlier figure's"
+
+  mullets = each("two mullets in chief", "two mullets, in chief,")
+  expect read("Or, {mullets} and in base a heart Gules")
+    == "Or, in chief two mullets Gules, in base a heart Gules"
+}
+
 test "a refusal shows the whole of an unknown phrase" {
   expect read("Per pall Or and Gules").starts_with(`column 1, at "Per pall": `)
   expect read("Or, a rose in sinister base Vert").starts_with(`column 12, at "in sinister base": `)
