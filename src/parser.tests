@@ -315,6 +315,51 @@ test "two places after a comma are refused" {
     == "Or, in chief two mullets Gules, in base a heart Gules"
 }
 
+// What can come before a comma and a place.
+const earlier_words: List<Text> = [
+  "Or",
+  "Or billety Gules",
+  "Or, a fess Gules",
+  "Or, three lions Gules armed Vert",
+  "Or, a fess Gules and",
+  "Or, a fess Gules and a heart Vert",
+  "Or, a fess Gules between",
+  "Or, a fess between two hearts Gules",
+  "Or, a fess between two hearts Gules and a crown Vert",
+  "Or, on a fess between two hearts Gules",
+  "Or, on a chief Gules a plate",
+  "Or, in sinister chief a heart Gules",
+]
+
+const place_words: List<Text> = ["in chief", "in canton", "in sinister chief", "in base"]
+
+test "a list of places after a comma is never shared out between two figures" {
+  before = "{each(earlier_words)}{each(",", ";")} {each(place_words)}"
+  for joint in ["", "and", "&", "and,", "and,,"] {
+    for place in place_words {
+      for rest in ["a rose Azure", ", a rose Azure", "and in base two hurts", "a canton Vert", ""] {
+        blazon = "{before} {joint} {place} {rest}"
+        expect (blazon, read(blazon).contains("two places")) == (blazon, true)
+      }
+    }
+  }
+}
+
+test "a place with no comma before it, or one after it, is the earlier figure's" {
+  (first, second) = (each(place_words), each(place_words))
+  for joint in ["", "and", "and,"] {
+    for words in ["{first}", "{first},", ", {first},"] {
+      expect accepted("Or, a fess Gules {words} {joint} {second} a rose Azure")
+        == accepted("Or, {first} a fess Gules, {second} a rose Azure")
+    }
+  }
+}
+
+test "over all isn't the second of two places" {
+  expect read("Or, a rose Gules, in base {each("", "and", "and,")} over all a bend Vert")
+    == "Or, in base a rose Gules, over all a bend Vert"
+}
+
 test "a refusal shows the whole of an unknown phrase" {
   expect read("Per pall Or and Gules").starts_with(`column 1, at "Per pall": `)
   expect read("Or, a rose in sinister base Vert").starts_with(`column 12, at "in sinister base": `)
