@@ -2,6 +2,8 @@
 
 ## Open questions
 Each says what the program does for now.
+- **Is "over all" the second of "two places"?** No, since it always begins a new clause. So in "a rose,
+  in base and over all a bend" the rose is in base.
 - **Should "armed" after a bare number reach the earlier beasts too?** In "two lions in chief and one
   in base Gules armed Azure", only the one in base has blue claws, as if it said "one lion" (rule 8).
 
@@ -73,7 +75,9 @@ Each says what the program does for now.
 - Any other place that's directly followed by a figure, or set off by two commas, belongs to the next
   figure too, unless that's a chief, a canton, a bordure or what a band bears. Otherwise it belongs
   to the one before it.
-- But a place between a figure and "a canton" or "on a canton" is refused as ambiguous, if it has a
+- A place with a comma before it and none straight after it is refused as "two places" if another
+  follows, directly or after "and". A comma after that "and" makes no difference.
+- A place between a figure and "a canton" or "on a canton" is refused as ambiguous, if it has a
   comma on neither side or on both. "Two in chief and one in base" is an arrangement and not a place,
   so a canton can follow it directly.
 - "Within a bordure" means the whole shield. Straight after what a canton bears it's refused as

@@ -48,6 +48,8 @@ NOTES.md has the conventions that it follows. Take care with these:
 - "A fess between two roses and a heart in base" has both roses in chief. But three or more emblems
   before "and a heart in base" keep their usual arrangement, so one of three roses lies below the
   fess. Write "three roses in chief" if they're all above it.
+- A figure has one place, so "a fess, in chief and in base a rose" is refused. Name a rose for each.
+  With no comma before "in chief", or with one after it, that place is the fess's, and there's one rose.
 - Counterchanging is worked out only on a field per fess or per chevron, and only for a chief, a
   canton, or a figure in chief, in a top corner or in base. There, a counterchanged group in two rows
   also matches those rows spelled out in chief and in base. Anything else stays "counterchanged" and
@@ -108,7 +110,8 @@ Comparing two shields in that form:
 - That a valid blazon is accepted, how its field is read, and which place and arrangement its words
   give each figure. Known shields are worded in many ways, and each wording has to give that shield.
   Single colors and references, and the refusals about them, are also compared with a plain model.
-- Which numbers have a name left out, when "in chief" is implied, and which wordings are ambiguous.
+- Which numbers have a name left out, when "in chief" is implied, and which wordings are refused as
+  ambiguous or as two places.
 - Which figures are lions or eagles, and that "armed" and "langued" are refused after anything else,
   before the beast's own color, twice over, or without one color.
 - That two whole blazons with different claws or tongues never match. Reading them and comparing

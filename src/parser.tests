@@ -307,7 +307,7 @@ test "a place or a pattern after a comma can still end its clause" {
 
 test "two places after a comma are refused" {
   expect read("Or, a fess Gules, in chief and in base a rose Azure")
-    == `column 19, at "in chief": a figure can't have two places, so name one for each, or else `
+    == `column 19, at "in chief": a figure can't have two places, so name a figure for each, or else `
       + "put a comma after this place if it's the earlier figure's"
 
   mullets = each("two mullets in chief", "two mullets, in chief,")

@@ -43,6 +43,7 @@ pub type Problem =
   | two_colored_part
   | strewn_detail
   | two_places
+  | place_list
   | ambiguous_place
   | ambiguous_bordure
   | cannot_bear
@@ -90,6 +91,9 @@ pub fn Problem.message(self) -> Text {
     :two_colored_part => "claws and tongues take one color, not a pattern or \"counterchanged\""
     :strewn_detail => "strewn emblems have no number, place or arrangement"
     :two_places => "the figure before this already has a place"
+    :place_list =>
+      "a figure can't have two places, so name a figure for each, or else put a comma after this "
+        + "place if it's the earlier figure's"
     :ambiguous_place =>
       "this is ambiguous before a canton, so put \"and\" after it to place the earlier figure, "
         + "or else leave it out, since a canton can't be moved"
