@@ -545,6 +545,17 @@ test "a bare number has a color of its own" {
     == `column 34, at "one": this is never given a color`
 }
 
+test "what follows a bare number isn't guessed" {
+  expect read("Or, two lions in chief and one in base Gules armed Azure")
+    == `column 46, at "armed": this is ambiguous after two rows that share a color, so give each `
+      + `row its own, or write "three lions, two in chief and one in base"`
+  expect read(
+    "Or, a fess between two roses in chief and one in base Gules, on a chief Azure as many bezants"
+  )
+    == `column 79, at "as many": this is ambiguous after a number with no name, so give the `
+      + `number, or write "three lions, two in chief and one in base"`
+}
+
 table Bare         | clauses: Str                                     | problem: Problem {
   no_earlier_place | "two roses and one in base"                      | :expected_figure
   only_around      | "a fess between two roses and one in base"       | :expected_figure
