@@ -698,7 +698,8 @@ fn Parser.repeat_name(edit self) {
     name_at -= 1
   }
 
-  repeated = Token { meaning: @tokens[name_at].meaning, span: @tokens[number_at].span }
+  name = @tokens[name_at].meaning
+  repeated = Token { meaning: name, span: @tokens[number_at].span, is_repeated: true }
   @tokens.insert(number_at + 1, repeated)
   @bare_numbers = proof_only(@bare_numbers + [number_at])
   proof rules.later_words_change_nothing(old @tokens, @tokens, @at)

@@ -556,6 +556,56 @@ test "what follows a bare number isn't guessed" {
       + `number, or write "three lions, two in chief and one in base"`
 }
 
+// What can follow two rows of lions, and the word in it that might mean one row or both.
+table Sequel     | words: Str                                 | unclear: Str? {
+  plain          | "Gules"                                    | none
+  armed          | "Gules armed Azure"                        | "armed"
+  langued        | "of the first, langued and armed Azure"    | "langued"
+  patterned      | "barry of six Or and Vert armed Azure"     | "armed"
+  counterchanged | "counterchanged langued Azure"             | "langued"
+  other_beast    | "Gules, on a chief Vert an eagle Or armed Azure" | none
+  waiting_beast  | "and in canton an eagle Gules armed Azure" | none
+  as_many        | "Gules, on a chief Azure as many bezants"  | "as many"
+  past_one       | "Gules, in canton one rose, on a chief Azure as many hurts" | "as many"
+  past_usual     | "barry Or and Vert, on a chief Azure as many hurts" | "as many"
+  past_count     | "Gules, in canton four roses, on a chief Azure as many hurts" | none
+  past_pieces    | "barry of eight Or and Vert, on a chief Azure as many hurts" | none
+}
+
+test "two rows with a bare number read as their whole group does, or else are ambiguous" {
+  sequel = each(Sequel.all)
+  for opening in ["", "a fess Sable between", "two bars Sable between"] {
+    for (top, bottom) in [(1, 1), (1, 2), (2, 1), (3, 3)] {
+      start = "Per pale Or and Vert, {opening}"
+      rows = "{start} {top} lions in chief and {bottom} in base {sequel.words}"
+      whole = "{start} {top + bottom} lions, {top} in chief and {bottom} in base {sequel.words}"
+      expect (rows, ambiguous_words(rows) else "") == (rows, sequel.unclear else "")
+      if sequel.unclear is none { expect parse(rows) == parse(whole) }
+    }
+  }
+}
+
+test "a bare number's beasts can be armed if the row before them has another word's color" {
+  earlier = each("two lions in chief", "a lion in canton and two in chief")
+  color = each("Gules", "Vert")
+  expect parse("Or, {earlier} {color} and one in base Vert armed Or")
+    == parse("Or, {earlier} {color} and a lion in base Vert armed Or")
+  expect ambiguous_words(
+    "Or, {earlier} {color} and one in sinister chief and one in base vt armed or"
+  ) == "armed"
+}
+
+test "as many is ambiguous after any bare number, until the next count above one" {
+  rows = each(
+    "two roses in chief Gules and one in base Vert",
+    "two roses in chief and four in base, three and one, Vert",
+    "a rose in canton and two in chief and three in base Vert",
+  )
+  expect ambiguous_words("Or, {rows}, on a chief Azure as many bezants") == "as many"
+  expect parse("Or, {rows}, on a chief Azure five bezants, on a bordure Sable as many plates")
+    == parse("Or, {rows}, on a chief Azure five bezants, on a bordure Sable five plates")
+}
+
 table Bare         | clauses: Str                                     | problem: Problem {
   no_earlier_place | "two roses and one in base"                      | :expected_figure
   only_around      | "a fess between two roses and one in base"       | :expected_figure

@@ -75,9 +75,15 @@ spec fn is_figure(tokens: [Token], at: Int) -> Bool {
   meaning_at(tokens, at) is :figure(_) | :roundel(_)
 }
 
-// The latest number above one that counts a figure, or a pattern's pieces, before `end`.
+// Whether the figure at `at` is counted by a bare number.
+spec fn is_bare(tokens: [Token], at: Int) -> Bool {
+  is_figure(tokens, at) and tokens[at].is_repeated
+}
+
+// The latest number above one that counts a figure, or a pattern's pieces, before `end`. It's none
+// if that's a bare number or comes before one, since it may then count only one row of a group.
 pub spec fn last_plural(tokens: [Token], end: Int) -> Count? {
-  if end <= 0 { return none }
+  if end <= 0 or is_bare(tokens, end - 1) { return none }
   if meaning_at(tokens, end - 1) is :piece_count(count) and count > 1 { return count }
   if is_figure(tokens, end - 1) and meaning_at(tokens, end - 2) is :number(number) and number > 1 {
     return number
@@ -257,7 +263,8 @@ spec fn with_name_repeated(tokens: [Token], at: Int) -> [Token] {
     meaning_at(tokens, at + 1),
   ) else return tokens
   name = last_name(tokens, at) else return tokens
-  tokens[..at + 1] + [Token { meaning: name, span: tokens[at].span }] + tokens[at + 1..]
+  repeated = Token { meaning: name, span: tokens[at].span, is_repeated: true }
+  tokens[..at + 1] + [repeated] + tokens[at + 1..]
 }
 
 // The name of the latest figure before `end`.
@@ -270,6 +277,7 @@ pub spec fn last_name(tokens: [Token], end: Int) -> Meaning? {
 pub proof fn later_words_change_nothing(a: [Token], b: [Token], end: Int) {
   require end >= 0
   require every at in 0..=end { meaning_at(a, at) == meaning_at(b, at) }
+  require every at in 0..end { is_bare(a, at) == is_bare(b, at) }
   claim different_colors(a, end) == different_colors(b, end)
   claim last_color(a, end) == last_color(b, end)
   claim every at in 0..=end { last_plural(a, at) == last_plural(b, at) }

@@ -43,7 +43,11 @@ pub fn Meaning.named_figure(self) -> Figure? {
   }
 }
 
-pub data Token { meaning: Meaning, span: Span }
+pub data Token {
+  meaning: Meaning,
+  span: Span,
+  is_repeated: Bool = false,  // a name that the parser added after a bare number
+}
 
 // `text` is in lower case, and is spelled out if it was abbreviated.
 data Word { text: Text, span: Span }
