@@ -4,8 +4,8 @@
 Each says what the program does for now.
 - **Is "over all" the second of "two places"?** No, since it always begins a new clause. So in "a rose,
   in base and over all a bend" the rose is in base.
-- **Should "armed" after a bare number reach the earlier beasts too?** In "two lions in chief and one
-  in base Gules armed Azure", only the one in base has blue claws, as if it said "one lion" (rule 8).
+- **Is a pattern's stated number of pieces a "count above one" after a bare number?** Yes, since "as
+  many" can refer to it. So after "and one in base barry of eight Or and Vert", "as many" is eight.
 
 ## Rules that must always hold
 1. A color goes to every band and emblem before it that is still waiting for one, and never
@@ -87,6 +87,9 @@ Each says what the program does for now.
 - After emblems that have been given a place, "and" with a bare number and then a place repeats their
   name, as in "two roses in chief and one in base". The new emblems need a color like any others.
   "Three roses, two in chief and one in base" is an arrangement, and has to add up.
+- "Armed" and "langued" are refused as ambiguous on a bare number's beasts, if the row before got its
+  color from the same word. So is "as many" anywhere after a bare number, unless a count above one
+  that isn't bare comes between them.
 - A bare number is read in no other wording. So "and in base one", "and as many in base" and "a fess
   between two roses and one in base" are refused.
 - Only two or more emblems can have an arrangement. It takes four to be in cross or in saltire, and

@@ -57,6 +57,10 @@ NOTES.md has the conventions that it follows. Take care with these:
   Gules", "a canton counterchanged" doesn't match "a canton Gules".
 - Give a lion or an eagle its own color before "armed" or "langued". It can't wait for a later
   figure's, so "a lion armed Azure between three roses Gules" is refused.
+- "Two lions in chief and one in base Gules" can't be followed by "armed" or "langued", or by "as many"
+  until there's been another count above one. Write "three lions, two in chief and one in base". If
+  each row has its own color word or its own name, "armed" is accepted, and reaches only the last row.
+  If both rows are named, "as many" is accepted too, and counts just one of them.
 
 ## What's proved
 The proofs cover blazons that are accepted, once their words have been looked up in the vocabulary.
@@ -68,7 +72,8 @@ Reading a blazon:
   line that follows its name. Strewn emblems count as one figure. On a field per fess or per chevron,
   counterchanged figures are counted together with like ones in the field's two colors.
 - A bare number, as in "and one in base", can only repeat the latest figure's name. The other rules
-  treat that name as though it had been typed.
+  treat that name as though it had been typed, but "as many" never means a bare number, or a count
+  that came before one.
 - Each figure has the first color that's given after it, and never takes one that follows "armed" or
   "langued". The color may be "counterchanged", or a pattern just as its words give it. A named
   roundel has its own color.

@@ -510,7 +510,13 @@ fn Parser.read_figure(edit self, start: Size, count: Count) -> Draft {
     @palette.note(roundel.color)
   }
 
-  if count > 1 { @last_plural = count }
+  if @tokens[@at].is_repeated {
+    draft.shares_color = @last_draft().color is none
+    @last_plural = none
+  } else if count > 1 {
+    @last_plural = count
+  }
+
   @at += if draft.line is none { 1 } else { 2 }
   @drafts.push(draft)
   draft
@@ -520,7 +526,10 @@ fn Parser.read_count(edit self) -> Count {
   count: Count = match @peek() {
     :article => 1
     :number(number) => number
-    :as_many => @last_plural else fail @refusal(:no_earlier_count)
+    :as_many => @last_plural else {
+      is_after_bare_number = @tokens[..@at].any(token => token.is_repeated)
+      fail @refusal(if is_after_bare_number { :ambiguous_count } else { :no_earlier_count })
+    }
     :semy => fail @refusal(:stray_semy)
     else => fail @refusal(:expected_count)
   }
@@ -565,6 +574,7 @@ fn Parser.read_parts(edit self) {
 
   if not @last_draft().figure.is_beast() { fail @refusal(:stray_part) }
   if @last_draft().color is none { fail Refusal { span: @span(), problem: :part_before_color } }
+  if @last_draft().shares_color { fail Refusal { span: @span(), problem: :ambiguous_part } }
 
   var named = List<Part>()
   while @peek() is :part(part) {

@@ -530,7 +530,7 @@ test "a bare number reads as though the name were repeated" {
     "a {name} in canton and two in sinister chief",
   ] {
     for (number, place) in [("one", "in base"), ("4", "in base, 3 and 1")] {
-      for ending in [", a chief Vert", "and on a chief of the last as many hearts Vert"] {
+      for ending in [", a chief Vert", "and on a chief of the last two hearts Vert"] {
         expect parse("Or, {opening} {first} and {number} {place} {load} {ending}")
           == parse("Or, {opening} {first} and {number} {name} {place} {load} {ending}")
       }

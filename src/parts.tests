@@ -75,7 +75,7 @@ test "the parts are only the latest figure's" {
     "Or, a lion rampant Gules armed Azure between two eagles displayed Gules",
   )
   expect read(blazon) == blazon
-  expect read("Or, two lions in chief and one in base Gules armed Azure")
+  expect read("Or, two lions in chief and a lion in base Gules armed Azure")
     == "Or, in chief two lions rampant Gules, in base a lion rampant Gules armed Azure"
   expect read("Or, two lions in chief Gules armed Azure and one in base Gules")
     == "Or, in chief two lions rampant Gules armed Azure, in base a lion rampant Gules"

@@ -46,6 +46,8 @@ pub type Problem =
   | place_list
   | ambiguous_place
   | ambiguous_bordure
+  | ambiguous_part
+  | ambiguous_count
   | cannot_bear
   | not_arrangeable
   | two_arrangements
@@ -100,6 +102,12 @@ pub fn Problem.message(self) -> Text {
     :ambiguous_bordure =>
       "this is ambiguous after what a canton bears, so write \"all within\" if the bordure is "
         + "around the whole shield"
+    :ambiguous_part =>
+      "this is ambiguous after two rows that share a color, so give each row its own, or write "
+        + "\"three lions, two in chief and one in base\""
+    :ambiguous_count =>
+      "this is ambiguous after a number with no name, so give the number, or write "
+        + "\"three lions, two in chief and one in base\""
     :cannot_bear => "only a single figure in the middle, at the edge or over all can bear another"
     :not_arrangeable => "only two or more emblems can have an arrangement"
     :two_arrangements => "the emblems before this already have an arrangement"
