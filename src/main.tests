@@ -141,6 +141,31 @@ test "strewn coats are compared" with scenarios {
   })
 }
 
+test "only a band that's named after a bordure lies over it" with scenarios {
+  with_tool(() => {
+    expect run_command(
+      "compare 'Barry Or and Azure, over all a lion Gules, all within a bordure Sable' "
+        + "'Barry Or and Azure, a bordure Sable, over all a lion Gules'"
+    )
+      == CommandResult {
+        stdout: "Same shield: Barry of six Or and Azure, a lion rampant Gules, a bordure Sable\n",
+      }
+
+    stdout = """
+      First:  Or, a bend Gules, on a bordure Sable eight roundels Or
+      Second: Or, on a bordure Sable eight roundels Or, over all a bend Gules
+      2 differences:
+      - main figure: a bend Gules vs. nothing
+      - over all: nothing vs. a bend Gules
+
+      """
+    expect run_command(
+      "compare 'Or, over all a bend Gules, on a bordure Sable eight bezants' "
+        + "'Or, on a bordure Sable eight bezants, over all a bend Gules'"
+    ) == CommandResult { exit_code: 1, stdout }
+  })
+}
+
 test "counterchanged coats are compared" with scenarios {
   with_tool(() => {
     expect run_command(

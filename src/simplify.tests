@@ -1,19 +1,20 @@
 import ./parser { parse }
 import ./problems { Refusal }
 
-table Pair    | is_same: Bool | first: Str                            | second: Str {
-  lone_top    | true          | "over all on a bend Vert a plate"     | "on a bend Vert a plate"
-  over_chief  | false         | "a chief Gules, over all a bend Vert" | "a bend Vert, a chief Gules"
-  layers      | false         | "a lion, over all a bend Vert"        | "a bend, over all a lion Vert"
-  around      | true          | "a fess between 3 plates Vert"        | "a fess Vert, in chief 2 plates, in base a plate"
-  six         | true          | "a fess between 6 plates Vert"        | "a fess Vert, in chief 3 plates, in base 3 plates"
-  bend        | true          | "a bend between 2 plates Vert"        | "a bend Vert, in chief a plate, in base a plate"
-  alone       | true          | "three plates"                        | "two plates in chief and a plate in base"
-  counted     | true          | "three plates"                        | "three plates, two in chief, and one in base"
-  inverted    | false         | "three plates"                        | "a plate in chief and two plates in base"
-  two_colors  | false         | "three plates"                        | "two plates in chief and a hurt in base"
-  two_emblems | false         | "three plates"                        | "two plates in chief and a rose Argent in base"
-  column      | false         | "three plates"                        | "two plates in pale in chief and a plate in base"
+table Pair    | is_same: Bool | first: Str                                         | second: Str {
+  lone_top    | true          | "over all on a bend Vert a plate"                  | "on a bend Vert a plate"
+  over_chief  | false         | "a chief Gules, over all a bend Vert"              | "a bend Vert, a chief Gules"
+  in_bordure  | true          | "over all a lion Gules, all within a bordure Vert" | "a lion Gules, all within a bordure Vert"
+  layers      | false         | "a lion, over all a bend Vert"                     | "a bend, over all a lion Vert"
+  around      | true          | "a fess between 3 plates Vert"                     | "a fess Vert, in chief 2 plates, in base a plate"
+  six         | true          | "a fess between 6 plates Vert"                     | "a fess Vert, in chief 3 plates, in base 3 plates"
+  bend        | true          | "a bend between 2 plates Vert"                     | "a bend Vert, in chief a plate, in base a plate"
+  alone       | true          | "three plates"                                     | "two plates in chief and a plate in base"
+  counted     | true          | "three plates"                                     | "three plates, two in chief, and one in base"
+  inverted    | false         | "three plates"                                     | "a plate in chief and two plates in base"
+  two_colors  | false         | "three plates"                                     | "two plates in chief and a hurt in base"
+  two_emblems | false         | "three plates"                                     | "two plates in chief and a rose Argent in base"
+  column      | false         | "three plates"                                     | "two plates in pale in chief and a plate in base"
 }
 
 test "placements match when they give the same picture" {
