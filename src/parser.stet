@@ -93,6 +93,9 @@ fn complete(sketch: Sketch) -> Reading {
   claim if succeeds { is_finished(result.shield, sketch) }
   claim if succeeds { is_simplified(result.shield) }
 
+  // A figure stays over all exactly when another lies under it.
+  claim if succeeds { result.shield.pieces.has(:over_all) == has_overlap(sketch.drafts) }
+
   pieces = finish(work_out_colors(sketch.field, sketch.drafts))
   var shield = Shield { field: sketch.field, pieces }
   custom.fill_in_arrangements(edit shield)
@@ -128,6 +131,19 @@ fn complete(sketch: Sketch) -> Reading {
   }
 
   Reading { shield, inferences }
+}
+
+// Whether a figure over all has another under it. A bordure is only under a band that follows it.
+spec fn has_overlap(drafts: [Draft]) -> Bool {
+  any top_at, top in drafts {
+    top.place is :over_all and any at, under in drafts {
+      match under.place {
+        :strewn | :on_bordure | :over_all | :on_over_all => false
+        :bordure => top.figure is :band(_) and at < top_at
+        else => true
+      }
+    }
+  }
 }
 
 spec fn is_finished(shield: Shield, sketch: Sketch) -> Bool {

@@ -34,3 +34,34 @@ test "numbers in chief and in base have to add up" {
     ..,
   }
 }
+
+table Top      | words: Str                   | is_band: Bool {
+  emblem       | "a lion Gules"               | false
+  emblems      | "three roses Gules"          | false
+  laden_emblem | "on a lozenge Gules a plate" | false
+  band         | "a bend Gules"               | true
+  bands        | "two bars Gules"             | true
+  laden_band   | "on a fess Gules a plate"    | true
+}
+
+const bordures: List<Text> = [
+  "a bordure Sable",
+  "all within a bordure Sable",
+  "on a bordure Sable eight bezants",
+]
+
+test "a bordure is under a figure over all only if that's a band that's named after it" {
+  (field, top, bordure) = (each("Or", "Or billety Azure"), each(Top.all), each(bordures))
+  inside = parse("{field}, {top.words}, {bordure}")
+  expect parse("{field}, over all {top.words}, {bordure}") == inside
+  expect (parse("{field}, {bordure}, over all {top.words}") != inside) == top.is_band
+}
+
+test "any other figure is under one over all, whatever the order of the clauses" {
+  (top, bordure) = (each(Top.all), each(bordures))
+  for other in ["a pale", "a chief", "a canton", "in base a rose", "in canton a rose"] {
+    shield = parse("Or, {other} Vert, over all {top.words}, {bordure}")
+    expect shield.pieces.has(:over_all)
+    expect shield == parse("Or, {other} Vert, {bordure}, over all {top.words}")
+  }
+}
