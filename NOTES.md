@@ -107,9 +107,10 @@ Each says what the program does for now.
   So on "Per fess Or and Gules", "three lions counterchanged armed Or" match "in chief two lions Gules
   armed Or, in base a lion Or".
 - Like emblems in the two top corners don't match two "in chief".
-- How a chief, a canton, a bordure and a figure over all overlap isn't compared, so their clauses can
-  come in any order.
-- A figure "over all" with only the field under it, strewn or not, is the main figure.
+- A figure "over all" with only the field under it, strewn or not, is the main figure. A bordure, with
+  whatever it bears, lies under only a band over all that's named after it.
+- Apart from that, how a chief, a canton, a bordure and a figure over all overlap isn't compared, so
+  their clauses can come in any order.
 - Several bands are narrow ones, so three chevrons match three chevronels. One chevron doesn't match
   one chevronel.
 - A lion is rampant and an eagle displayed, unless the blazon says otherwise. A leopard is a lion
@@ -135,5 +136,5 @@ Each says what the program does for now.
   shown as in "semy of billets Or vs. nothing".
 - Differences are listed with a group's two rows in chief and in base, or a lone main figure over all,
   if that pairs up more figures with the other shield's. Two such groups in the same place are
-  compared whole.
+  compared whole. A band inside a bordure is never paired with a lone one across a bordure.
 - In plain English, left and right are the viewer's.

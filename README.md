@@ -43,8 +43,12 @@ its output can't be written, and otherwise with 0.
 `out/blazon words` lists the vocabulary. A blazon with any other word is refused, so quartered coats,
 "proper" and details such as "crowned" can't be read.
 NOTES.md has the conventions that it follows. Take care with these:
-- Overlaps aren't compared. Two shields can match although a chief, a canton, a bordure or a figure
-  over all lies on top in one and underneath in the other.
+- Most overlaps aren't compared. Two shields can match although a chief, a canton, a bordure or a
+  figure over all lies on top in one and underneath in the other.
+- The exception is a shield with just a bordure and a band over all. In "a bordure, over all a bend" the
+  bend lies across the bordure, and in "over all a bend, a bordure" it's the main figure, inside it.
+  An emblem over all is inside in either order. With any other figure on the field, even a chief or a
+  canton, what's over all stays so and the order doesn't matter.
 - "A fess between two roses and a heart in base" has both roses in chief. But three or more emblems
   before "and a heart in base" keep their usual arrangement, so one of three roses lies below the
   fess. Write "three roses in chief" if they're all above it.
@@ -90,7 +94,8 @@ Reading a blazon:
 Putting a shield in its standard form:
 - The field stays as it is, and a usual arrangement never replaces a given one.
 - Figures move in only the next two ways, and neither recolors claws or a tongue.
-- A lone figure over all always goes to the middle, with what it bears.
+- A figure over all goes to the middle, with what it bears, exactly when no other lies under it. A
+  bordure lies under only a band that's named after it.
 - One row in chief and one in base, of the same emblem and color, become one group. On a field per
   fess or per chevron, so do rows in the colors that counterchanging would give them. They're always
   joined, unless their claws or tongues disagree, their total is too large to hold, or the shield

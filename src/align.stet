@@ -3,7 +3,7 @@
 import ./counterchange { have_same_figures, worked_out }
 import ./group { Group }
 import ./shield { Field, Paint, Piece, Place, Shield, contrasting, number_shown }
-import ./simplify { is_shown, is_simplified }
+import ./simplify { has_band_across_bordure, is_across_bordure, is_shown, is_simplified }
 import ./vocabulary { Count, Figure }
 
 // Whether `form` has the field and the figures of `shield`, in places that make the same picture.
@@ -57,14 +57,19 @@ fn forms(shield: Shield, other: Shield) -> List<Shield> {
   claim every form in result { is_form_of(form, shield) }
   claim every form in result {
     identical(form, shield)
-      or identical(some(form), raised(shield))
+      or (identical(some(form), raised(shield)) and not would_hide_overlap(form, other))
       or (identical(some(form), split(shield)) and not has_counterpart(shield, other))
   }
 
   var all: List<Shield> = [shield]
-  if raised(shield) is some(form) { all.push(form) }
+  if raised(shield) is some(form) and not would_hide_overlap(form, other) { all.push(form) }
   if not has_counterpart(shield, other) and split(shield) is some(form) { all.push(form) }
   all
+}
+
+// A band inside a bordure differs from one across it, so it can't be raised to meet that one.
+fn would_hide_overlap(form: Shield, other: Shield) -> Bool {
+  has_band_across_bordure(form.pieces) and has_band_across_bordure(other.pieces)
 }
 
 // Two groups in the same place are compared whole, so three roses differ from four in count.
@@ -94,10 +99,14 @@ proof fn forms_stay_apart(first: Shield, second: Shield) {
 
 proof fn undoing_keeps_apart(shield: Shield, other: Shield) {
   require is_simplified(other)
-  claim raised(shield) != other and split(shield) != other
+  claim if raised(shield) is some(form) and not would_hide_overlap(form, other) { form != other }
+  claim split(shield) != other
   claim if split(shield) is some(a) and raised(other) is some(b) { a != b and b != a }
 
-  if raised(shield) is some(form) { only_simplified_can_match(form, other) }
+  if raised(shield) is some(form) and not is_simplified(form) {
+    only_simplified_can_match(form, other)
+  }
+
   if split(shield) is some(form) { only_simplified_can_match(form, other) }
 }
 
@@ -114,18 +123,25 @@ proof fn raising_keeps_apart(first: Shield, second: Shield, a: Shield, b: Shield
 spec fn is_raised(form: Shield, shield: Shield) -> Bool {
   form.field == shield.field
     and form.pieces.get(:strewn) == shield.pieces.get(:strewn)
+    and form.pieces.get(:bordure) == shield.pieces.get(:bordure)
+    and form.pieces.get(:on_bordure) == shield.pieces.get(:on_bordure)
     and form.pieces.get(:over_all) == shield.pieces.get(:middle)
     and form.pieces.get(:on_over_all) == shield.pieces.get(:on_middle)
     and not form.pieces.has(:in_chief)
-    and every place, _ in shield.pieces { place is :strewn | :middle | :on_middle }
+    and every place, _ in shield.pieces {
+      place is :strewn | :middle | :on_middle | :bordure | :on_bordure
+    }
 }
 
 // Puts a lone main figure over all, with what it bears.
 fn raised(shield: Shield) -> Shield? {
-  claim if result is some(form) { is_form_of(form, shield) and not is_simplified(form) }
+  claim if result is some(form) { is_form_of(form, shield) }
+  claim if result is some(form) { not is_simplified(form) or is_across_bordure(form.pieces) }
   claim if result is some(form) { is_raised(form, shield) }
 
-  if shield.pieces.keys().any(place => place is not :strewn | :middle | :on_middle) { return none }
+  is_alone = shield.pieces.keys()
+    .all(place => place is :strewn | :middle | :on_middle | :bordure | :on_bordure)
+  if not is_alone { return none }
 
   var pieces = shield.pieces
   main_piece = try pieces.swap_remove(:middle)

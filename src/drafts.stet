@@ -106,9 +106,21 @@ proof fn working_out_keeps_tallies(field: Field, given: [Draft], worked: [Draft]
   }
 }
 
+// Whether a figure over all is named after a bordure.
+pub fn is_top_after_bordure(drafts: [Draft]) -> Bool {
+  drafts.find_where(draft => draft.place is :bordure) is some(at)
+    and drafts[at..].any(draft => draft.place is :over_all)
+}
+
 pub fn finish(drafts: [Draft]) -> Map<Place, Piece> {
   // Each draft becomes a piece at its own place, and there are no other pieces.
   claim if succeeds { result.size == drafts.size }
+  claim if succeeds {
+    every place, _ in result {
+      any draft in drafts { draft.place == place }
+    }
+  }
+
   claim if succeeds {
     every draft in drafts {
       result.get(draft.place) is some(piece)

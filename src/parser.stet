@@ -15,7 +15,7 @@
 // A name that's left out, as in "two roses in chief and one in base", is added to the tokens.
 import ./counterchange { lies_on_two_colors, tallies_agree }
 import ./custom
-import ./drafts { Draft, finish, number_drafted, paint, work_out_colors }
+import ./drafts { Draft, finish, is_top_after_bordure, number_drafted, paint, work_out_colors }
 import ./group { Arrangement, Group }
 import ./implied { Filling, Inference }
 import ./palette { Palette, Reference }
@@ -23,9 +23,9 @@ import ./pattern { Pattern }
 import ./problems { Problem, Refusal, Span }
 import ./rules
 import ./shield {
-  Field, Paint, Partition, Place, Shield, edge_place, is_as_given, number_shown, place_upon,
+  Field, Paint, Partition, Piece, Place, Shield, edge_place, is_as_given, number_shown, place_upon,
 }
-import ./simplify { is_shown, is_simplified, simplify }
+import ./simplify { is_shown, is_simplified, simplify, stays_over_all }
 import ./tokens { Meaning, Token, tokenize }
 import ./vocabulary { Color, Count, Figure, Line, Motif, Part, repeated_form }
 
@@ -94,7 +94,9 @@ fn complete(sketch: Sketch) -> Reading {
   claim if succeeds { is_simplified(result.shield) }
 
   // A figure stays over all exactly when another lies under it.
-  claim if succeeds { result.shield.pieces.has(:over_all) == has_overlap(sketch.drafts) }
+  claim if succeeds {
+    result.shield.pieces.has(:over_all) == has_overlap(sketch.drafts)
+  }
 
   pieces = finish(work_out_colors(sketch.field, sketch.drafts))
   var shield = Shield { field: sketch.field, pieces }
@@ -119,7 +121,8 @@ fn complete(sketch: Sketch) -> Reading {
   }
 
   spec filled = shield.pieces
-  simplify(edit shield)
+  proof overlap_shows_in_pieces(sketch.drafts, filled)
+  simplify(edit shield, is_top_after_bordure(sketch.drafts))
   prove every draft in sketch.drafts {
     draft.piece(sketch.field) is some(given)
       and is_shown(shield.field, shield.pieces, draft.place, given)
@@ -144,6 +147,15 @@ spec fn has_overlap(drafts: [Draft]) -> Bool {
       }
     }
   }
+}
+
+proof fn overlap_shows_in_pieces(drafts: [Draft], pieces: Map<Place, Piece>) {
+  require every draft in drafts { pieces.get(draft.place)?.figure == draft.figure }
+  require every place, _ in pieces {
+    any draft in drafts { draft.place == place }
+  }
+
+  claim has_overlap(drafts) == stays_over_all(pieces, is_top_after_bordure(drafts))
 }
 
 spec fn is_finished(shield: Shield, sketch: Sketch) -> Bool {

@@ -110,6 +110,20 @@ test "a figure that both shields have over all isn't a difference" {
     == ["- main figure: nothing vs. a lion rampant Gules"]
 }
 
+test "a figure over all is paired up across shields that have a bordure" {
+  top = each("a lion Gules", "a bend Gules")
+  blazon = "Or, over all {top}, a bordure Sable"
+  expect changes(blazon, "Or, a chief Vert, over all {top}, a bordure Sable")
+    == ["- chief: nothing vs. a chief Vert"]
+  expect changes("Or, a pale Vert, a bordure Sable, over all {top}", blazon)
+    == ["- main figure: a pale Vert vs. nothing"]
+}
+
+test "a band inside a bordure isn't paired with one across it" {
+  expect changes("Or, a bend Gules, a bordure Sable", "Or, a bordure Sable, over all a bend Vert")
+    == ["- main figure: a bend Gules vs. nothing", "- over all: nothing vs. a bend Vert"]
+}
+
 // A blazon takes at most one clause from each list. Some sets of them are simplified, and others
 // aren't.
 const clause_choices: List<List<Text>> = [

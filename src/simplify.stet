@@ -10,7 +10,10 @@ import ./vocabulary { Count, Figure, Part }
 pub spec fn is_shown(field: Field, pieces: Map<Place, Piece>, place: Place, given: Piece) -> Bool {
   if pieces.get(place) is some(piece) { return is_as_given(piece, given) }
 
-  is_alone = every other, _ in pieces { other is :strewn | :middle | :on_middle }
+  is_alone = every other, _ in pieces {
+    other is :strewn | :middle | :on_middle | :bordure | :on_bordure
+  }
+
   match place {
     :over_all => is_alone and pieces.get(:middle) is some(piece) and is_as_given(piece, given)
     :on_over_all => is_alone and pieces.get(:on_middle) is some(piece) and is_as_given(piece, given)
@@ -40,12 +43,28 @@ spec fn has_part_of(whole: Piece, row: Piece, part: Part) -> Bool {
   row.color_of(part) == if whole.parts.get(part) is some(color) { :plain(color) } else { row.color }
 }
 
-// Whether there's no lone piece over all, and no like rows in chief and in base that have room to
-// be one group.
+// Whether a piece is over all, with no figure but a bordure that could lie under it.
+spec fn is_lone_top(pieces: Map<Place, Piece>) -> Bool {
+  pieces.has(:over_all) and every place, _ in pieces {
+    place is :strewn | :bordure | :on_bordure | :over_all | :on_over_all
+  }
+}
+
+// Whether a lone piece over all is a band, and has a bordure that it may lie across.
+pub spec fn is_across_bordure(pieces: Map<Place, Piece>) -> Bool {
+  is_lone_top(pieces) and pieces.has(:bordure) and pieces[:over_all].figure is :band(_)
+}
+
+pub spec fn stays_over_all(pieces: Map<Place, Piece>, is_after_bordure: Bool) -> Bool {
+  pieces.has(:over_all)
+    and (not is_lone_top(pieces) or (is_after_bordure and is_across_bordure(pieces)))
+}
+
+// Whether there's no lone piece over all, apart from a band across a bordure, and no like rows in
+// chief and in base that have room to be one group.
 pub spec fn is_simplified(shield: Shield) -> Bool {
   Shield { field, pieces } = shield
-  is_lone_top = pieces.has(:over_all)
-    and every place, _ in pieces { place is :strewn | :over_all | :on_over_all }
+  is_needlessly_high = is_lone_top(pieces) and not is_across_bordure(pieces)
   has_room = not (pieces.has(:middle) and pieces.has(:around))
   has_like_rows = pieces.get(:in_chief) is some(upper)
     and pieces.get(:in_base) is some(lower)
@@ -56,7 +75,7 @@ pub spec fn is_simplified(shield: Shield) -> Bool {
     and is_one_row(upper)
     and is_one_row(lower)
     and upper.group.count <= Int.max_value() - lower.group.count
-  not is_lone_top and not (has_room and has_like_rows)
+  not is_needlessly_high and not (has_room and has_like_rows)
 }
 
 spec fn are_counterchanged(field: Field, upper: Paint, lower: Paint) -> Bool {
@@ -75,10 +94,12 @@ spec fn is_one_row(piece: Piece) -> Bool {
     and (piece.group.count == 1 or piece.group.arrangement is some(:formation(:in_fess)))
 }
 
-// The usual arrangements have to be filled in first.
-pub fn simplify(edit shield: Shield) {
+// The usual arrangements have to be filled in first. `is_after_bordure` says whether a piece over
+// all was named after a bordure.
+pub fn simplify(edit shield: Shield, is_after_bordure: Bool) {
   claim is_simplified(shield)
   claim shield.field == (old shield).field
+  claim shield.pieces.has(:over_all) == stays_over_all((old shield).pieces, is_after_bordure)
   claim every place, given in (old shield).pieces {
     is_shown(shield.field, shield.pieces, place, given)
   }
@@ -86,12 +107,27 @@ pub fn simplify(edit shield: Shield) {
   // No figure is lost, added or recolored.
   claim have_same_figures(shield.field, shield.pieces, (old shield).pieces)
 
-  lower_lone_top_piece(edit shield.pieces)
+  if not (is_after_bordure and has_band_across_bordure(shield.pieces)) {
+    lower_lone_top_piece(edit shield.pieces)
+  }
+
   join_chief_and_base(shield.field, edit shield.pieces)
 }
 
+pub fn has_band_across_bordure(pieces: Map<Place, Piece>) -> Bool {
+  claim result == is_across_bordure(pieces)
+
+  has_lone_top(pieces) and pieces.has(:bordure) and pieces[:over_all].figure is :band(_)
+}
+
+fn has_lone_top(pieces: Map<Place, Piece>) -> Bool {
+  pieces.has(:over_all)
+    and pieces.keys()
+      .all(place => place is :strewn | :bordure | :on_bordure | :over_all | :on_over_all)
+}
+
 // With nothing under it but the field, "over all a bend" is just a bend. Strewn emblems are part of
-// the field.
+// the field, and a bordure lies around the piece.
 fn lower_lone_top_piece(edit pieces: Map<Place, Piece>) {
   claim identical(pieces, old pieces) or not pieces.has(:in_chief)
   claim every field: Field {
@@ -102,7 +138,7 @@ fn lower_lone_top_piece(edit pieces: Map<Place, Piece>) {
     number_shown(pieces, figure, color) == number_shown(old pieces, figure, color)
   }
 
-  if pieces.keys().any(place => place is not :strewn | :over_all | :on_over_all) { return }
+  if not has_lone_top(pieces) { return }
   if pieces.swap_remove(:over_all) is some(piece) { pieces[:middle] = piece }
   if pieces.swap_remove(:on_over_all) is some(piece) { pieces[:on_middle] = piece }
 }

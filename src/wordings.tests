@@ -126,8 +126,15 @@ fn Dice.shield(edit self) -> Shield {
   }
 
   if not pieces.is_empty() and @chance(rarity) {
-    pieces[:over_all] = @piece()
-    if pieces[:over_all].group.count == 1 and @chance(2) { pieces[:on_over_all] = @piece() }
+    top = @piece()
+    (place, upon): (Place, Place) = if has_only_bordure(pieces) and top.figure is :emblem(_) {
+      (:middle, :on_middle)
+    } else {
+      (:over_all, :on_over_all)
+    }
+
+    pieces[place] = top
+    if top.group.count == 1 and @chance(2) { pieces[upon] = @piece() }
   }
 
   if @chance(4) { pieces[:strewn] = @emblems(Group.unarranged(1)) }
@@ -150,6 +157,11 @@ fn Dice.shield(edit self) -> Shield {
   }
 
   Shield { field, pieces }
+}
+
+// Whether no figure but a bordure could lie under one over all.
+fn has_only_bordure(pieces: Map<Place, Piece>) -> Bool {
+  pieces.all((place, _) => place is :strewn | :bordure | :on_bordure | :over_all | :on_over_all)
 }
 
 fn Dice.with_parts(edit self, piece: Piece) -> Piece {
@@ -229,7 +241,8 @@ fn Dice.main_clause(edit self, pieces: Map<Place, Piece>) -> List<Mention> {
       + [Mention { lead: "", piece: borne }]
   }
 
-  is_alone = pieces.all((place, _) => place is :strewn | :middle | :on_middle)
+  is_alone =
+    pieces.all((place, _) => place is :strewn | :middle | :on_middle | :bordure | :on_bordure)
   if is_alone and @chance(3) { return @bearing("over all", middle, load) }
   if load is none { @whole_or_split("", middle, has_room) } else { @bearing("", middle, load) }
 }
@@ -251,7 +264,8 @@ fn Dice.mentions(edit self, pieces: Map<Place, Piece>) -> List<Mention> {
     clauses.push(@bearing("over all", top, pieces.get(:on_over_all)))
   }
 
-  @rng.shuffle(edit clauses)
+  // A band across a bordure has to be named after it.
+  if not has_only_bordure(pieces) { @rng.shuffle(edit clauses) }
   for edit clause in clauses {
     clause[0].lead = "{@pick([",", ";", "and", ", &"])} {clause[0].lead}"
   }
