@@ -166,6 +166,27 @@ test "only a band that's named after a bordure lies over it" with scenarios {
   })
 }
 
+test "two bands around a fess or a bend lie in chief and in base" with scenarios {
+  with_tool(() => {
+    expect run_command(
+      "compare 'Or, a fess between two chevronels Gules' "
+        + "'Or, a fess between a chevronel in chief and a chevronel in base Gules'"
+    ) == CommandResult { stdout: "Same shield: Or, a fess between two chevronels Gules\n" }
+
+    stdout = """
+      First:  Or, a bend between two bendlets Gules
+      Second: Or, a bend Gules, in chief a bendlet Gules, in base a bendlet Vert
+      1 difference:
+      - in base, color: Gules (red) vs. Vert (green)
+
+      """
+    expect run_command(
+      "compare 'Or, a bend between two bendlets Gules' "
+        + "'Or, a bend Gules, in chief a bendlet Gules, in base a bendlet Vert'"
+    ) == CommandResult { exit_code: 1, stdout }
+  })
+}
+
 test "counterchanged coats are compared" with scenarios {
   with_tool(() => {
     expect run_command(
