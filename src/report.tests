@@ -266,3 +266,69 @@ test "one row's claws are just one difference" {
     "Or, two lions in chief Gules armed Azure and one in base Gules",
   ) == ["- in base, claws: Azure (blue) vs. Gules (red)"]
 }
+
+const pair_hosts: List<Text> = [
+  "a fess",
+  "a bar",
+  "three bars",
+  "a bend wavy",
+  "a bendlet",
+  "two bends",
+  "a bend sinister",
+  "two bendlets sinister",
+]
+
+// Each has X for the name of the figures around the main one.
+const pair_wordings: List<Text> = [
+  "between two X Gules",
+  "between two X Vert",
+  "between two X counterchanged",
+  "between a X in chief and a X in base Gules",
+  "between a X in chief Gules and a X in base Or",
+  "between a X in chief Or and a X in base Gules",
+  "between a X in base Gules",
+  "between a X in chief and a heart in base Gules",
+  "between two hearts Gules",
+  "between two hearts in fess Gules",
+  "between three hearts Gules",
+  "",
+]
+
+// The differences between two wordings, with this name for their X.
+fn pair_changes(host: Str, first: Str, second: Str, name: Str) -> List<Text> {
+  start = "Per fess Or and Gules, {host} Sable"
+  changes("{start} {first.replace("X", name)}", "{start} {second.replace("X", name)}")
+}
+
+test "two narrow bands around a fess or a bend match and differ just as two emblems do" {
+  (host, band) = (each(pair_hosts), each("pallet", "chevronel"))
+  gloss = if band == "pallet" { "vertical stripe" } else { "narrow upside-down V" }
+  for first in pair_wordings {
+    for second in pair_wordings {
+      as_emblems = pair_changes(host, first, second, "annulet").map(
+        line => line
+          .replace("an annulet", "a annulet")
+          .replace("annulet", band)
+          .replace("ring", gloss)
+      )
+      expect (first, second, pair_changes(host, first, second, band)) == (first, second, as_emblems)
+    }
+  }
+}
+
+test "the lines of two bands have to agree too" {
+  pair = "Or, a fess between two bars wavy Gules"
+  expect changes(pair, "Or, a fess, in chief a bar wavy, in base a bar wavy Gules").is_empty()
+  expect changes(pair, "Or, a fess, in chief a bar wavy, in base a bar Gules")
+    == ["- in base, line: wavy vs. plain"]
+  expect changes(pair, "Or, a fess, in chief a bar, in base a bar Gules")
+    == ["- around the main figure, line: wavy vs. plain"]
+}
+
+test "bands don't differ from other bands in arrangement" {
+  pair = "Or, a fess between two bars Gules"
+  expect changes(pair, "Or, a fess between three bars Gules")
+    == ["- around the main figure, count: two vs. three"]
+  expect changes(pair, "Or, a pale between two bars Gules")
+    == ["- main figure, figure: fess (horizontal band) vs. pale (vertical band)"]
+}

@@ -72,9 +72,7 @@ pub spec fn is_simplified(shield: Shield) -> Bool {
     and (upper.color == lower.color or are_counterchanged(field, upper.color, lower.color))
     and can_share_part(upper, lower, :claws)
     and can_share_part(upper, lower, :tongue)
-    and is_one_row(upper)
-    and is_one_row(lower)
-    and upper.group.count <= Int.max_value() - lower.group.count
+    and (are_emblem_rows(upper, lower) or are_band_pair(pieces.get(:middle)?.figure, upper, lower))
   not is_needlessly_high and not (has_room and has_like_rows)
 }
 
@@ -87,6 +85,25 @@ spec fn are_counterchanged(field: Field, upper: Paint, lower: Paint) -> Bool {
 
 spec fn can_share_part(upper: Piece, lower: Piece, part: Part) -> Bool {
   has_part_of(upper, lower, part) or has_part_of(lower, upper, part)
+}
+
+spec fn are_emblem_rows(upper: Piece, lower: Piece) -> Bool {
+  is_one_row(upper)
+    and is_one_row(lower)
+    and upper.group.count <= Int.max_value() - lower.group.count
+}
+
+spec fn are_band_pair(host: Figure?, upper: Piece, lower: Piece) -> Bool {
+  is_pair_around(host, upper.figure)
+    and upper.line == lower.line
+    and upper.group.count == 1
+    and lower.group.count == 1
+}
+
+// Whether two of this figure around `host` are bands that lie one in chief and one in base.
+spec fn is_pair_around(host: Figure?, figure: Figure) -> Bool {
+  figure is :band(:bar | :pallet | :bendlet | :bendlet_sinister | :chevronel)
+    and host is some(:band(:fess | :bar | :bend | :bendlet | :bend_sinister | :bendlet_sinister))
 }
 
 spec fn is_one_row(piece: Piece) -> Bool {

@@ -1,5 +1,6 @@
 import ./parser { parse }
 import ./problems { Refusal }
+import ./vocabulary { Band }
 
 table Pair    | is_same: Bool | first: Str                                         | second: Str {
   lone_top    | true          | "over all on a bend Vert a plate"                  | "on a bend Vert a plate"
@@ -64,4 +65,27 @@ test "any other figure is under one over all, whatever the order of the clauses"
     expect shield.pieces.has(:over_all)
     expect shield == parse("Or, {other} Vert, {bordure}, over all {top.words}")
   }
+}
+
+test "only two narrow bands are joined, and only around a fess, a bend or a bend sinister" {
+  host = each(Band.all.map(band => "a {band.term}") + ["a lion", "two pallets", "two chevrons"])
+  is_across = ["fess", "bar", "bend"].any(name => host.starts_with("a {name}"))
+  for band in Band.all.filter(band => band is not :chief | :canton | :bordure) {
+    is_narrow = band is :bar | :pallet | :bendlet | :bendlet_sinister | :chevronel
+    pieces = parse("Or, {host}, in chief a {band.term}, in base a {band.term} Gules").pieces
+    expect (band, pieces.size) == (band, if is_across and is_narrow { 2 } else { 3 })
+  }
+}
+
+test "bands are joined nowhere else" {
+  clauses = each(
+    "in chief a bar, in base a bar",
+    "over all a fess, in chief a bar, in base a bar",
+    "a fess between two roses, in chief a bar, in base a bar",
+    "a fess, in chief two bars, in base a bar",
+    "a fess, in chief two bars, in base two bars",
+    "a fess, in chief a bar, in base a chevronel",
+  )
+  pieces = parse("Or, {clauses} Gules").pieces
+  expect pieces.has(:in_chief) and pieces.has(:in_base)
 }
