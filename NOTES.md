@@ -103,6 +103,9 @@ Each says what the program does for now.
 - One row in chief and one row in base, of the same emblem and color, match one group in two rows.
   On a field per fess or per chevron, so do a row in chief of the second color and a row in base of
   the first, and that group is counterchanged.
+- Around a fess, bend or bend sinister, of any width and number, two narrow bands lie one in chief and
+  one in base. They match and differ as two emblems there do, and their lines have to agree too. Bands
+  are joined nowhere else, and never differ from other bands in arrangement.
 - Rows of beasts match one group only if each part has the same color in both rows, or each row's own.
   So on "Per fess Or and Gules", "three lions counterchanged armed Or" match "in chief two lions Gules
   armed Or, in base a lion Or".

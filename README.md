@@ -52,6 +52,10 @@ NOTES.md has the conventions that it follows. Take care with these:
 - "A fess between two roses and a heart in base" has both roses in chief. But three or more emblems
   before "and a heart in base" keep their usual arrangement, so one of three roses lies below the
   fess. Write "three roses in chief" if they're all above it.
+- Two narrow bands around a fess, a bend or a bend sinister match one in chief and one in base. No
+  other bands are joined, so "a chevron between two chevronels" doesn't match its places spelled out,
+  and nor does "a fess between four bars". One chevron isn't a chevronel, so "a chevron in chief and a
+  chevron in base" doesn't match "two chevrons".
 - A figure has one place, so "a fess, in chief and in base a rose" is refused. Name a rose for each.
   With no comma before "in chief", or with one after it, that place is the fess's, and there's one rose.
 - Counterchanging is worked out only on a field per fess or per chevron, and only for a chief, a
@@ -99,17 +103,18 @@ Putting a shield in its standard form:
 - One row in chief and one in base, of the same emblem and color, become one group. On a field per
   fess or per chevron, so do rows in the colors that counterchanging would give them. They're always
   joined, unless their claws or tongues disagree, their total is too large to hold, or the shield
-  already has a main figure with others around it. Bands are never joined.
+  already has a main figure with others around it. Of bands, just two narrow ones with the same line
+  are joined so, and only around a fess, a bend or a bend sinister, of any width and number.
 
 Comparing two shields in that form:
 - They match exactly when they have the same field, and the same figure, line, count, color, claws,
   tongue and arrangement in every place. The comparison's code is 0 if so, and 1 if not. It isn't
-  proved that two blazons of the same picture reach the same form, and REVIEWS.md has a pair that don't.
+  proved that two blazons of the same picture reach the same form, and the limits above have some that don't.
 - Two arrangements of the same emblems match exactly when they have the same name or draw the same
   rows. NOTES.md lists the rows that a named one draws.
 - To pair up the figures, a comparison may undo one of the two moves. That never loses or adds a
   figure, or makes or breaks a match. It recolors only the rows of a counterchanged group, by working
-  them out.
+  them out. A pair of bands may also be given an arrangement, to compare it with other figures.
 - Once the figures are paired, each difference is found once, under the right place and aspect, and
   nothing else is. NOTES.md says when one difference stands for another too. Pairing the right
   figures is only tested, and a poor pairing lists a figure as missing when it only differs.
@@ -130,7 +135,8 @@ Comparing two shields in that form:
 - That a whole blazon whose counterchanging is worked out matches the one that spells those colors
   out, and not the one that swaps them.
 - Which arrangement is the usual one, and whether joined rows go to the middle or around it.
-- When a comparison undoes a move, and so which figures it pairs up.
+- When a comparison undoes a move, and so which figures it pairs up, and that a pair of bands differs
+  just as two emblems do.
 - That the standard wording reads back as the same shield, for known shields and for generated and
   damaged blazons.
 - All that's printed: the wording of each difference, the plain English and the messages. So is the

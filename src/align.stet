@@ -1,6 +1,7 @@
 // Simplifying can move a piece in just one of two shields, and it would then seem to differ. This
 // undoes such a move, so that each piece is compared with its counterpart.
 import ./counterchange { have_same_figures, worked_out }
+import ./custom { can_be_band_pair }
 import ./group { Group }
 import ./shield { Field, Paint, Piece, Place, Shield, contrasting, number_shown }
 import ./simplify { has_band_across_bordure, is_across_bordure, is_shown, is_simplified }
@@ -170,12 +171,49 @@ fn split(shield: Shield) -> Shield? {
 
   var pieces = shield.pieces
   whole = try pieces.swap_remove(place_of_rows(shield))
-  if whole.figure is :band(_) { return none }
+  if whole.figure is :band(_) and not has_band_pair(shield) { return none }
 
-  (top, bottom) = try two_rows(whole.group)
+  (top, bottom): (Count, Count) = if whole.figure is :band(_) {
+    (1, 1)
+  } else {
+    try two_rows(whole.group)
+  }
+
   pieces[:in_chief] = row_at(shield.field, :in_chief, whole, top)
   pieces[:in_base] = row_at(shield.field, :in_base, whole, bottom)
   Shield { field: shield.field, pieces }
+}
+
+// Whether two bands lie around the main figure, one in chief and one in base.
+fn has_band_pair(shield: Shield) -> Bool {
+  shield.pieces.get(:around) is some(around)
+    and around.group.count == 2
+    and can_be_band_pair(shield.pieces.get(:middle)?.figure, around.figure)
+}
+
+// Bands have no arrangement. So that a pair of them can be compared with emblems in `other`, this
+// gives it the one that two emblems would have.
+pub fn with_pair_arranged(shield: Shield, other: Shield) -> Shield {
+  // Nothing else changes, and nothing at all unless the shields differ anyway.
+  claim result.field == shield.field
+  claim every place: Place {
+    result.pieces.get(place) == shield.pieces.get(place)
+      or (place is :around
+        and shield.pieces.get(place) is some(pair)
+        and result.pieces.get(place) is some(arranged)
+        and arranged == Piece { ..pair, group: arranged.group }
+        and arranged.group.count == pair.group.count
+        and other.pieces.get(place)?.figure != pair.figure)
+  }
+
+  var form = shield
+  if has_band_pair(shield) and other.pieces.get(:around)?.figure is some(:emblem(_)) {
+    form.pieces[:around].group = Group.arranged(2, :formation(:in_pale)) catch _ {
+      panic("two can lie in pale")
+    }
+  }
+
+  form
 }
 
 fn row_at(field: Field, place: Place, whole: Piece, count: Count) -> Piece {

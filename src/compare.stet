@@ -1,5 +1,5 @@
 // Finds where two shields differ.
-import ./align { align }
+import ./align { align, with_pair_arranged }
 import ./shield { Field, Piece, Place, Shield, is_part_alike }
 import ./simplify { is_simplified }
 import ./vocabulary { Color, Part }
@@ -18,7 +18,11 @@ pub data Comparison { first: Shield, second: Shield, differences: List<Differenc
 pub fn compare(first: Shield, second: Shield) -> Comparison {
   proved require is_simplified(first) and is_simplified(second)
   claim result.differences.is_empty() == (first == second)
-  claim (result.first, result.second) == align(first, second)
+  claim {
+    (x, y) = align(first, second)
+    (result.first, result.second) == (with_pair_arranged(x, y), with_pair_arranged(y, x))
+  }
+
   claim result.differences == differences(result.first, result.second)
 
   // Whatever one difference may stand for, claws or tongues of different colors never match.
@@ -29,7 +33,9 @@ pub fn compare(first: Shield, second: Shield) -> Comparison {
     }
   }
 
-  (a, b) = align(first, second)
+  (first_form, second_form) = align(first, second)
+  a = with_pair_arranged(first_form, second_form)
+  b = with_pair_arranged(second_form, first_form)
   Comparison { first: a, second: b, differences: differences(a, b) }
 }
 

@@ -1,7 +1,7 @@
 // The arrangements that heralds take for granted when a blazon gives none.
 import ./group { Arrangement, Group }
 import ./shield { Paint, Piece, Place, Shield, is_as_given, number_shown, place_beneath }
-import ./vocabulary { Band, Count, Emblem, Figure, Formation }
+import ./vocabulary { Band, Count, Emblem, Figure, Formation, repeated_form }
 
 // Returns the group that `piece` would form at `place` if its arrangement weren't given.
 pub fn usual_group(shield: Shield, place: Place, piece: Piece) -> Group {
@@ -74,6 +74,13 @@ table around_band(band: Band, count: Int) -> Arrangement? {
   :bend_sinister or :bendlet_sinister     | 2 => :formation(:in_pale)
   :saltire                                | 4 => :formation(:in_cross)
   _                                       | _ => none
+}
+
+// Whether two of `figure` around `host` are narrow bands, which lie one in chief and one in base
+// wherever two emblems would.
+pub fn can_be_band_pair(host: Figure?, figure: Figure) -> Bool {
+  (some(:band(middle)), :band(band)) = (host, figure) else return false
+  repeated_form(band) == band and around_band(middle, 2) is some(:formation(:in_pale))
 }
 
 table around_emblem(count: Int) -> Arrangement? {

@@ -1,6 +1,7 @@
 // Some shields can be described with their pieces in either of two places. This picks one way for
 // each, so that such shields compare as equal.
 import ./counterchange { have_same_figures, worked_out }
+import ./custom { can_be_band_pair }
 import ./group { Group, rows_drawn }
 import ./parts { Parts }
 import ./shield { Field, Paint, Piece, Place, Shield, is_as_given, is_part_alike, number_shown }
@@ -17,25 +18,35 @@ pub spec fn is_shown(field: Field, pieces: Map<Place, Piece>, place: Place, give
   match place {
     :over_all => is_alone and pieces.get(:middle) is some(piece) and is_as_given(piece, given)
     :on_over_all => is_alone and pieces.get(:on_middle) is some(piece) and is_as_given(piece, given)
-    :in_chief | :in_base => is_row_of(field, pieces.get(:middle), place, given)
-      or is_row_of(field, pieces.get(:around), place, given)
+    :in_chief | :in_base => is_row_of(field, none, pieces.get(:middle), place, given)
+      or is_row_of(field, pieces.get(:middle)?.figure, pieces.get(:around), place, given)
     else => false
   }
 }
 
 // Whether `joined` has two rows, and `given` is the one at `place`, which is in chief or in base.
-spec fn is_row_of(field: Field, joined: Piece?, place: Place, given: Piece) -> Bool {
+// `host` is the figure that they lie around, if there is one.
+spec fn is_row_of(field: Field, host: Figure?, joined: Piece?, place: Place, given: Piece) -> Bool {
   piece = joined else return false
-  arrangement = piece.group.arrangement else return false
-  rows = rows_drawn(piece.group.count, arrangement) else return false
-  given.figure is :emblem(_)
-    and given.figure == piece.figure
+  given.figure == piece.figure
     and (given.color == piece.color or given.color == worked_out(field, place, piece.color))
     and has_part_of(piece, given, :claws)
     and has_part_of(piece, given, :tongue)
-    and given.group.arrangement is none | some(:formation(:in_fess))
+    and match given.figure {
+      :emblem(_) => has_row(piece.group, place, given.group)
+      :band(_) => is_pair_around(host, given.figure)
+        and given.line == piece.line
+        and given.group.count == 1
+        and piece.group.count == 2
+    }
+}
+
+spec fn has_row(whole: Group, place: Place, row: Group) -> Bool {
+  arrangement = whole.arrangement else return false
+  rows = rows_drawn(whole.count, arrangement) else return false
+  row.arrangement is none | some(:formation(:in_fess))
     and rows.size == 2
-    and rows.get(if place is :in_chief { 0 } else { 1 }) == given.group.count
+    and rows.get(if place is :in_chief { 0 } else { 1 }) == row.count
 }
 
 // Whether a row's part has the color that its group gives it, which is otherwise the row's own.
@@ -171,7 +182,7 @@ fn join_chief_and_base(field: Field, edit pieces: Map<Place, Piece>) {
 
   upper = pieces.get(:in_chief) else return
   lower = pieces.get(:in_base) else return
-  joined = stacked(field, upper, lower) else return
+  joined = stacked(field, pieces.get(:middle)?.figure, upper, lower) else return
   pieces.retain((key, _) => key is not :in_chief | :in_base)
   pieces[place] = joined
   prove every figure: Figure, color: Paint {
@@ -183,26 +194,36 @@ fn join_chief_and_base(field: Field, edit pieces: Map<Place, Piece>) {
   }
 }
 
-// Returns two rows of the same emblem as one piece. With more rows than that, it would no longer
+// Returns two rows of the same figure as one piece. With more rows than that, it would no longer
 // be known which of them lie above the middle.
-fn stacked(field: Field, upper: Piece, lower: Piece) -> Piece? {
+fn stacked(field: Field, host: Figure?, upper: Piece, lower: Piece) -> Piece? {
   claim if result is some(joined) {
-    is_row_of(field, joined, :in_chief, upper)
-      and is_row_of(field, joined, :in_base, lower)
+    is_row_of(field, host, joined, :in_chief, upper)
+      and is_row_of(field, host, joined, :in_base, lower)
       and joined.group.count == upper.group.count + lower.group.count
   }
 
-  if upper.figure is :band(_) or upper.figure != lower.figure { return none }
+  if upper.figure != lower.figure { return none }
 
   color = try joint_color(field, upper.color, lower.color)
   parts = try joint_parts(upper, lower)
+  group = try joint_group(host, upper, lower)
+  Piece { ..upper, group, color, parts }
+}
+
+// Bands have no arrangement, so the only ones that can be joined are those that need none.
+fn joint_group(host: Figure?, upper: Piece, lower: Piece) -> Group? {
   top = try row_size(upper.group)
   bottom = try row_size(lower.group)
-  group = Group.arranged(try top.checked_add(bottom), :rows([top, bottom])) catch _ {
-    panic("two rows add up to their sum")
+  if upper.figure is :band(_) {
+    is_pair =
+      top == 1 and bottom == 1 and upper.line == lower.line and can_be_band_pair(host, upper.figure)
+    return if is_pair { Group.unarranged(2) } else { none }
   }
 
-  Piece { ..upper, group, color, parts }
+  Group.arranged(try top.checked_add(bottom), :rows([top, bottom])) catch _ {
+    panic("two rows add up to their sum")
+  }
 }
 
 // The one color that gives these two to a row in chief and a row in base, if there is one.

@@ -79,7 +79,7 @@ fn Dice.single(edit self) -> Piece {
 
 fn Dice.several(edit self) -> Piece {
   if @chance(6) {
-    return @bands(3, [:bar, :pallet, :bendlet, :bendlet_sinister, :chevronel])
+    return @bands(@pick([2, 3]), [:bar, :pallet, :bendlet, :bendlet_sinister, :chevronel])
   }
 
   var rows = List<Count>()
