@@ -73,3 +73,13 @@ expect_exit 2 standard "Or $(repeat 4800 'overall a lion gu armed az ')"
 expect_text err 'something else already lies in this place'
 expect_exit 2 standard "Or a lion gu $(repeat 20000 'armed&')langued az"
 expect_text err twice
+expect_exit 2 standard "Or a fess vt, in chief and $(repeat 120000 ,) in base a hurt"
+expect_text err 'two places'
+bare="Or a lion in chief $(repeat 12000 '&1 in base') gu"
+expect_exit 2 standard "$bare armed az"
+expect_text err ambiguous
+expect_exit 2 standard "$bare on a chief az as many plates"
+expect_text err ambiguous
+expect_exit 1 compare "Or a bordure sa $(repeat 120000 ,) over all a bend gu" 'Or a bend gu a bordure sa'
+expect_text out 'over all: a bend Gules vs. nothing'
+expect_exit 0 compare "Or a fess, in chief a bar $(repeat 120000 ,) in base a bar gu" 'Or a fess betw 2 bars gu'
