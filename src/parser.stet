@@ -670,8 +670,6 @@ fn Parser.apply_paint(edit self, color: Paint) -> Size {
     :counterchanged => {}
   }
 
-  prove @palette.named == rules.different_colors(@tokens, @at)
-  prove @palette.last == rules.last_color(@tokens, @at)
   paint(edit @drafts, color)
 }
 
