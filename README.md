@@ -68,7 +68,7 @@ NOTES.md has the conventions that it follows. Take care with these:
 - "Two lions in chief and one in base Gules" can't be followed by "armed" or "langued", or by "as many"
   until there's been another count above one. Write "three lions, two in chief and one in base". If
   each row has its own color word or its own name, "armed" is accepted, and reaches only the last row.
-  If both rows are named, "as many" is accepted too, and counts just one of them.
+  "As many" is accepted only if both rows are named, and then counts just one of them.
 
 ## What's proved
 The proofs cover blazons that are accepted, once their words have been looked up in the vocabulary.
@@ -109,7 +109,8 @@ Putting a shield in its standard form:
 Comparing two shields in that form:
 - They match exactly when they have the same field, and the same figure, line, count, color, claws,
   tongue and arrangement in every place. The comparison's code is 0 if so, and 1 if not. It isn't
-  proved that two blazons of the same picture reach the same form, and the limits above have some that don't.
+  proved that two blazons of the same picture reach the same form, and the limits above give some
+  that don't.
 - Two arrangements of the same emblems match exactly when they have the same name or draw the same
   rows. NOTES.md lists the rows that a named one draws.
 - To pair up the figures, a comparison may undo one of the two moves. That never loses or adds a
