@@ -1,12 +1,5 @@
 # Notes
 
-## Open questions
-Each says what the program does for now.
-- **Is "over all" the second of "two places"?** No, since it always begins a new clause. So in "a rose,
-  in base and over all a bend" the rose is in base.
-- **Is a pattern's stated number of pieces a "count above one" after a bare number?** Yes, since "as
-  many" can refer to it. So after "and one in base barry of eight Or and Vert", "as many" is eight.
-
 ## Rules that must always hold
 1. A color goes to every band and emblem before it that is still waiting for one, and never
    repaints one that has its color.
@@ -76,7 +69,8 @@ Each says what the program does for now.
   figure too, unless that's a chief, a canton, a bordure or what a band bears. Otherwise it belongs
   to the one before it.
 - A place with a comma before it and none straight after it is refused as "two places" if another
-  follows, directly or after "and". A comma after that "and" makes no difference.
+  follows, directly or after "and". A comma after that "and" makes no difference. "Over all" isn't a
+  second place, so in "a rose, in base and over all a bend" the rose is in base.
 - A place between a figure and "a canton" or "on a canton" is refused as ambiguous, if it has a
   comma on neither side or on both. "Two in chief and one in base" is an arrangement and not a place,
   so a canton can follow it directly.
@@ -89,7 +83,7 @@ Each says what the program does for now.
   "Three roses, two in chief and one in base" is an arrangement, and has to add up.
 - "Armed" and "langued" are refused as ambiguous on a bare number's beasts, if the row before got its
   color from the same word. So is "as many" anywhere after a bare number, unless a count above one
-  that isn't bare comes between them.
+  that isn't bare comes between them. A pattern's stated number of pieces is such a count.
 - A bare number is read in no other wording. So "and in base one", "and as many in base" and "a fess
   between two roses and one in base" are refused.
 - Only two or more emblems can have an arrangement. It takes four to be in cross or in saltire, and
