@@ -213,3 +213,88 @@ test "a beast's color stands for the parts that share it" with scenarios {
       """,
   )
 }
+
+test "explain lists a pattern's usual pieces and a named roundel's color" with scenarios {
+  expect_prints(["explain", "Gyronny Or and Sable, on a chief Gules two plates"], """
+    English:  A shield patterned in eight wedges that meet in the middle, alternately gold and black. It has a red top band bearing two silver discs.
+    Standard: Gyronny of eight Or and Sable, on a chief Gules two roundels Argent
+    Filled in:
+    - Gyronny: of eight pieces, the usual number
+    - two plates: two roundels
+    - two plates: always Argent
+    - two plates: in fess, the usual arrangement here
+    """)
+}
+
+test "rows that don't add up are refused" with scenarios {
+  expect_refused(
+    ["standard", "Azure, six lions Or, three, two and two"],
+    `column 22, at "three, two and two": these rows add up to 7, but there are 6 emblems`,
+  )
+}
+
+test "over all isn't a second place" with scenarios {
+  expect_prints(
+    ["standard", "Or, a rose Gules, in base and over all a bend Vert"],
+    "Or, in base a rose Gules, over all a bend Vert",
+  )
+}
+
+test "a pattern's stated pieces are a count for as many, even after a bare number" with scenarios {
+  expect_prints(
+    [
+      "standard",
+      "Or, two roses in chief and one in base barry of eight Argent and Vert, on a chief Azure as many bezants",
+    ],
+    "Or, three roses barry of eight Argent and Vert, on a chief Azure eight roundels Or",
+  )
+}
+
+test "a pair of bands counts as in pale against emblems" with scenarios {
+  expect_different(
+    "Or, a fess between two bars Gules",
+    "Or, a fess between three roses Gules",
+    """
+      First:  Or, a fess between two bars Gules
+      Second: Or, a fess between three roses Gules
+      3 differences:
+      - around the main figure, figure: bar (horizontal stripe) vs. rose
+      - around the main figure, count: two vs. three
+      - around the main figure, arrangement: in pale vs. two and one
+      """,
+  )
+}
+
+test "two emblems keep their arrangement against other emblems" with scenarios {
+  expect_different(
+    "Or, a fess between two roses in fess Gules",
+    "Or, a fess between two hearts Gules",
+    """
+      First:  Or, a fess between two roses in fess Gules
+      Second: Or, a fess between two hearts Gules
+      2 differences:
+      - around the main figure, figure: rose vs. heart
+      - around the main figure, arrangement: in fess vs. in pale
+      """,
+  )
+}
+
+test "a band inside a bordure is paired with one that's over another figure" with scenarios {
+  expect_different(
+    "Or, a bend Gules, a bordure Sable",
+    "Or, a lion Azure, a bordure Sable, over all a bend Gules",
+    """
+      First:  Or, a bend Gules, a bordure Sable
+      Second: Or, a lion rampant Azure, a bordure Sable, over all a bend Gules
+      1 difference:
+      - main figure: nothing vs. a lion rampant Azure
+      """,
+  )
+}
+
+test "a bare number's beasts can be armed if each row has its own color" with scenarios {
+  expect_prints(
+    ["standard", "Or, two lions in chief Gules and one in base Vert armed Or"],
+    "Or, in chief two lions rampant Gules, in base a lion rampant Vert armed Or",
+  )
+}
