@@ -1,12 +1,6 @@
-import ./parser { parse }
+import ./helpers { parse, read }
 import ./problems { Refusal }
-import ./standard
 import ./vocabulary { Division, Motif }
-
-// Returns the standard wording, or else the message that refuses the blazon.
-fn read(blazon: Str) -> Text {
-  standard.wording(parse(blazon)) catch refusal { refusal.message(blazon) }
-}
 
 test "counterchanged goes to all that are waiting, and to no others" {
   field = each("Per pale Or and Gules", "Checky Or and Gules")

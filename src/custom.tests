@@ -1,4 +1,4 @@
-import ./parser { parse }
+import ./helpers { parse }
 import ./standard { arrangement_wording }
 import ./vocabulary { repeated_form }
 

@@ -1,4 +1,4 @@
-import ./parser { parse }
+import ./helpers { parse }
 
 fn english(blazon: Str) -> Text { describe(parse(blazon)) }
 

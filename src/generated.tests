@@ -1,8 +1,9 @@
 // Tests on generated blazons.
 import random
 import ./english
+import ./helpers { parse }
 import ./implied
-import ./parser { parse, read_blazon }
+import ./parser { read_blazon }
 import ./problems { Problem }
 import ./shield { Place }
 import ./standard

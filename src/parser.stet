@@ -64,8 +64,6 @@ data Sketch {
 
 pub data Reading { shield: Shield, inferences: List<Inference> }
 
-pub fn parse(blazon: Str) -> Shield { read_blazon(blazon).shield }
-
 pub fn read_blazon(blazon: Str) -> Reading {
   // The shield has the field that was read, and every piece that was read, and no other figures.
   claim if succeeds {

@@ -1,9 +1,5 @@
+import ./helpers { parse, read }
 import ./standard
-
-// Returns the standard wording, or else the message that refuses the blazon.
-fn read(blazon: Str) -> Text {
-  standard.wording(parse(blazon)) catch refusal { refusal.message(blazon) }
-}
 
 test "a field is plain or divided" {
   expect read("ermine.") == "Ermine"

@@ -1,13 +1,8 @@
-import ./parser { parse }
+import ./helpers { parse, read }
 import ./problems { Problem }
 import ./shield { Shield }
 import ./standard
 import ./vocabulary { Band, Emblem }
-
-// Returns the standard wording, or else the message that refuses the blazon.
-fn read(blazon: Str) -> Text {
-  standard.wording(parse(blazon)) catch refusal { refusal.message(blazon) }
-}
 
 test "the arms of England are read" {
   expect read("Gules, three lions passant guardant in pale Or armed and langued Azure")

@@ -1,11 +1,5 @@
-import ./parser { parse }
+import ./helpers { parse, read }
 import ./problems { Refusal }
-import ./standard
-
-// Returns the standard wording, or else the message that refuses the blazon.
-fn read(blazon: Str) -> Text {
-  standard.wording(parse(blazon)) catch refusal { refusal.message(blazon) }
-}
 
 test read {
   "barry or and az."                      => "Barry of six Or and Azure"

@@ -1,5 +1,5 @@
 import ./compare { compare }
-import ./parser { parse }
+import ./helpers { parse }
 
 // Returns the report's lines about differences.
 fn changes(first: Str, second: Str) -> List<Text> {

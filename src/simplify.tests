@@ -1,4 +1,4 @@
-import ./parser { parse }
+import ./helpers { parse }
 import ./problems { Refusal }
 import ./vocabulary { Band }
 

@@ -3,7 +3,7 @@
 import random
 import ./english
 import ./group { Arrangement, Group }
-import ./parser { parse }
+import ./helpers { parse }
 import ./parts { Parts }
 import ./pattern { Pattern }
 import ./shield { Field, Paint, Partition, Piece, Place, Shield, contrasting, place_beneath }

@@ -1,0 +1,11 @@
+// Short ways for tests to read a blazon.
+import ./parser { read_blazon }
+import ./shield { Shield }
+import ./standard
+
+pub fn parse(blazon: Str) -> Shield { read_blazon(blazon).shield }
+
+// Returns the standard wording, or else the message that refuses the blazon.
+pub fn read(blazon: Str) -> Text {
+  standard.wording(parse(blazon)) catch refusal { refusal.message(blazon) }
+}
