@@ -1,5 +1,5 @@
 // Tests on generated blazons.
-import random
+import ./dice { Dice }
 import ./english
 import ./helpers { parse }
 import ./implied
@@ -128,29 +128,24 @@ test "colors and references agree with a plain model" (
   }
 }
 
-type Writer { rng: random.Rng }
-
-fn Writer.pick<T: Copy>(edit self, choices: [T]) -> T { choices[@rng.below(choices.size)] }
-fn Writer.chance(edit self, one_in: Int) -> Bool { @rng.below(one_in) == 0 }
-
-fn Writer.color(edit self) -> Text {
+fn Dice.color(edit self) -> Text {
   if @chance(6) { @pattern() } else { @pick([Color.gold, Color.red]).term }
 }
 
-fn Writer.pattern(edit self) -> Text {
+fn Dice.pattern(edit self) -> Text {
   "{@pick(["checky", "barry", "paly wavy of four", "gyronny of 12"])} Or and Gules"
 }
 
-fn Writer.line(edit self) -> Text {
+fn Dice.line(edit self) -> Text {
   if @chance(3) { @pick(Line.all).term } else { "" }
 }
 
-fn Writer.parts(edit self, emblem: Emblem) -> Text {
+fn Dice.parts(edit self, emblem: Emblem) -> Text {
   if not Figure.emblem(emblem).is_beast() { return "" }
   @pick(["", "armed Or", "armed and langued Azure", "langued Or and armed of the first"])
 }
 
-fn Writer.single(edit self) -> Text {
+fn Dice.single(edit self) -> Text {
   if @chance(3) {
     emblem = @pick(Emblem.all)
     return "a {emblem.term} {@color()} {@parts(emblem)}"
@@ -161,7 +156,7 @@ fn Writer.single(edit self) -> Text {
 }
 
 // Roses are frequent, so that two places often hold the same emblem.
-fn Writer.several(edit self) -> Text {
+fn Dice.several(edit self) -> Text {
   count = 2 + @rng.below(5)
   if @chance(8) {
     return "{count} {@pick(["bars", "pales", "bends sinister"])} {@color()}"
@@ -176,16 +171,16 @@ fn Writer.several(edit self) -> Text {
   "{count} {emblem.plural} {@color()} {arrangement} {@parts(emblem)}"
 }
 
-fn Writer.piece(edit self) -> Text {
+fn Dice.piece(edit self) -> Text {
   if @chance(3) { @single() } else { @several() }
 }
 
-fn Writer.maybe_bearing(edit self, host: Str) -> Text {
+fn Dice.maybe_bearing(edit self, host: Str) -> Text {
   if @chance(2) { host } else { "on {host} {@piece()}" }
 }
 
 // Returns the field, and then a clause for each of some places. They make a valid blazon.
-fn Writer.clauses(edit self) -> List<Text> {
+fn Dice.clauses(edit self) -> List<Text> {
   var field = @pick(["Azure", "{@pick(Division.all).term} {@line()} Vert and Vair", @pattern()])
   if @chance(4) {
     field += " {@pick(["billety", "semy-de-lis", "semy of roses"])} {@color()}"
@@ -212,24 +207,24 @@ fn Writer.clauses(edit self) -> List<Text> {
 }
 
 test "the standard wording reads back as the same shield" (seed: u32) {
-  var writer = Writer { rng: random.new(seed) }
+  var dice = Dice(seed)
   for _ in 0..20 {
-    shield = parse(writer.clauses().join(", "))
+    shield = parse(dice.clauses().join(", "))
     expect parse(standard.wording(shield)) == shield
   }
 }
 
 test "the order of the clauses after the first makes no difference" (seed: u32) {
-  var writer = Writer { rng: random.new(seed) }
-  var clauses = writer.clauses()
+  var dice = Dice(seed)
+  var clauses = dice.clauses()
   shield = parse(clauses.join(", "))
-  if clauses.size > 2 { writer.rng.shuffle(edit clauses[2..]) }
+  if clauses.size > 2 { dice.rng.shuffle(edit clauses[2..]) }
   expect parse(clauses.join(", ")) == shield
 }
 
 test "no clause is skipped" (seed: u32) {
-  var writer = Writer { rng: random.new(seed) }
-  clauses = writer.clauses()
+  var dice = Dice(seed)
+  clauses = dice.clauses()
   shield = parse(clauses.join(", "))
   for at in 1..clauses.size {
     expect parse((clauses[..at] + clauses[at + 1..]).join(", ")) != shield
@@ -249,11 +244,11 @@ fn expect_read_or_refused(blazon: Str) {
 }
 
 test "a blazon with a word lost, moved or repeated is read or refused" (seed: u32) {
-  var writer = Writer { rng: random.new(seed) }
+  var dice = Dice(seed)
   for _ in 0..20 {
-    var words = writer.clauses().join(" , ").words().map(word => "{word}")
-    word = words.remove(writer.rng.below(words.size))
-    for _ in 0..writer.rng.below(3) { words.insert(writer.rng.below(words.size + 1), word) }
+    var words = dice.clauses().join(" , ").words().map(word => "{word}")
+    word = words.remove(dice.rng.below(words.size))
+    for _ in 0..dice.rng.below(3) { words.insert(dice.rng.below(words.size + 1), word) }
     expect_read_or_refused(words.join(" "))
   }
 }
@@ -264,10 +259,10 @@ test "any text is read or refused" (text: Text) {
 }
 
 test "a blazon with some colors counterchanged is read or refused" (seed: u32) {
-  var writer = Writer { rng: random.new(seed) }
+  var dice = Dice(seed)
   for field in ["Per fess", "Per chevron", "Per pale", "Barry"] {
-    figures = writer.clauses()[1..].map(clause => {
-      if writer.chance(2) and not clause.contains("and Gules") {
+    figures = dice.clauses()[1..].map(clause => {
+      if dice.chance(2) and not clause.contains("and Gules") {
         clause.replace("Gules", "counterchanged")
       } else {
         clause

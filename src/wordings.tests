@@ -1,6 +1,6 @@
 // These tests start from a known shield, word it in many ways, and expect each wording to give that
 // shield. The shield never passes through the parser, so what the parser drops can't go unnoticed.
-import random
+import ./dice { Dice }
 import ./english
 import ./group { Arrangement, Group }
 import ./helpers { parse }
@@ -10,10 +10,6 @@ import ./shield { Field, Paint, Partition, Piece, Place, Shield, contrasting, pl
 import ./standard
 import ./vocabulary { Band, Color, Count, Division, Emblem, Figure, Formation, Line, Motif }
 
-type Dice { rng: random.Rng }
-
-fn Dice.pick<T: Copy>(edit self, choices: [T]) -> T { choices[@rng.below(choices.size)] }
-fn Dice.chance(edit self, one_in: Int) -> Bool { @rng.below(one_in) == 0 }
 fn Dice.maybe_comma(edit self) -> Text { @pick(["", ","]) }
 
 // `phrases` has commas between them.
@@ -455,7 +451,7 @@ fn expect_gives(blazon: Str, shield: Shield) {
 }
 
 test "each wording of a known shield gives that shield" (seed: u32) {
-  var dice = Dice { rng: random.new(seed) }
+  var dice = Dice(seed)
   for _ in 0..4 {
     shield = dice.shield()
     expect_gives(standard.wording(shield), shield)
@@ -525,7 +521,7 @@ fn Dice.changed_pieces(edit self, piece: Piece) -> List<Piece> {
 }
 
 test "the plain English leaves out no detail" (seed: u32) {
-  var dice = Dice { rng: random.new(seed) }
+  var dice = Dice(seed)
   shield = dice.shield()
   for other in dice.near_misses(shield) {
     expect english.describe(other) != english.describe(shield)
