@@ -56,7 +56,7 @@ table along(band: Band) -> Formation? {
 }
 
 // Whether the band crosses the shield, with the chief on one side and the base on the other.
-pub table parts_chief_from_base(band: Band) -> Bool {
+pub table separates_chief_from_base(band: Band) -> Bool {
   :fess or :bar or :chevron or :chevronel                  => true
   :bend or :bendlet or :bend_sinister or :bendlet_sinister => true
   :pale or :pallet or :cross or :saltire                   => false

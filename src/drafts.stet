@@ -1,6 +1,6 @@
 // The pieces of a shield while its blazon is being read, when some may not have a color yet.
 import ./counterchange { tallies_agree, worked_out }
-import ./group { Arrangement, Group, is_same_pattern }
+import ./group { Arrangement, Group, is_same_arrangement }
 import ./parts { Parts }
 import ./problems { Problem, Refusal, Span }
 import ./shield { Field, Paint, Piece, Place, contrasting, number_shown }
@@ -32,11 +32,11 @@ pub spec fn number_drafted(drafts: [Draft], figure: Figure, color: Paint) -> Int
 }
 
 pub fn Draft.arrange(edit self, arrangement: Arrangement) {
-  // It takes this pattern, and never in place of an earlier one.
+  // It takes this arrangement, and never in place of an earlier one.
   claim if succeeds {
     (old @group).arrangement is none
       and @group.arrangement is some(kept)
-      and is_same_pattern(@group.count, kept, arrangement)
+      and is_same_arrangement(@group.count, kept, arrangement)
   }
 
   if @place is :strewn { fail Problem.strewn_detail }

@@ -54,11 +54,11 @@ fn describe_field(field: Field) -> Text {
 }
 
 fn describe_partition(partition: Partition) -> Text {
-  (how, first_part, second_part) = division_words(partition.division)
+  (how, first_side, second_side) = division_words(partition.division)
   line = if partition.line is some(shape) { " by {counted(1, line_name(shape))} line" } else { "" }
   first = color_name(partition.first)
   second = color_name(partition.second)
-  "divided {how}{line}, {first} {first_part} and {second} {second_part}"
+  "divided {how}{line}, {first} {first_side} and {second} {second_side}"
 }
 
 fn describe_pattern(pattern: Pattern) -> Text {

@@ -11,7 +11,7 @@ pub type Group { pub readonly count: Count, pub readonly arrangement: Arrangemen
   claim if @arrangement is some(:rows(rows)) { rows.sum() == @count }
   claim if @arrangement is some(:formation(formation)) { @count >= formation.fewest }
 
-  // Each pattern is kept in one form, which is what lets groups be compared with `==`.
+  // Each arrangement is kept in one form, which is what lets groups be compared with `==`.
   claim if @arrangement is some(kept) { canonical(@count, kept) == kept }
 
 // The rows that an arrangement draws, or none if it isn't taken to be made of rows.
@@ -28,14 +28,14 @@ pub spec fn rows_drawn(count: Count, arrangement: Arrangement) -> [Int]? {
   }
 }
 
-pub spec fn is_same_pattern(count: Count, a: Arrangement, b: Arrangement) -> Bool {
+pub spec fn is_same_arrangement(count: Count, a: Arrangement, b: Arrangement) -> Bool {
   a == b or (rows_drawn(count, a) is some(x) and rows_drawn(count, b) is some(y) and x == y)
 }
 
-pub proof fn groups_match_when_patterns_do(count: Count, a: Arrangement, b: Arrangement) {
+pub proof fn groups_match_when_arrangements_do(count: Count, a: Arrangement, b: Arrangement) {
   require count > 1
   claim if Group.arranged(count, a) returns first and Group.arranged(count, b) returns second {
-    (first == second) == is_same_pattern(count, a, b)
+    (first == second) == is_same_arrangement(count, a, b)
   }
 }
 
@@ -48,7 +48,7 @@ pub fn Group.arranged(count: Count, arrangement: Arrangement) -> Group {
   claim if succeeds {
     result.count == count
       and result.arrangement is some(kept)
-      and is_same_pattern(count, kept, arrangement)
+      and is_same_arrangement(count, kept, arrangement)
   }
 
   match arrangement {
@@ -62,7 +62,7 @@ pub fn Group.arranged(count: Count, arrangement: Arrangement) -> Group {
   Group { count, arrangement: canonical(count, arrangement) }
 }
 
-// Some patterns can be given either by name or in rows. This picks one form for each.
+// Some arrangements can be given either by name or in rows. This picks one form for each.
 fn canonical(count: Count, arrangement: Arrangement) -> Arrangement {
   match arrangement {
     :rows([_]) => :formation(:in_fess)

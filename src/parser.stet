@@ -463,7 +463,7 @@ fn Parser.read_next_surrounding(edit self, is_before_load: Bool) -> Draft? {
 // Whether `first` lies in chief in "`host` between `first` and a heart in base".
 fn can_imply_chief(host: Draft, first: Draft) -> Bool {
   host.figure is :band(band)
-    and custom.parts_chief_from_base(band)
+    and custom.separates_chief_from_base(band)
     and first.figure is :emblem(_)
     and first.group.count <= 2
     and first.group.arrangement is none

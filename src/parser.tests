@@ -262,7 +262,7 @@ test "the words that open a clause aren't given to the figure before it" {
   expect read("Or, {case.clauses}").ends_with(case.problem.message())
 }
 
-// A clause, cut where a place or a pattern could follow its first figure.
+// A clause, cut where a place or an arrangement could follow its first figure.
 const cut_clauses: List<(Text, Text)> = [
   ("a lion", "Vert"),
   ("four hearts", "Vert"),
@@ -282,19 +282,19 @@ fn accepted(blazon: Str) -> Text? {
 test "words between a comma and a figure describe that figure, or else are refused" {
   earlier = each("a lion", "four roses", "a cross between four roses", "on a cross between 4 roses")
   place = each("", "in chief", "in dexter chief", "in sinister chief", "in base")
-  pattern = each("", "in pale", "in orle")
+  arrangement = each("", "in pale", "in orle")
   for (figure, rest) in cut_clauses {
-    // A place means the same on either side of its figure, but a pattern can only follow it.
+    // A place means the same on either side of its figure, but an arrangement can only follow it.
     reworded = accepted("Or, {earlier} Gules, {figure} {place} {rest}")
-    meant: Text? = if pattern.is_empty() { reworded } else { none }
-    for opening in ["{place} {pattern}", "{pattern} {place}"] {
+    meant: Text? = if arrangement.is_empty() { reworded } else { none }
+    for opening in ["{place} {arrangement}", "{arrangement} {place}"] {
       blazon = "Or, {earlier} Gules, {opening} {figure} {rest}"
       expect (blazon, accepted(blazon)) == (blazon, meant)
     }
   }
 }
 
-test "a place or a pattern after a comma can still end its clause" {
+test "a place or an arrangement after a comma can still end its clause" {
   next = each(", a chief Vert", "and a chief Vert", "within a bordure Vert", "over all a bend Vert")
   detail = each("in base", "in pale", "in pale in base", "in base in pale")
   expect parse("Or, three roses Gules, {detail} {next}")

@@ -28,7 +28,7 @@ fn subject(difference: Difference) -> Text {
   }
 }
 
-// What one shield has in the part that differs.
+// What one shield has where the two differ.
 fn value(shield: Shield, difference: Difference) -> Text {
   match difference {
     :field(aspect) => field_value(shield.field, aspect)

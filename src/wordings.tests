@@ -90,7 +90,12 @@ fn Dice.piece(edit self) -> Piece {
   if @chance(3) { @single() } else { @several() }
 }
 
-const parts_of_field: List<Place> = [:in_chief, :in_dexter_chief, :in_sinister_chief, :in_base]
+const chief_and_base_places: List<Place> = [
+  :in_chief,
+  :in_dexter_chief,
+  :in_sinister_chief,
+  :in_base,
+]
 
 table Edge | band: Band | place: Place | upon: Place {
   chief    | :chief     | :chief       | :on_chief
@@ -111,7 +116,7 @@ fn Dice.shield(edit self) -> Shield {
   }
 
   rarity = @pick([2, 8])
-  for place in parts_of_field {
+  for place in chief_and_base_places {
     if @chance(rarity) { pieces[place] = @piece() }
   }
 
@@ -245,7 +250,7 @@ fn Dice.main_clause(edit self, pieces: Map<Place, Piece>) -> List<Mention> {
 
 fn Dice.mentions(edit self, pieces: Map<Place, Piece>) -> List<Mention> {
   var clauses = List<List<Mention>>()
-  for place in parts_of_field {
+  for place in chief_and_base_places {
     if pieces.get(place) is some(piece) { clauses.push(@placed(place, piece)) }
   }
 
@@ -501,7 +506,9 @@ fn Dice.changed_patterns(edit self, pattern: Pattern) -> List<Pattern> {
     (motif, line, piece_count, second, first),
   ]
 
-  changes.filter_map(parts => Pattern(parts.0, parts.1, parts.2, parts.3, parts.4) catch _ { none })
+  changes.filter_map(change => Pattern(change.0, change.1, change.2, change.3, change.4) catch _ {
+    none
+  })
 }
 
 fn Dice.changed_pieces(edit self, piece: Piece) -> List<Piece> {
