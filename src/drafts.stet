@@ -41,7 +41,7 @@ pub fn Draft.arrange(edit self, arrangement: Arrangement) {
 
   if @place is :strewn { fail Problem.strewn_detail }
   if @group.count == 1 or @figure is :band(_) { fail Problem.not_arrangeable }
-  if @group.arrangement is not none { fail Problem.two_arrangements }
+  if @group.arrangement is not none { fail Problem.already_arranged }
   @group = Group.arranged(@group.count, arrangement)
 }
 

@@ -413,7 +413,7 @@ fn Parser.peek_place(self, ahead: Size = 0) -> Place? {
 fn Parser.read_place(edit self) -> Place? {
   place = try @peek_place()
   @skip_commas()
-  if @has_place_list() { fail @refusal(:place_list) }
+  if @has_two_places() { fail @refusal(:two_places) }
   @at += 1
   @skip_commas()
   place
@@ -577,7 +577,7 @@ fn Parser.read_details(edit self, is_before_load: Bool) {
       :part(_) => @read_parts()
       :conjunction if @peek(1) is :part(_) and not @last_draft().parts.is_empty() => @at += 1
       :place(:over_all) => return  // This always begins a new clause.
-      :place(_) if @has_place_list() => fail @refusal(:place_list)
+      :place(_) if @has_two_places() => fail @refusal(:two_places)
       :place(_) | :formation(_) if @is_clause_opening() => return
       :place(_) if @last_draft().place is :strewn and not @is_next_piece_placed() =>
         fail @refusal(:strewn_detail)
@@ -685,7 +685,7 @@ fn Parser.is_clause_opening(self) -> Bool {
 
 // Whether the place that's next begins a list after a comma, as in "a fess, in chief and in base".
 // "Over all" begins a new clause, so it doesn't continue one.
-fn Parser.has_place_list(self) -> Bool {
+fn Parser.has_two_places(self) -> Bool {
   ahead = if @peek(1) is :conjunction { @past_commas(2) } else { 1 }
   @is_after_comma() and @peek(ahead) is :place(next) and next is not :over_all
 }
@@ -708,7 +708,7 @@ fn Parser.is_next_piece_placed(self) -> Bool {
 fn Parser.move_last_draft(edit self, place: Place) {
   proved require @peek() == :place(place)
 
-  if @last_draft().place is not :middle | :around { fail @refusal(:two_places) }
+  if @last_draft().place is not :middle | :around { fail @refusal(:already_placed) }
   @last_draft().place = place
   @at += 1
 }

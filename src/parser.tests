@@ -103,8 +103,8 @@ table Misplaced    | clauses: Str                                         | prob
   flanked_on_band  | "a fess Vert charged with a lion between two roses Or" | :stray_between
   flanked_in_chief | "in chief a lion between two roses Vert"             | :stray_between
   which_is_charged | "a fess between two roses Vert charged with a heart Or" | :stray_charged_with
-  placed_twice     | "in chief a rose in base Vert"                       | :two_places
-  placed_on_band   | "on a pale Vert a rose in chief Or"                  | :two_places
+  placed_twice     | "in chief a rose in base Vert"                       | :already_placed
+  placed_on_band   | "on a pale Vert a rose in chief Or"                  | :already_placed
   several_bear     | "on two bars Vert three roses Or"                    | :cannot_bear
   placed_bears     | "in chief on a roundel Vert a rose Or"               | :cannot_bear
   bears_nothing    | "on a bend Vert"                                     | :expected_count
@@ -190,7 +190,7 @@ test "an arrangement has to suit its figure" {
   expect parse("Or, a sword in pale Vert") fails Refusal { problem: :not_arrangeable, .. }
   expect parse("Or, two bars in pale Vert") fails Refusal { problem: :not_arrangeable, .. }
   expect parse("Or, 3 roses in cross Vert") fails Refusal { problem: :too_few(:in_cross), .. }
-  expect parse("Or, 3 roses in pale 2, 1 Vert") fails Refusal { problem: :two_arrangements, .. }
+  expect parse("Or, 3 roses in pale 2, 1 Vert") fails Refusal { problem: :already_arranged, .. }
 }
 
 table Synonym | short: Str                        | long: Str {

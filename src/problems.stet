@@ -42,15 +42,15 @@ pub type Problem =
   | repeated_part
   | two_colored_part
   | strewn_detail
+  | already_placed
   | two_places
-  | place_list
   | ambiguous_place
   | ambiguous_bordure
   | ambiguous_part
   | ambiguous_count
   | cannot_bear
   | not_arrangeable
-  | two_arrangements
+  | already_arranged
   | too_few(Formation)
   | wrong_total(total: i128, count: Int)
 
@@ -92,8 +92,8 @@ pub fn Problem.message(self) -> Text {
     :repeated_part => "this is said twice of the same figure"
     :two_colored_part => "claws and tongues take one color, not a pattern or \"counterchanged\""
     :strewn_detail => "strewn emblems have no number, place or arrangement"
-    :two_places => "the figure before this already has a place"
-    :place_list =>
+    :already_placed => "the figure before this already has a place"
+    :two_places =>
       "a figure can't have two places, so name a figure for each, or else put a comma after this "
         + "place if it's the earlier figure's"
     :ambiguous_place =>
@@ -110,7 +110,7 @@ pub fn Problem.message(self) -> Text {
         + "\"three lions, two in chief and one in base\""
     :cannot_bear => "only a single figure in the middle, at the edge or over all can bear another"
     :not_arrangeable => "only two or more emblems can have an arrangement"
-    :two_arrangements => "the emblems before this already have an arrangement"
+    :already_arranged => "the emblems before this already have an arrangement"
     :too_few(formation) => "it takes at least {formation.fewest} emblems to be {formation.term}"
     :wrong_total(total, count) => "these rows add up to {total}, but there are {count} emblems"
   }

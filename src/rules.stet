@@ -128,15 +128,15 @@ pub spec fn paint_at(tokens: [Token], at: Int) -> Paint? {
 }
 
 // The first color that's given after `at` and before `end`, apart from those of claws and tongues.
-spec fn next_color(tokens: [Token], at: Int, end: Int) -> Paint? {
+spec fn first_paint_between(tokens: [Token], at: Int, end: Int) -> Paint? {
   decreases end - at
 
   if end <= at + 1 {
     none
   } else if is_part_waiting(tokens, end - 1, :claws) or is_part_waiting(tokens, end - 1, :tongue) {
-    next_color(tokens, at, end - 1)
+    first_paint_between(tokens, at, end - 1)
   } else {
-    next_color(tokens, at, end - 1) else paint_at(tokens, end - 1)
+    first_paint_between(tokens, at, end - 1) else paint_at(tokens, end - 1)
   }
 }
 
@@ -182,7 +182,7 @@ spec fn color_of(tokens: [Token], at: Int, end: Int) -> Paint? {
   if meaning_at(tokens, at) is :roundel(roundel) {
     :plain(roundel.color)
   } else {
-    next_color(tokens, at, end)
+    first_paint_between(tokens, at, end)
   }
 }
 
@@ -235,7 +235,10 @@ pub proof fn arrangement_names_nothing(tokens: [Token], start: Int, end: Int) {
   claim if open_pattern(tokens, start) is none { open_pattern(tokens, end) is none }
   claim last_plural(tokens, end) == last_plural(tokens, start)
   claim figure_positions(tokens, end) == figure_positions(tokens, start)
-  claim every at in 0..start { next_color(tokens, at, end) == next_color(tokens, at, start) }
+  claim every at in 0..start {
+    first_paint_between(tokens, at, end) == first_paint_between(tokens, at, start)
+  }
+
   claim every part: Part {
     if is_part_waiting(tokens, end, part) { is_part_waiting(tokens, start, part) }
   }
@@ -283,7 +286,10 @@ pub proof fn later_words_change_nothing(a: [Token], b: [Token], end: Int) {
   claim every at in 0..=end { last_plural(a, at) == last_plural(b, at) }
   claim open_pattern(a, end) == open_pattern(b, end)
   claim figure_positions(a, end) == figure_positions(b, end)
-  claim every at in 0..end { next_color(a, at, end) == next_color(b, at, end) }
+  claim every at in 0..end {
+    first_paint_between(a, at, end) == first_paint_between(b, at, end)
+  }
+
   claim every part: Part {
     is_part_waiting(a, end, part) == is_part_waiting(b, end, part)
   }
