@@ -3,8 +3,8 @@ import ./dice { Dice }
 import ./english
 import ./helpers { parse }
 import ./implied
-import ./parser { read_blazon }
 import ./problems { Problem }
+import ./reading { read_blazon }
 import ./shield { Place }
 import ./standard
 import ./vocabulary { Band, Color, Division, Emblem, Figure, Formation, Line, Roundel }

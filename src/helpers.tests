@@ -1,5 +1,5 @@
 // Short ways for tests to read a blazon.
-import ./parser { read_blazon }
+import ./reading { read_blazon }
 import ./shield { Shield }
 import ./standard
 

@@ -1,6 +1,6 @@
-import ./parser
+import ./reading { read_blazon }
 
-fn filled_in(blazon: Str) -> List<Text> { lines(blazon, parser.read_blazon(blazon).inferences) }
+fn filled_in(blazon: Str) -> List<Text> { lines(blazon, read_blazon(blazon).inferences) }
 
 test "a blazon that says everything needs nothing filled in" {
   expect filled_in("Or, A Lion Rampant Vert, in chief two roses in fess Gules").is_empty()

@@ -6,7 +6,7 @@ import ./compare { compare }
 import ./english
 import ./glossary
 import ./implied
-import ./parser { Reading }
+import ./reading { Reading, read_blazon }
 import ./report
 import ./standard
 
@@ -52,9 +52,7 @@ fn run(command: Command) -> u8 {
 
 // `label` begins the message if the blazon is refused.
 fn read(blazon: Str, label: Str = "") -> Reading {
-  parser.read_blazon(blazon) catch refusal {
-    fail Refused { message: "{label}{refusal.message(blazon)}" }
-  }
+  read_blazon(blazon) catch refusal { fail Refused { message: "{label}{refusal.message(blazon)}" } }
 }
 
 fn explain(blazon: Str) {
@@ -68,8 +66,8 @@ fn explain(blazon: Str) {
 
 fn print_comparison(first_blazon: Str, second_blazon: Str) -> u8 {
   claim if succeeds {
-    parser.read_blazon(first_blazon) returns a
-      and parser.read_blazon(second_blazon) returns b
+    read_blazon(first_blazon) returns a
+      and read_blazon(second_blazon) returns b
       and result == if a.shield == b.shield { 0 } else { 1 }
   }
 

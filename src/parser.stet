@@ -1,4 +1,4 @@
-// Reads a blazon, by this grammar:
+// Reads a blazon's tokens into a sketch, by this grammar:
 //
 //     blazon       = field [strewing] {["and"] [["all"] "within"] [place] clause}
 //     field        = color | ["party"] division [line] color "and" color | pattern
@@ -13,20 +13,16 @@
 //     rows         = number ["and"] number {["and"] number} | number "in chief and" number "in base"
 //
 // A name that's left out, as in "two roses in chief and one in base", is added to the tokens.
-import ./counterchange { lies_on_two_colors, tallies_agree }
 import ./custom
-import ./drafts { Draft, finish, is_top_after_bordure, number_drafted, paint, work_out_colors }
+import ./drafts { Draft, number_drafted, paint }
 import ./group { Arrangement, Group }
 import ./implied { Filling, Inference }
 import ./palette { Palette, Reference }
 import ./pattern { Pattern }
 import ./problems { Problem, Refusal, Span }
 import ./rules
-import ./shield {
-  Field, Paint, Partition, Piece, Place, Shield, edge_place, is_as_given, number_shown, place_upon,
-}
-import ./simplify { is_shown, is_simplified, simplify, stays_over_all }
-import ./tokens { Meaning, Token, tokenize }
+import ./shield { Field, Paint, Partition, Place, edge_place, place_upon }
+import ./tokens { Meaning, Token }
 import ./vocabulary { Color, Count, Figure, Line, Motif, Part, repeated_form }
 
 type Parser {
@@ -55,124 +51,14 @@ type Parser {
   claim @last_plural == rules.last_plural(@tokens, @at)
 
 // What a blazon says, before the usual arrangements are filled in and like placements are joined.
-data Sketch {
+pub data Sketch {
   field: Field,
   drafts: List<Draft>,
   inferences: List<Inference>,
   bare_numbers: ProofOnly<List<Int>>,
 }
 
-pub data Reading { shield: Shield, inferences: List<Inference> }
-
-pub fn read_blazon(blazon: Str) -> Reading {
-  // The shield has the field that was read, and every piece that was read, and no other figures.
-  claim if succeeds {
-    read_sketch(tokenize(blazon)) returns sketch and is_finished(result.shield, sketch)
-  }
-
-  // It has just as many of each figure, in each color, as the words name.
-  claim if succeeds and tokenize(blazon) returns typed and read_sketch(typed) returns sketch {
-    tokens = rules.spelled_out(typed, sketch.bare_numbers)
-    every figure: Figure {
-      tallies_agree(
-        sketch.field,
-        color => number_shown(result.shield.pieces, figure, color),
-        color => rules.number_named(tokens, figure, color),
-      )
-    }
-  }
-
-  claim if succeeds { is_simplified(result.shield) }
-
-  complete(read_sketch(tokenize(blazon)))
-}
-
-fn complete(sketch: Sketch) -> Reading {
-  claim if succeeds { is_finished(result.shield, sketch) }
-  claim if succeeds { is_simplified(result.shield) }
-
-  // A figure stays over all exactly when another lies under it.
-  claim if succeeds {
-    result.shield.pieces.has(:over_all) == has_overlap(sketch.drafts)
-  }
-
-  pieces = finish(work_out_colors(sketch.field, sketch.drafts))
-  var shield = Shield { field: sketch.field, pieces }
-  custom.fill_in_arrangements(edit shield)
-
-  var inferences = sketch.inferences
-  for draft in sketch.drafts {
-    if draft.color is some(:counterchanged) {
-      if not lies_on_two_colors(shield, draft.place) {
-        fail Refusal { span: draft.span, problem: :one_color_beneath }
-      }
-
-      if shield.pieces[draft.place].color is :plain(color) {
-        inferences.push(Inference { span: draft.span, filling: :counterchange(color) })
-      }
-    }
-
-    if draft.group.count > 1 and draft.figure is :emblem(_) and draft.group.arrangement is none {
-      usual = shield.pieces[draft.place].group.arrangement
-      inferences.push(Inference { span: draft.span, filling: :arrangement(usual) })
-    }
-  }
-
-  spec filled = shield.pieces
-  proof overlap_shows_in_pieces(sketch.drafts, filled)
-  simplify(edit shield, is_top_after_bordure(sketch.drafts))
-  prove every draft in sketch.drafts {
-    draft.piece(sketch.field) is some(given)
-      and is_shown(shield.field, shield.pieces, draft.place, given)
-  } by {
-    prove draft.piece(sketch.field) is some(given)
-      and filled.get(draft.place) is some(piece)
-      and is_as_given(piece, given)
-      and is_shown(shield.field, shield.pieces, draft.place, piece)
-  }
-
-  Reading { shield, inferences }
-}
-
-// Whether a figure over all has another under it. A bordure is only under a band that follows it.
-spec fn has_overlap(drafts: [Draft]) -> Bool {
-  any top_at, top in drafts {
-    top.place is :over_all and any at, under in drafts {
-      match under.place {
-        :strewn | :on_bordure | :over_all | :on_over_all => false
-        :bordure => top.figure is :band(_) and at < top_at
-        else => true
-      }
-    }
-  }
-}
-
-proof fn overlap_shows_in_pieces(drafts: [Draft], pieces: Map<Place, Piece>) {
-  require every draft in drafts { pieces.get(draft.place)?.figure == draft.figure }
-  require every place, _ in pieces {
-    any draft in drafts { draft.place == place }
-  }
-
-  claim has_overlap(drafts) == stays_over_all(pieces, is_top_after_bordure(drafts))
-}
-
-spec fn is_finished(shield: Shield, sketch: Sketch) -> Bool {
-  opaque
-  shield.field == sketch.field
-    and every draft in sketch.drafts {
-      draft.piece(sketch.field) is some(given)
-        and is_shown(shield.field, shield.pieces, draft.place, given)
-    }
-    and every figure: Figure {
-      tallies_agree(
-        sketch.field,
-        color => number_shown(shield.pieces, figure, color),
-        color => number_drafted(sketch.drafts, figure, color),
-      )
-    }
-}
-
-fn read_sketch(take tokens: List<Token>) -> Sketch {
+pub fn read_sketch(take tokens: List<Token>) -> Sketch {
   proved require tokens.last()?.meaning is some(:end)
   claim if succeeds {
     full = rules.spelled_out(tokens, result.bare_numbers)
