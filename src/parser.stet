@@ -96,9 +96,13 @@ fn Parser.peek(self, ahead: Size = 0) -> Meaning { @tokens.get(@at + ahead)?.mea
 fn Parser.is_after_comma(self) -> Bool { @tokens[@at - 1].meaning is :comma }
 fn Parser.span(self) -> Span { @tokens[@at].span }
 
-// Refuses the next token. "Armed" and "langued" have their own message, whatever was expected.
-fn Parser.refusal(self, problem: Problem) -> Refusal {
-  Refusal { span: @span(), problem: if @peek() is :part(_) { :stray_part } else { problem } }
+// Refuses the next token.
+fn Parser.refusal(self, problem: Problem) -> Refusal { Refusal { span: @span(), problem } }
+
+// Refuses a token that the grammar has no use for here. For "armed" or "langued", it's more help to
+// say where that belongs than what was `expected`.
+fn Parser.unexpected(self, expected: Problem) -> Refusal {
+  @refusal(if @peek() is :part(_) { :stray_part } else { expected })
 }
 
 // Moves past the next token, if it has this meaning.
@@ -139,7 +143,7 @@ fn Parser.read_partition(edit self) -> Partition {
   proved require @drafts.is_empty()
 
   _ = @accept(:party)
-  :division(division) = @peek() else fail @refusal(:expected_field)
+  :division(division) = @peek() else fail @unexpected(:expected_field)
   @at += 1
   line = @read_line()
   first = @read_first_color(:expected_and)
@@ -186,7 +190,7 @@ fn Parser.read_first_color(edit self, problem: Problem) -> Color {
   @skip_commas()
   color = @read_color()
   @skip_commas()
-  if not @accept(:conjunction) { fail @refusal(problem) }
+  if not @accept(:conjunction) { fail @unexpected(problem) }
   color
 }
 
@@ -216,7 +220,7 @@ fn Parser.next_color(edit self) -> Color {
   match @peek() {
     :color(named) => named
     :reference(reference) => @resolve(reference)
-    else => fail @refusal(:expected_color)
+    else => fail @unexpected(:expected_color)
   }
 }
 
@@ -253,7 +257,7 @@ fn Parser.read_strewing(edit self) {
   start = @span().start
   @at += 1
   if @peek() is :article | :number(_) | :as_many { fail @refusal(:strewn_detail) }
-  if @peek().named_figure() is not some(:emblem(_)) { fail @refusal(:expected_emblem) }
+  if @peek().named_figure() is not some(:emblem(_)) { fail @unexpected(:expected_emblem) }
 
   draft = @read_figure(start, 1)
   @infer_name(draft, :strewing(draft.figure))
@@ -264,7 +268,7 @@ fn Parser.read_strewing(edit self) {
 fn Parser.read_clause(edit self) {
   _ = @accept(:conjunction)
   is_within = @accept(:within) or @accept(:all_within)
-  if is_within and @peek(1) != :figure(:band(:bordure)) { fail @refusal(:expected_bordure) }
+  if is_within and @peek(1) != :figure(:band(:bordure)) { fail @unexpected(:expected_bordure) }
 
   is_first = @drafts.all(draft => draft.place is :strewn)
   place = @read_place()
@@ -317,7 +321,7 @@ fn Parser.read_borne_piece(edit self, host: Draft) {
 fn Parser.read_surroundings(edit self, host: Draft, is_before_load: Bool) {
   if @peek_place() is some(:over_all) {
     @skip_commas()
-    fail @refusal(:expected_count)
+    fail @unexpected(:expected_count)
   }
 
   place = @read_place()
@@ -405,7 +409,7 @@ fn Parser.read_figure(edit self, start: Size, count: Count) -> Draft {
   claim if succeeds { not @is_in_pattern() and @are_waiting([]) }
 
   name = @peek()
-  figure = name.named_figure() else fail @refusal(:expected_figure)
+  figure = name.named_figure() else fail @unexpected(:expected_figure)
   span = Span { start, end: @span().end }
 
   var draft = Draft { span, group: Group.unarranged(count), figure }
@@ -443,7 +447,7 @@ fn Parser.read_count(edit self) -> Count {
       fail @refusal(if is_after_bare_number { :ambiguous_count } else { :no_earlier_count })
     }
     :semy => fail @refusal(:stray_semy)
-    else => fail @refusal(:expected_count)
+    else => fail @unexpected(:expected_count)
   }
 
   @at += 1
@@ -485,15 +489,15 @@ fn Parser.read_parts(edit self) {
   claim if succeeds { not @is_in_pattern() and @are_waiting([]) }
 
   if not @last_draft().figure.is_beast() { fail @refusal(:stray_part) }
-  if @last_draft().color is none { fail Refusal { span: @span(), problem: :part_before_color } }
-  if @last_draft().shares_color { fail Refusal { span: @span(), problem: :ambiguous_part } }
+  if @last_draft().color is none { fail @refusal(:part_before_color) }
+  if @last_draft().shares_color { fail @refusal(:ambiguous_part) }
 
   var named = List<Part>()
   while @peek() is :part(part) {
     invariant not @is_in_pattern() and @are_waiting(named)
 
     if named.has(part) or @last_draft().parts.get(part) is not none {
-      fail Refusal { span: @span(), problem: :repeated_part }
+      fail @refusal(:repeated_part)
     }
 
     named.push(part)
@@ -506,7 +510,7 @@ fn Parser.read_parts(edit self) {
   match @peek() {
     :color(_) | :reference(_) => @read_part_color(named)
     :motif(_) | :counterchanged => fail @refusal(:two_colored_part)
-    else => fail Refusal { span: @span(), problem: :expected_color }
+    else => fail @refusal(:expected_color)
   }
 }
 
