@@ -282,7 +282,7 @@ fn Parser.last_draft(self) -> edit Draft { @drafts[@drafts.size - 1] }
 // Adds a draft for a figure with its line, and returns it. Its count began at the byte `start`.
 fn Parser.read_figure(edit self, start: Size, count: Count) -> Draft {
   proved require rules.count_of(@tokens, @at) == count
-  claim if succeeds { not @is_in_pattern() and @are_waiting([]) }
+  claim if succeeds { @is_between_details() }
 
   name = @peek()
   figure = name.named_figure() else fail @unexpected(:expected_figure)
@@ -332,10 +332,10 @@ fn Parser.read_count(edit self) -> Count {
 
 // Reads all that follows a figure's name.
 fn Parser.read_details(edit self, is_before_load: Bool) {
-  proved require not @is_in_pattern() and @are_waiting([])
+  proved require @is_between_details()
 
   loop {
-    invariant not @is_in_pattern() and @are_waiting([])
+    invariant @is_between_details()
 
     @skip_commas()
     match @peek() {

@@ -8,6 +8,10 @@ spec fn Parser.are_waiting(self, parts: [Part]) -> Bool {
   every part: Part { rules.is_part_waiting(@tokens, @at, part) == parts.has(part) }
 }
 
+// Whether no pattern, "armed" or "langued" is half read, so that a color that came next would go to
+// the waiting figures.
+spec fn Parser.is_between_details(self) -> Bool { not @is_in_pattern() and @are_waiting([]) }
+
 // This is so of the field's colors, and of the first color of a pattern.
 spec fn Parser.paints_nothing(self) -> Bool {
   @drafts.is_empty() or (rules.open_pattern(@tokens, @at) is some(open) and open.first is none)
@@ -43,8 +47,8 @@ fn Parser.read_partition(edit self) -> Partition {
 
 // Reads a color for the waiting figures.
 fn Parser.read_paint(edit self) {
-  proved require not @is_in_pattern() and @are_waiting([])
-  claim if succeeds { not @is_in_pattern() and @are_waiting([]) }
+  proved require @is_between_details()
+  claim if succeeds { @is_between_details() }
 
   start = @span().start
   color: Paint = match @peek() {
@@ -79,8 +83,8 @@ fn Parser.apply_paint(edit self, color: Paint) -> Size {
 
 // Reads "armed", "langued" or both, and the color that follows.
 fn Parser.read_parts(edit self) {
-  proved require @peek() is :part(_) and not @is_in_pattern() and @are_waiting([])
-  claim if succeeds { not @is_in_pattern() and @are_waiting([]) }
+  proved require @peek() is :part(_) and @is_between_details()
+  claim if succeeds { @is_between_details() }
 
   if not @last_draft().figure.is_beast() { fail @refusal(:stray_part) }
   if @last_draft().color is none { fail @refusal(:part_before_color) }
@@ -111,7 +115,7 @@ fn Parser.read_parts(edit self) {
 // Reads a color for these parts of the latest figure.
 fn Parser.read_part_color(edit self, parts: [Part]) {
   proved require not @is_in_pattern() and @are_waiting(parts) and not parts.is_empty()
-  claim if succeeds { not @is_in_pattern() and @are_waiting([]) }
+  claim if succeeds { @is_between_details() }
 
   color = @next_color()
   @at += 1
