@@ -25,7 +25,7 @@ import ./shield { Field, Paint, Partition, Place, edge_place, place_upon }
 import ./tokens { Meaning, Token }
 import ./vocabulary { Color, Count, Figure, Line, Motif, Part, repeated_form }
 
-part parser/arrangements, parser/colors
+part parser/arrangements, parser/colors, parser/places
 
 type Parser {
   tokens: List<Token>,
@@ -169,20 +169,6 @@ fn Parser.is_bordure_ambiguous(self) -> Bool {
     and @peek_piece(1) is some(:band(:bordure))
     and @last_draft().place is :on_canton
     and not @is_after_comma()
-}
-
-// Returns the place that's `ahead` tokens on, or just past any commas there.
-fn Parser.peek_place(self, ahead: Size = 0) -> Place? {
-  if @peek(@past_commas(ahead)) is :place(place) { place } else { none }
-}
-
-fn Parser.read_place(edit self) -> Place? {
-  place = try @peek_place()
-  @skip_commas()
-  if @has_two_places() { fail @refusal(:two_places) }
-  @at += 1
-  @skip_commas()
-  place
 }
 
 fn Parser.read_borne_piece(edit self, host: Draft) {
@@ -342,13 +328,11 @@ fn Parser.read_details(edit self, is_before_load: Bool) {
       :color(_) | :reference(_) | :motif(_) | :counterchanged => @read_paint()
       :part(_) => @read_parts()
       :conjunction if @peek(1) is :part(_) and not @last_draft().parts.is_empty() => @at += 1
-      :place(:over_all) => return  // This always begins a new clause.
-      :place(_) if @has_two_places() => fail @refusal(:two_places)
-      :place(_) | :formation(_) if @is_clause_opening() => return
-      :place(_) if @last_draft().place is :strewn and not @is_next_piece_placed() =>
-        fail @refusal(:strewn_detail)
-      :place(_) if @is_place_ambiguous() => fail @refusal(:ambiguous_place)
-      :place(place) if is_before_load or not @is_next_piece_placed() => @move_last_draft(place)
+      :place(place) => match @place_owner(is_before_load) {
+        :last_figure => @move_last_draft(place)
+        :next_figure => return
+      }
+      :formation(_) if @is_clause_opening() => return
       :formation(formation) => @arrange_last_draft(:formation(formation), 1)
       :conjunction if @has_bare_number(0) => return @repeat_name()
       else => {
@@ -357,48 +341,6 @@ fn Parser.read_details(edit self, is_before_load: Bool) {
       }
     }
   }
-}
-
-// Whether the place or formation that's next, or one of each, lies between a comma and a piece, as
-// in "a lion, in base a canton". It's then that piece's, even if it has to be refused there.
-fn Parser.is_clause_opening(self) -> Bool {
-  ahead = match (@peek(), @peek(1)) {
-    (_, :place(:over_all)) => return false
-    (:place(_), :formation(_)) | (:formation(_), :place(_)) => 2
-    else => 1
-  }
-
-  @is_after_comma() and (@peek(ahead) is :upon or @peek_piece(ahead) is not none)
-}
-
-// Whether the place that's next begins a list after a comma, as in "a fess, in chief and in base".
-// "Over all" begins a new clause, so it doesn't continue one.
-fn Parser.has_two_places(self) -> Bool {
-  ahead = if @peek(1) is :conjunction { @past_commas(2) } else { 1 }
-  @is_after_comma() and @peek(ahead) is :place(next) and next is not :over_all
-}
-
-// Whether the place that's next comes before a canton, with a comma on neither side or on both.
-fn Parser.is_place_ambiguous(self) -> Bool {
-  next = @past_commas(1)
-  ahead = if @peek(next) is :upon { next + 1 } else { next }
-  @is_after_comma() == (next > 1) and @peek_piece(ahead) is some(:band(:canton))
-}
-
-// A place can come before its piece or after it. This says whether the one that's next is for the
-// piece that follows, as in "a fess, in chief two roses" but not "two roses in chief, a canton".
-fn Parser.is_next_piece_placed(self) -> Bool {
-  is_set_off = @is_after_comma() and @peek(1) is :comma
-  ahead = if is_set_off { 2 } else { 1 }
-  @has_free_piece(ahead)
-}
-
-fn Parser.move_last_draft(edit self, place: Place) {
-  proved require @peek() == :place(place)
-
-  if @last_draft().place is not :middle | :around { fail @refusal(:already_placed) }
-  @last_draft().place = place
-  @at += 1
 }
 
 // Whether words like "and one in base" begin `ahead` tokens on, after emblems with a place.
