@@ -12,8 +12,7 @@ pub data Draft {
   figure: Figure,
   line: Line? = none,
   color: Paint? = none,
-  shares_color: Bool = false,  // its number is bare, and the row before it had no color yet
-  parts: Parts = Parts {},     // all that were named, even in the beast's own color
+  parts: Parts = Parts {},  // all that were named, even in the beast's own color
   place: Place = :middle,
 } where figure.is_beast() or parts.is_empty()
 

@@ -25,12 +25,12 @@ import ./shield { Field, Paint, Partition, Place, edge_place, place_upon }
 import ./tokens { Meaning, Token }
 import ./vocabulary { Color, Count, Figure, Line, Motif, Part, repeated_form }
 
-part parser/arrangements, parser/colors, parser/places
+part parser/arrangements, parser/bare_numbers, parser/colors, parser/places
 
 type Parser {
   tokens: List<Token>,
   typed: ProofOnly<List<Token>>,
-  bare_numbers: ProofOnly<List<Int>> = proof_only([]),
+  bare_numbers: List<BareNumber> = [],
   at: Size = 0,
   drafts: List<Draft> = [],
   palette: Palette,
@@ -40,7 +40,7 @@ type Parser {
   claim @at < @tokens.size and rules.meaning_at(@tokens, @tokens.size - 1) is :end
 
   // The tokens are those that were typed, with a name added after each bare number.
-  claim @tokens == rules.spelled_out(@typed, @bare_numbers)
+  claim @tokens == rules.spelled_out(@typed, token_positions(@bare_numbers))
 
   // The palette holds the colors of exactly the tokens that have been read.
   claim @palette.field == rules.field_color(@tokens)
@@ -57,7 +57,7 @@ pub data Sketch {
   field: Field,
   drafts: List<Draft>,
   inferences: List<Inference>,
-  bare_numbers: ProofOnly<List<Int>>,
+  bare_numbers: ProofOnly<List<Int>>,  // their positions among the tokens
 }
 
 pub fn read_sketch(take tokens: List<Token>) -> Sketch {
@@ -84,7 +84,7 @@ pub fn read_sketch(take tokens: List<Token>) -> Sketch {
     field,
     drafts: parser.drafts,
     inferences: parser.inferences,
-    bare_numbers: parser.bare_numbers,
+    bare_numbers: proof_only(token_positions(parser.bare_numbers)),
   }
 }
 
@@ -288,12 +288,7 @@ fn Parser.read_figure(edit self, start: Size, count: Count) -> Draft {
     @palette.note(roundel.color)
   }
 
-  if @tokens[@at].is_repeated {
-    draft.shares_color = @last_draft().color is none
-    @last_plural = none
-  } else if count > 1 {
-    @last_plural = count
-  }
+  if @tokens[@at].is_repeated { @last_plural = none } else if count > 1 { @last_plural = count }
 
   @at += if draft.line is none { 1 } else { 2 }
   @drafts.push(draft)
@@ -304,10 +299,7 @@ fn Parser.read_count(edit self) -> Count {
   count: Count = match @peek() {
     :article => 1
     :number(number) => number
-    :as_many => @last_plural else {
-      is_after_bare_number = @tokens[..@at].any(token => token.is_repeated)
-      fail @refusal(if is_after_bare_number { :ambiguous_count } else { :no_earlier_count })
-    }
+    :as_many => @last_plural else fail @refusal(@as_many_problem())
     :semy => fail @refusal(:stray_semy)
     else => fail @unexpected(:expected_count)
   }
@@ -341,30 +333,4 @@ fn Parser.read_details(edit self, is_before_load: Bool) {
       }
     }
   }
-}
-
-// Whether words like "and one in base" begin `ahead` tokens on, after emblems with a place.
-fn Parser.has_bare_number(self, ahead: Size) -> Bool {
-  (@peek(ahead), @peek(ahead + 1), @peek(ahead + 2)) is (:conjunction, :number(_), :place(_))
-    and @last_draft().figure is :emblem(_)
-    and not @last_draft().place.prefix.is_empty()
-}
-
-// Adds the latest figure's name after the "and" and the bare number that are next.
-fn Parser.repeat_name(edit self) {
-  proved require @has_bare_number(0)
-
-  number_at = @at + 1
-  var name_at = @at
-  while @tokens[name_at].meaning.named_figure() is none {
-    invariant rules.last_name(@tokens, name_at + 1) == rules.last_name(@tokens, number_at)
-
-    name_at -= 1
-  }
-
-  name = @tokens[name_at].meaning
-  repeated = Token { meaning: name, span: @tokens[number_at].span, is_repeated: true }
-  @tokens.insert(number_at + 1, repeated)
-  @bare_numbers = proof_only(@bare_numbers + [number_at])
-  proof rules.later_words_change_nothing(old @tokens, @tokens, @at)
 }

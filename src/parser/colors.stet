@@ -88,7 +88,7 @@ fn Parser.read_parts(edit self) {
 
   if not @last_draft().figure.is_beast() { fail @refusal(:stray_part) }
   if @last_draft().color is none { fail @refusal(:part_before_color) }
-  if @last_draft().shares_color { fail @refusal(:ambiguous_part) }
+  if @is_part_ambiguous() { fail @refusal(:ambiguous_part) }
 
   var named = List<Part>()
   while @peek() is :part(part) {
