@@ -1,8 +1,8 @@
 // Simplifying can move a piece in just one of two shields, and it would then seem to differ. This
 // undoes such a move, so that each piece is compared with its counterpart.
 import ./counterchange { have_same_figures, worked_out }
-import ./custom { can_be_band_pair }
 import ./group { Group }
+import ./layout { two_rows }
 import ./shield { Field, Paint, Piece, Place, Shield, contrasting, number_shown }
 import ./simplify { has_band_across_bordure, is_across_bordure, is_shown, is_simplified }
 import ./vocabulary { Count, Figure }
@@ -13,6 +13,24 @@ spec fn is_form_of(form: Shield, shield: Shield) -> Bool {
   form.field == shield.field
     and every place, piece in form.pieces { is_shown(shield.field, shield.pieces, place, piece) }
     and have_same_figures(shield.field, form.pieces, shield.pieces)
+    and keeps_arrangements(form, shield)
+}
+
+// Whether each piece of `form` is arranged as in `shield`, unless it's a row that was split off.
+pub spec fn keeps_arrangements(form: Shield, shield: Shield) -> Bool {
+  every place, piece in form.pieces {
+    if shield.pieces.get(place) is some(original) {
+      piece.group == original.group
+    } else {
+      match place {
+        :over_all => piece.group == shield.pieces.get(:middle)?.group
+        :on_over_all => piece.group == shield.pieces.get(:on_middle)?.group
+        :in_chief | :in_base =>
+          piece.group.count == 1 or piece.group.arrangement is some(:formation(:in_fess))
+        else => false
+      }
+    }
+  }
 }
 
 // Returns the shields in the forms that are most alike. They stay as they are if that's as good.
@@ -170,50 +188,12 @@ fn split(shield: Shield) -> Shield? {
   if shield.pieces.has(:in_chief) or shield.pieces.has(:in_base) { return none }
 
   var pieces = shield.pieces
-  whole = try pieces.swap_remove(place_of_rows(shield))
-  if whole.figure is :band(_) and not has_band_pair(shield) { return none }
-
-  (top, bottom): (Count, Count) = if whole.figure is :band(_) {
-    (1, 1)
-  } else {
-    try two_rows(whole.group)
-  }
-
+  place = place_of_rows(shield)
+  whole = try pieces.swap_remove(place)
+  (top, bottom) = try two_rows(shield, place, whole)
   pieces[:in_chief] = row_at(shield.field, :in_chief, whole, top)
   pieces[:in_base] = row_at(shield.field, :in_base, whole, bottom)
   Shield { field: shield.field, pieces }
-}
-
-// Whether two bands lie around the main figure, one in chief and one in base.
-fn has_band_pair(shield: Shield) -> Bool {
-  shield.pieces.get(:around) is some(around)
-    and around.group.count == 2
-    and can_be_band_pair(shield.pieces.get(:middle)?.figure, around.figure)
-}
-
-// Bands have no arrangement. So that a pair of them can be compared with emblems in `other`, this
-// gives it the one that two emblems would have.
-pub fn with_pair_arranged(shield: Shield, other: Shield) -> Shield {
-  // Nothing else changes, and nothing at all unless the shields differ anyway.
-  claim result.field == shield.field
-  claim every place: Place {
-    result.pieces.get(place) == shield.pieces.get(place)
-      or (place is :around
-        and shield.pieces.get(place) is some(pair)
-        and result.pieces.get(place) is some(arranged)
-        and arranged == Piece { ..pair, group: arranged.group }
-        and arranged.group.count == pair.group.count
-        and other.pieces.get(place)?.figure != pair.figure)
-  }
-
-  var form = shield
-  if has_band_pair(shield) and other.pieces.get(:around)?.figure is some(:emblem(_)) {
-    form.pieces[:around].group = Group.arranged(2, :formation(:in_pale)) catch _ {
-      panic("two can lie in pale")
-    }
-  }
-
-  form
 }
 
 fn row_at(field: Field, place: Place, whole: Piece, count: Count) -> Piece {
@@ -224,14 +204,6 @@ fn row_at(field: Field, place: Place, whole: Piece, count: Count) -> Piece {
 // Where rows in chief and in base would be, if they had been joined.
 fn place_of_rows(shield: Shield) -> Place {
   if shield.pieces.has(:middle) and shield.pieces.has(:around) { :around } else { :middle }
-}
-
-fn two_rows(group: Group) -> (Count, Count)? {
-  match group.arrangement {
-    some(:rows([top, bottom])) => (top, bottom)
-    some(:formation(:in_pale)) if group.count == 2 => (1, 1)
-    else => none
-  }
 }
 
 fn row_of(count: Count) -> Group {

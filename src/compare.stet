@@ -1,5 +1,6 @@
 // Finds where two shields differ.
-import ./align { align, with_pair_arranged }
+import ./align { align, keeps_arrangements }
+import ./layout { arrangement_at, arrangement_drawn }
 import ./shield { Field, Piece, Place, Shield, is_part_alike }
 import ./simplify { is_simplified }
 import ./vocabulary { Color, Part }
@@ -18,12 +19,11 @@ pub data Comparison { first: Shield, second: Shield, differences: List<Differenc
 pub fn compare(first: Shield, second: Shield) -> Comparison {
   proved require is_simplified(first) and is_simplified(second)
   claim result.differences.is_empty() == (first == second)
-  claim {
-    (x, y) = align(first, second)
-    (result.first, result.second) == (with_pair_arranged(x, y), with_pair_arranged(y, x))
-  }
-
+  claim (result.first, result.second) == align(first, second)
   claim result.differences == differences(result.first, result.second)
+
+  // Emblems keep their arrangement. Only a pair of bands gains one, in `arrangement_drawn`.
+  claim keeps_arrangements(result.first, first) and keeps_arrangements(result.second, second)
 
   // Whatever one difference may stand for, claws or tongues of different colors never match.
   claim if result.differences.is_empty() {
@@ -33,9 +33,7 @@ pub fn compare(first: Shield, second: Shield) -> Comparison {
     }
   }
 
-  (first_form, second_form) = align(first, second)
-  a = with_pair_arranged(first_form, second_form)
-  b = with_pair_arranged(second_form, first_form)
+  (a, b) = align(first, second)
   Comparison { first: a, second: b, differences: differences(a, b) }
 }
 
@@ -49,10 +47,7 @@ fn differences(first: Shield, second: Shield) -> List<Difference> {
   }
 
   claim every place: Place, aspect: PieceAspect {
-    result.has(:piece(place, aspect))
-      == (first.pieces.get(place) is some(a)
-        and second.pieces.get(place) is some(b)
-        and not pieces_agree(a, b, aspect))
+    result.has(:piece(place, aspect)) != pieces_agree(first, second, place, aspect)
   }
 
   claim every aspect: FieldAspect {
@@ -96,7 +91,9 @@ spec fn fields_agree(a: Field, b: Field, aspect: FieldAspect) -> Bool {
   }
 }
 
-spec fn pieces_agree(a: Piece, b: Piece, aspect: PieceAspect) -> Bool {
+spec fn pieces_agree(first: Shield, second: Shield, place: Place, aspect: PieceAspect) -> Bool {
+  a = first.pieces.get(place) else return true
+  b = second.pieces.get(place) else return true
   match aspect {
     :figure => a.figure == b.figure
     :line => a.line == b.line
@@ -104,7 +101,8 @@ spec fn pieces_agree(a: Piece, b: Piece, aspect: PieceAspect) -> Bool {
     :color => a.color == b.color
     :claws => parts_agree(a, b, a.parts.claws, b.parts.claws)
     :tongue => parts_agree(a, b, a.parts.tongue, b.parts.tongue)
-    :arrangement => a.group.arrangement == b.group.arrangement
+    :arrangement => arrangement_drawn(first, place, a) == arrangement_drawn(second, place, b)
+      or (a.figure is :band(_) and b.figure is :band(_))
       or (a.group.count == 1 and b.group.count > 1)
       or (a.group.count > 1 and b.group.count == 1)
   }
@@ -159,9 +157,7 @@ fn differs(first: Shield, second: Shield, difference: Difference) -> Bool {
   match difference {
     :field(aspect) => fields_differ(first.field, second.field, aspect)
     :presence(place) => first.pieces.has(place) != second.pieces.has(place)
-    :piece(place, aspect) => first.pieces.get(place) is some(a)
-      and second.pieces.get(place) is some(b)
-      and pieces_differ(a, b, aspect)
+    :piece(place, aspect) => pieces_differ(first, second, place, aspect)
   }
 }
 
@@ -179,7 +175,9 @@ fn fields_differ(a: Field, b: Field, aspect: FieldAspect) -> Bool {
   }
 }
 
-fn pieces_differ(a: Piece, b: Piece, aspect: PieceAspect) -> Bool {
+fn pieces_differ(first: Shield, second: Shield, place: Place, aspect: PieceAspect) -> Bool {
+  a = first.pieces.get(place) else return false
+  b = second.pieces.get(place) else return false
   match aspect {
     :figure => a.figure != b.figure
     :line => a.line != b.line
@@ -188,9 +186,11 @@ fn pieces_differ(a: Piece, b: Piece, aspect: PieceAspect) -> Bool {
     :claws => parts_differ(a, b, :claws)
     :tongue => parts_differ(a, b, :tongue)
 
-    // One figure has no arrangement to compare with that of several.
-    :arrangement =>
-      (a.group.count == 1) == (b.group.count == 1) and a.group.arrangement != b.group.arrangement
+    // One figure has no arrangement to compare with that of several. Nor do bands, with other
+    // bands.
+    :arrangement => (a.group.count == 1) == (b.group.count == 1)
+      and (a.figure is :emblem(_) or b.figure is :emblem(_))
+      and arrangement_at(first, place, a) != arrangement_at(second, place, b)
   }
 }
 

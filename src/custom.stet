@@ -76,10 +76,10 @@ table around_band(band: Band, count: Int) -> Arrangement? {
   _                                       | _ => none
 }
 
-// Whether two of `figure` around `host` are narrow bands, which lie one in chief and one in base
-// wherever two emblems would.
-pub fn can_be_band_pair(host: Figure?, figure: Figure) -> Bool {
-  (some(:band(middle)), :band(band)) = (host, figure) else return false
+// Whether these figures around `host` are two narrow bands, one in chief and one in base. They lie
+// so wherever two emblems would.
+pub fn is_band_pair(host: Figure?, figure: Figure, count: Count) -> Bool {
+  (some(:band(middle)), :band(band), 2) = (host, figure, count) else return false
   repeated_form(band) == band and around_band(middle, 2) is some(:formation(:in_pale))
 }
 

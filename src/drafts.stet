@@ -14,7 +14,9 @@ pub data Draft {
   color: Paint? = none,
   parts: Parts = Parts {},  // all that were named, even in the beast's own color
   place: Place = :middle,
-} where figure.is_beast() or parts.is_empty()
+}
+  where (figure.is_beast() or parts.is_empty())
+    and if figure is :band(_) { group.arrangement is none } else { line is none }
 
 // This is none while the draft waits for a color.
 pub spec fn Draft.piece(self, field: Field) -> Piece? {

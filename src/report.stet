@@ -1,7 +1,8 @@
 // Words the result of a comparison.
 import ./compare { Comparison, Difference, FieldAspect, PieceAspect }
 import ./english
-import ./shield { Field, Paint, Piece, Place, Shield }
+import ./layout { arrangement_at }
+import ./shield { Field, Paint, Place, Shield }
 import ./standard
 import ./vocabulary { Color, Line, number_word }
 
@@ -36,7 +37,7 @@ fn value(shield: Shield, difference: Difference) -> Text {
       piece = shield.pieces.get(place) else return "nothing"
       standard.colored(shield, place, piece)
     }
-    :piece(place, aspect) => piece_value(shield.pieces[place], aspect)
+    :piece(place, aspect) => piece_value(shield, place, aspect)
   }
 }
 
@@ -56,7 +57,8 @@ fn field_value(field: Field, aspect: FieldAspect) -> Text {
   }
 }
 
-fn piece_value(piece: Piece, aspect: PieceAspect) -> Text {
+fn piece_value(shield: Shield, place: Place, aspect: PieceAspect) -> Text {
+  piece = shield.pieces[place]
   match aspect {
     :figure => glossed(piece.figure.term(), english.figure_name(piece.figure))
     :line => line_value(piece.line)
@@ -65,7 +67,7 @@ fn piece_value(piece: Piece, aspect: PieceAspect) -> Text {
     :claws => paint_value(piece.color_of(:claws))
     :tongue => paint_value(piece.color_of(:tongue))
     :arrangement => {
-      arrangement = piece.group.arrangement else return "not given"
+      arrangement = arrangement_at(shield, place, piece) else return "not given"
       standard.arrangement_wording(arrangement)
     }
   }

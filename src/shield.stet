@@ -33,10 +33,11 @@ pub fn Field.piece_count(self) -> Count? {
 // What can stand as a figure's color.
 pub type Paint = plain(Color) | patterned(Pattern) | counterchanged
 
-// One band or emblem, or several that are alike. Only a band has a `line`. Strewn emblems have no
-// number, and are kept as a group of one.
+// One band or emblem, or several that are alike. Strewn emblems have no number, and are kept as a
+// group of one.
 pub data Piece { group: Group, figure: Figure, line: Line?, color: Paint, parts: Parts = Parts {} }
   where (figure.is_beast() or parts.is_empty())
+    and (if figure is :band(_) { group.arrangement is none } else { line is none })
     and if color is :plain(own) { parts.claws != own and parts.tongue != own }
 
 // Leaves out the parts that have the beast's own color, so that pieces can be compared with `==`.

@@ -1,8 +1,8 @@
 // Some shields can be described with their pieces in either of two places. This picks one way for
 // each, so that such shields compare as equal.
 import ./counterchange { have_same_figures, worked_out }
-import ./custom { can_be_band_pair }
 import ./group { Group, rows_drawn }
+import ./layout { group_in_rows, is_pair_around }
 import ./parts { Parts }
 import ./shield { Field, Paint, Piece, Place, Shield, is_as_given, is_part_alike, number_shown }
 import ./vocabulary { Count, Figure, Part }
@@ -111,12 +111,6 @@ spec fn are_band_pair(host: Figure?, upper: Piece, lower: Piece) -> Bool {
     and lower.group.count == 1
 }
 
-// Whether two of this figure around `host` are bands that lie one in chief and one in base.
-spec fn is_pair_around(host: Figure?, figure: Figure) -> Bool {
-  figure is :band(:bar | :pallet | :bendlet | :bendlet_sinister | :chevronel)
-    and host is some(:band(:fess | :bar | :bend | :bendlet | :bend_sinister | :bendlet_sinister))
-}
-
 spec fn is_one_row(piece: Piece) -> Bool {
   piece.figure is :emblem(_)
     and (piece.group.count == 1 or piece.group.arrangement is some(:formation(:in_fess)))
@@ -203,27 +197,14 @@ fn stacked(field: Field, host: Figure?, upper: Piece, lower: Piece) -> Piece? {
       and joined.group.count == upper.group.count + lower.group.count
   }
 
-  if upper.figure != lower.figure { return none }
+  if upper.figure != lower.figure or upper.line != lower.line { return none }
 
   color = try joint_color(field, upper.color, lower.color)
   parts = try joint_parts(upper, lower)
-  group = try joint_group(host, upper, lower)
-  Piece { ..upper, group, color, parts }
-}
-
-// Bands have no arrangement, so the only ones that can be joined are those that need none.
-fn joint_group(host: Figure?, upper: Piece, lower: Piece) -> Group? {
   top = try row_size(upper.group)
   bottom = try row_size(lower.group)
-  if upper.figure is :band(_) {
-    is_pair =
-      top == 1 and bottom == 1 and upper.line == lower.line and can_be_band_pair(host, upper.figure)
-    return if is_pair { Group.unarranged(2) } else { none }
-  }
-
-  Group.arranged(try top.checked_add(bottom), :rows([top, bottom])) catch _ {
-    panic("two rows add up to their sum")
-  }
+  group = try group_in_rows(host, upper.figure, top, bottom)
+  Piece { ..upper, group, color, parts }
 }
 
 // The one color that gives these two to a row in chief and a row in base, if there is one.
