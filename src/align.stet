@@ -3,9 +3,10 @@
 import ./counterchange { have_same_figures, worked_out }
 import ./group { Group }
 import ./layout { two_rows }
-import ./shield { Field, Paint, Piece, Place, Shield, contrasting, number_shown }
-import ./simplify { has_band_across_bordure, is_across_bordure, is_shown, is_simplified }
-import ./vocabulary { Count, Figure }
+import ./lone { has_lone_band_with_bordure, has_lone_figure, has_nothing_else, move_lone_figure }
+import ./shield { Field, Piece, Place, Shield, contrasting }
+import ./simplify { may_cross_bordure, is_shown, is_simplified }
+import ./vocabulary { Count }
 
 // Whether `form` has the field and the figures of `shield`, in places that make the same picture.
 spec fn is_form_of(form: Shield, shield: Shield) -> Bool {
@@ -87,8 +88,10 @@ fn forms(shield: Shield, other: Shield) -> List<Shield> {
 }
 
 // A band inside a bordure differs from one across it, so it can't be raised to meet that one.
+// `other` is simplified, so a lone band that it still has over all does lie across.
 fn would_hide_overlap(form: Shield, other: Shield) -> Bool {
-  has_band_across_bordure(form.pieces) and has_band_across_bordure(other.pieces)
+  has_lone_band_with_bordure(form.pieces, :over_all)
+    and has_lone_band_with_bordure(other.pieces, :over_all)
 }
 
 // Two groups in the same place are compared whole, so three roses differ from four in count.
@@ -147,34 +150,19 @@ spec fn is_raised(form: Shield, shield: Shield) -> Bool {
     and form.pieces.get(:over_all) == shield.pieces.get(:middle)
     and form.pieces.get(:on_over_all) == shield.pieces.get(:on_middle)
     and not form.pieces.has(:in_chief)
-    and every place, _ in shield.pieces {
-      place is :strewn | :middle | :on_middle | :bordure | :on_bordure
-    }
+    and has_nothing_else(shield.pieces, :middle)
 }
 
 // Puts a lone main figure over all, with what it bears.
 fn raised(shield: Shield) -> Shield? {
   claim if result is some(form) { is_form_of(form, shield) }
-  claim if result is some(form) { not is_simplified(form) or is_across_bordure(form.pieces) }
+  claim if result is some(form) { not is_simplified(form) or may_cross_bordure(form.pieces) }
   claim if result is some(form) { is_raised(form, shield) }
 
-  is_alone = shield.pieces.keys()
-    .all(place => place is :strewn | :middle | :on_middle | :bordure | :on_bordure)
-  if not is_alone { return none }
+  if not has_lone_figure(shield.pieces, :middle) { return none }
 
   var pieces = shield.pieces
-  main_piece = try pieces.swap_remove(:middle)
-  pieces[:over_all] = main_piece
-  prove not shield.pieces.has(:over_all) and not pieces.has(:on_over_all)
-  prove every figure: Figure, color: Paint {
-    number_shown(pieces, figure, color) == number_shown(shield.pieces, figure, color)
-  }
-
-  if pieces.swap_remove(:on_middle) is some(borne) { pieces[:on_over_all] = borne }
-  prove every figure: Figure, color: Paint {
-    number_shown(pieces, figure, color) == number_shown(shield.pieces, figure, color)
-  }
-
+  move_lone_figure(edit pieces, from: :middle, to: :over_all)
   Shield { field: shield.field, pieces }
 }
 

@@ -3,6 +3,7 @@
 import ./counterchange { have_same_figures, worked_out }
 import ./group { Group, rows_drawn }
 import ./layout { group_in_rows, is_pair_around }
+import ./lone { has_lone_band_with_bordure, has_lone_figure, has_nothing_else, move_lone_figure }
 import ./parts { Parts }
 import ./shield { Field, Paint, Piece, Place, Shield, is_as_given, is_part_alike, number_shown }
 import ./vocabulary { Count, Figure, Part }
@@ -11,10 +12,7 @@ import ./vocabulary { Count, Figure, Part }
 pub spec fn is_shown(field: Field, pieces: Map<Place, Piece>, place: Place, given: Piece) -> Bool {
   if pieces.get(place) is some(piece) { return is_as_given(piece, given) }
 
-  is_alone = every other, _ in pieces {
-    other is :strewn | :middle | :on_middle | :bordure | :on_bordure
-  }
-
+  is_alone = has_nothing_else(pieces, :middle)
   match place {
     :over_all => is_alone and pieces.get(:middle) is some(piece) and is_as_given(piece, given)
     :on_over_all => is_alone and pieces.get(:on_middle) is some(piece) and is_as_given(piece, given)
@@ -56,26 +54,24 @@ spec fn has_part_of(whole: Piece, row: Piece, part: Part) -> Bool {
 
 // Whether a piece is over all, with no figure but a bordure that could lie under it.
 spec fn is_lone_top(pieces: Map<Place, Piece>) -> Bool {
-  pieces.has(:over_all) and every place, _ in pieces {
-    place is :strewn | :bordure | :on_bordure | :over_all | :on_over_all
-  }
+  pieces.has(:over_all) and has_nothing_else(pieces, :over_all)
 }
 
 // Whether a lone piece over all is a band, and has a bordure that it may lie across.
-pub spec fn is_across_bordure(pieces: Map<Place, Piece>) -> Bool {
+pub spec fn may_cross_bordure(pieces: Map<Place, Piece>) -> Bool {
   is_lone_top(pieces) and pieces.has(:bordure) and pieces[:over_all].figure is :band(_)
 }
 
 pub spec fn stays_over_all(pieces: Map<Place, Piece>, is_after_bordure: Bool) -> Bool {
   pieces.has(:over_all)
-    and (not is_lone_top(pieces) or (is_after_bordure and is_across_bordure(pieces)))
+    and (not is_lone_top(pieces) or (is_after_bordure and may_cross_bordure(pieces)))
 }
 
 // Whether there's no lone piece over all, apart from a band across a bordure, and no like rows in
 // chief and in base that have room to be one group.
 pub spec fn is_simplified(shield: Shield) -> Bool {
   Shield { field, pieces } = shield
-  is_needlessly_high = is_lone_top(pieces) and not is_across_bordure(pieces)
+  is_needlessly_high = is_lone_top(pieces) and not may_cross_bordure(pieces)
   has_room = not (pieces.has(:middle) and pieces.has(:around))
   has_like_rows = pieces.get(:in_chief) is some(upper)
     and pieces.get(:in_base) is some(lower)
@@ -129,27 +125,12 @@ pub fn simplify(edit shield: Shield, is_after_bordure: Bool) {
   // No figure is lost, added or recolored.
   claim have_same_figures(shield.field, shield.pieces, (old shield).pieces)
 
-  if not (is_after_bordure and has_band_across_bordure(shield.pieces)) {
-    lower_lone_top_piece(edit shield.pieces)
-  }
-
+  lies_across_bordure = is_after_bordure and has_lone_band_with_bordure(shield.pieces, :over_all)
+  if not lies_across_bordure { lower_lone_top_piece(edit shield.pieces) }
   join_chief_and_base(shield.field, edit shield.pieces)
 }
 
-pub fn has_band_across_bordure(pieces: Map<Place, Piece>) -> Bool {
-  claim result == is_across_bordure(pieces)
-
-  has_lone_top(pieces) and pieces.has(:bordure) and pieces[:over_all].figure is :band(_)
-}
-
-fn has_lone_top(pieces: Map<Place, Piece>) -> Bool {
-  pieces.has(:over_all)
-    and pieces.keys()
-      .all(place => place is :strewn | :bordure | :on_bordure | :over_all | :on_over_all)
-}
-
-// With nothing under it but the field, "over all a bend" is just a bend. Strewn emblems are part of
-// the field, and a bordure lies around the piece.
+// With nothing under it but the field, "over all a bend" is just a bend.
 fn lower_lone_top_piece(edit pieces: Map<Place, Piece>) {
   claim identical(pieces, old pieces) or not pieces.has(:in_chief)
   claim every field: Field {
@@ -160,9 +141,9 @@ fn lower_lone_top_piece(edit pieces: Map<Place, Piece>) {
     number_shown(pieces, figure, color) == number_shown(old pieces, figure, color)
   }
 
-  if not has_lone_top(pieces) { return }
-  if pieces.swap_remove(:over_all) is some(piece) { pieces[:middle] = piece }
-  if pieces.swap_remove(:on_over_all) is some(piece) { pieces[:on_middle] = piece }
+  if has_lone_figure(pieces, :over_all) {
+    move_lone_figure(edit pieces, from: :over_all, to: :middle)
+  }
 }
 
 // "A fess between two roses in chief and a rose in base" is a fess between three roses.
