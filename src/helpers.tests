@@ -9,3 +9,13 @@ pub fn parse(blazon: Str) -> Shield { read_blazon(blazon).shield }
 pub fn read(blazon: Str) -> Text {
   standard.wording(parse(blazon)) catch refusal { refusal.message(blazon) }
 }
+
+// Returns the words at which the blazon is refused as ambiguous, if it is.
+pub fn ambiguous_words(blazon: Str) -> Text? {
+  _ = parse(blazon) catch refusal {
+    if not refusal.problem.message().contains("ambiguous") { return none }
+    return "{blazon[refusal.span.start..refusal.span.end]}"
+  }
+
+  none
+}
