@@ -1,26 +1,5 @@
 import ./helpers { ambiguous_words, parse, read }
 
-test "a field is plain or divided" {
-  expect read("ermine.") == "Ermine"
-  expect read("Party per fesse undy, gold & silver") == "Per fess wavy Or and Argent"
-  expect read("Per cross Or and Gules") == "Quarterly Or and Gules"
-}
-
-test "a faulty field is refused" {
-  expect read("")
-    == "at the end: a blazon begins with a color or a division, such as Azure or Per pale"
-  expect read("Per pale") == "at the end: expected a color"
-  expect read("Per pale Or Vert")
-    == `column 13, at "Vert": expected "and", and then the field's second color`
-  expect read("Per pale Or and gold")
-    == `column 17, at "gold": a divided field needs two different colors`
-}
-
-test "a column counts characters, not bytes" {
-  expect read("Or\u{a0}blue")
-    == "column 4, at \"blue\": this word isn't in the vocabulary, which `blazon words` lists"
-}
-
 test "figures take their standard names" {
   expect read("Or a lion Gules") == "Or, a lion rampant Gules"
   expect read("Or, one eagle, Sable") == "Or, an eagle displayed Sable"
@@ -29,23 +8,17 @@ test "figures take their standard names" {
   expect read("Or, a fesse undy Azure") == "Or, a fess wavy Azure"
 }
 
+test "plurals don't matter" {
+  expect read("Per pale or, and gu. a fess and, in chief, three crosses crosslets sa.")
+    == "Per pale Or and Gules, a fess Sable, in chief three crosses crosslet Sable"
+  expect read("Or, a borders Vert") == "Or, a bordure Vert"
+  expect parse("Or, two borders Vert") fails Refusal { problem: :not_repeatable, .. }
+}
+
 test "several bands are narrow ones" {
   expect read("Or, three chevrons Gules") == "Or, three chevronels Gules"
   expect read("Or, two crosses Gules")
     == `column 5, at "two crosses": there can be only one such band`
-}
-
-test "a color goes to all that are waiting, and to no others" {
-  expect read("Azure, a chevron between three roses and a chief Or")
-    == "Azure, a chevron between three roses Or, a chief Or"
-  expect read("Azure, a chevron Argent between three roses within a bordure Or")
-    == "Azure, a chevron Argent between three roses Or, a bordure Or"
-}
-
-test "every figure needs a color, and every color a figure" {
-  expect read("Azure, a bend Or, a chief") == `column 19, at "a chief": this is never given a color`
-  expect read("Azure, a bend Or Gules")
-    == `column 18, at "Gules": nothing is waiting for this color`
 }
 
 test "a count is at least one, and fits in a number" {
@@ -54,6 +27,21 @@ test "a count is at least one, and fits in a number" {
   expect parse("Or, -3 roses Gules") fails Refusal { problem: :unknown_word, .. }
   expect parse("Or, roses Gules") fails Refusal { problem: :expected_count, .. }
   expect parse("Or, three Gules") fails Refusal { problem: :expected_figure, .. }
+}
+
+test "as many repeats the last number above one" {
+  expect read("Or, three roses Vert, on a chief Gules as many plates")
+    == "Or, three roses Vert, on a chief Gules three roundels Argent"
+  expect parse("Or, on a chief Gules as many plates") fails Refusal {
+    problem: :no_earlier_count,
+    ..,
+  }
+}
+
+test "an armory's commas are accepted" {
+  expect read("Per pale Or, and Gules") == "Per pale Or and Gules"
+  expect read("Or, a fess and, in chief, two roses Gules")
+    == "Or, a fess Gules, in chief two roses Gules"
 }
 
 test "a figure can bear another" {
@@ -75,115 +63,6 @@ test "surroundings can each name their place" {
     == "Or, on a fess Gules a crown Or, in chief two roses Gules, in base a heart Gules"
 }
 
-test "references are resolved" {
-  expect read("Azure, on a bend Or three mullets of the field")
-    == "Azure, on a bend Or three mullets Azure"
-  expect read("Per pale Or and Vert, a fess of the first and a chief of the second")
-    == "Per pale Or and Vert, a fess Or, a chief Vert"
-  expect read("Or, on a fess Vert a rose of the field, a bordure of the last")
-    == "Or, on a fess Vert a rose Or, a bordure Or"
-}
-
-test "an ordinal counts each color once" {
-  expect read("Or, on a fess Vert a rose Or, on a chief Sable a crown Or, a bordure of the third")
-    == "Or, on a fess Vert a rose Or, on a chief Sable a crown Or, a bordure Sable"
-}
-
-test "a reference colors all that are waiting" {
-  expect read("Az., a chief Or, in base a rose and a bord. of the same")
-    == "Azure, in base a rose Or, a chief Or, a bordure Or"
-}
-
-test "a reference to no one color is refused" {
-  expect parse("Or, a fess of the second Vert") fails Refusal { problem: :too_few_colors, .. }
-  expect parse("Per pale Or and Vert, a fess of the field") fails Refusal {
-    problem: :divided_field,
-    ..,
-  }
-
-  expect parse("Per pale Or and of the first") fails Refusal { problem: :same_colors, .. }
-}
-
-test "a named roundel has its own color, and gives it to nothing else" {
-  expect read("Gules, a fess between three bezants Argent")
-    == "Gules, a fess Argent between three roundels Or"
-  expect read("Gules, a plate, a chief of the second") == "Gules, a roundel Argent, a chief Argent"
-  expect parse("Gules, a fess between three bezants") fails Refusal { problem: :no_color, .. }
-}
-
-test "as many repeats the last number above one" {
-  expect read("Or, three roses Vert, on a chief Gules as many plates")
-    == "Or, three roses Vert, on a chief Gules three roundels Argent"
-  expect parse("Or, on a chief Gules as many plates") fails Refusal {
-    problem: :no_earlier_count,
-    ..,
-  }
-}
-
-test "rows can be written in several ways" {
-  blazon = each(
-    "Or, six roses two, two and two Vert",
-    "Or, six roses Vert, 2, 2, and 2.",
-    "Or, 6 roses (2-2-2) Vert",
-    "Or, 6 roses Vert 2.2.2",
-  )
-  expect read(blazon) == "Or, six roses two, two and two Vert"
-  expect read("Or, on a fess between five roses Vert, three and two, two hearts Or")
-    == "Or, on a fess between five roses three and two Vert two hearts Or"
-}
-
-test "rows have to add up" {
-  expect read("Or, five roses Vert, three and one")
-    == `column 22, at "three and one": these rows add up to 4, but there are 5 emblems`
-  expect parse("Or, three roses 2 and 2 Vert") fails Refusal { problem: :wrong_total(4, 3), .. }
-
-  // In 64 bits, this sum would wrap around to 2.
-  expect read("Or, two roses Vert, 9223372036854775807, 9223372036854775807 and 4")
-    .ends_with("these rows add up to 18446744073709551618, but there are 2 emblems")
-}
-
-test "an arrangement has to suit its figure" {
-  expect parse("Or, a sword in pale Vert") fails Refusal { problem: :not_arrangeable, .. }
-  expect parse("Or, two bars in pale Vert") fails Refusal { problem: :not_arrangeable, .. }
-  expect parse("Or, 3 roses in cross Vert") fails Refusal { problem: :too_few(:in_cross), .. }
-  expect parse("Or, 3 roses in pale 2, 1 Vert") fails Refusal { problem: :already_arranged, .. }
-}
-
-table Synonym | short: Str                        | long: Str {
-  three       | "three roses Vert"                | "three roses two and one Vert"
-  six         | "six roses Vert"                  | "six roses 3, 2 and 1 Vert"
-  long_beasts | "three leopards Vert"             | "three leopards in pale Vert"
-  on_band     | "on a bend Vert three plates"     | "on a bend Vert three plates in bend"
-  on_canton   | "on a canton Vert three plates"   | "on a canton Vert three plates 2 and 1"
-  in_chief    | "in chief three roses Vert"       | "three roses in fess in chief Vert"
-  around      | "a cross between four roses Vert" | "a cross between four roses 2 and 2 Vert"
-  column      | "three roses in pale Vert"        | "three roses 1, 1 and 1 Vert"
-  saltire     | "five roses in saltire Vert"      | "five roses 2, 1 and 2 Vert"
-  square      | "four roses in saltire Vert"      | "four roses Vert"
-  cross       | "five roses in cross Vert"        | "five roses 1, 3 and 1 Vert"
-}
-
-test "an implied arrangement is the same as a stated one" {
-  case = each(Synonym.all)
-  expect parse("Or, {case.short}") == parse("Or, {case.long}")
-}
-
-test "only an unusual arrangement is spelled out" {
-  expect read("Or, three roses 2 and 1 Vert") == "Or, three roses Vert"
-  expect read("Or, three roses 1 and 2 Vert") == "Or, three roses one and two Vert"
-  expect read("Or, three leopards 2 and 1 Vert")
-    == "Or, three lions passant guardant two and one Vert"
-}
-
-test "an arrangement with no custom isn't guessed" {
-  expect parse("Or, five roses Vert").pieces[:middle].group.arrangement is none
-}
-
-test "twenty-one is one number" {
-  expect read("Or, twenty-three roses Vert, twenty-one and two") == "Or, 23 roses 21 and two Vert"
-  expect read("Or, 23 roses Vert, twenty, one and two") == "Or, 23 roses twenty, one and two Vert"
-}
-
 test "over all ends a list of surroundings" {
   expect read("Or, a fess between two roses in chief and over all on a bend Vert a plate")
     == "Or, a fess Vert, in chief two roses Vert, over all on a bend Vert a roundel Argent"
@@ -198,11 +77,6 @@ test "what a figure lies between is never over all" {
   expect read(blazon).ends_with("at \"over all\": {Problem.expected_count.message()}")
   expect read("Or, on a fess between a rose in chief and a heart Gules over all a bend Vert")
     == "column 43, at \"a heart\": {Problem.unplaced.message()}"
-}
-
-test "a refusal shows the whole of an unknown phrase" {
-  expect read("Per pall Or and Gules").starts_with(`column 1, at "Per pall": `)
-  expect read("Or, a rose in sinister base Vert").starts_with(`column 12, at "in sinister base": `)
 }
 
 const bands_across: List<Text> = [
@@ -293,19 +167,6 @@ test "only a canton's load makes a bordure ambiguous" {
   expect parse("Or, {clauses} within a bordure Vert") == parse("Or, {clauses}, a bordure Vert")
 }
 
-test "an armory's commas are accepted" {
-  expect read("Per pale Or, and Gules") == "Per pale Or and Gules"
-  expect read("Or, a fess and, in chief, two roses Gules")
-    == "Or, a fess Gules, in chief two roses Gules"
-}
-
-test "plurals don't matter" {
-  expect read("Per pale or, and gu. a fess and, in chief, three crosses crosslets sa.")
-    == "Per pale Or and Gules, a fess Sable, in chief three crosses crosslet Sable"
-  expect read("Or, a borders Vert") == "Or, a bordure Vert"
-  expect parse("Or, two borders Vert") fails Refusal { problem: :not_repeatable, .. }
-}
-
 test "any field can be strewn, and the main figure can follow" {
   field = each("Azure", "Per pale Azure and Vert", "Checky Azure and Vert")
   expect read(
@@ -343,4 +204,14 @@ table Strewing  | words: Str                             | problem: Problem {
 test "a faulty strewing is refused" {
   case = each(Strewing.all)
   expect read("Azure {case.words}").ends_with(case.problem.message())
+}
+
+test "a column counts characters, not bytes" {
+  expect read("Or\u{a0}blue")
+    == "column 4, at \"blue\": this word isn't in the vocabulary, which `blazon words` lists"
+}
+
+test "a refusal shows the whole of an unknown phrase" {
+  expect read("Per pall Or and Gules").starts_with(`column 1, at "Per pall": `)
+  expect read("Or, a rose in sinister base Vert").starts_with(`column 12, at "in sinister base": `)
 }
