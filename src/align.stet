@@ -125,10 +125,6 @@ proof fn undoing_keeps_apart(shield: Shield, other: Shield) {
   claim split(shield) != other
   claim if split(shield) is some(a) and raised(other) is some(b) { a != b and b != a }
 
-  if raised(shield) is some(form) and not is_simplified(form) {
-    only_simplified_can_match(form, other)
-  }
-
   if split(shield) is some(form) { only_simplified_can_match(form, other) }
 }
 
