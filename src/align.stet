@@ -3,9 +3,12 @@
 import ./counterchange { have_same_figures, worked_out }
 import ./group { Group }
 import ./layout { two_rows }
-import ./lone { has_lone_band_with_bordure, has_lone_figure, has_nothing_else, move_lone_figure }
+import ./lone {
+  has_lone_band_with_bordure, has_lone_figure, has_nothing_else, may_cross_bordure,
+  move_lone_figure,
+}
 import ./shield { Field, Piece, Place, Shield, contrasting }
-import ./simplify { may_cross_bordure, is_shown, is_simplified }
+import ./simplify { is_shown, is_simplified }
 import ./vocabulary { Count }
 
 // Whether `form` has the field and the figures of `shield`, in places that make the same picture.
@@ -90,8 +93,7 @@ fn forms(shield: Shield, other: Shield) -> List<Shield> {
 // A band inside a bordure differs from one across it, so it can't be raised to meet that one.
 // `other` is simplified, so a lone band that it still has over all does lie across.
 fn would_hide_overlap(form: Shield, other: Shield) -> Bool {
-  has_lone_band_with_bordure(form.pieces, :over_all)
-    and has_lone_band_with_bordure(other.pieces, :over_all)
+  has_lone_band_with_bordure(form.pieces) and has_lone_band_with_bordure(other.pieces)
 }
 
 // Two groups in the same place are compared whole, so three roses differ from four in count.

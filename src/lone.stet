@@ -30,9 +30,24 @@ pub fn has_lone_figure(pieces: Map<Place, Piece>, level: Level) -> Bool {
   })
 }
 
-// This is the one lone figure whose level shows, since it can lie inside the bordure or across it.
-pub fn has_lone_band_with_bordure(pieces: Map<Place, Piece>, level: Level) -> Bool {
-  has_lone_figure(pieces, level) and pieces.has(:bordure) and pieces[level.place].figure is :band(_)
+// Whether a piece is over all, with no figure but a bordure that could lie under it.
+pub spec fn is_lone_top(pieces: Map<Place, Piece>) -> Bool {
+  pieces.has(:over_all) and has_nothing_else(pieces, :over_all)
+}
+
+// Whether a lone piece over all is a band, and has a bordure that it may lie across.
+pub spec fn may_cross_bordure(pieces: Map<Place, Piece>) -> Bool {
+  is_lone_top(pieces) and pieces.has(:bordure) and pieces[:over_all].figure is :band(_)
+}
+
+// Whether the lone figure over all is a band, on a shield with a bordure. Only then does its level
+// show, since it can lie inside the bordure or across it. This doesn't say which.
+pub fn has_lone_band_with_bordure(pieces: Map<Place, Piece>) -> Bool {
+  claim result == may_cross_bordure(pieces)
+
+  has_lone_figure(pieces, :over_all)
+    and pieces.has(:bordure)
+    and pieces[:over_all].figure is :band(_)
 }
 
 // Moves a lone figure to the other level, with what it bears.

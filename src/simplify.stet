@@ -3,7 +3,10 @@
 import ./counterchange { have_same_figures, worked_out }
 import ./group { Group, rows_drawn }
 import ./layout { group_in_rows, is_pair_around }
-import ./lone { has_lone_band_with_bordure, has_lone_figure, has_nothing_else, move_lone_figure }
+import ./lone {
+  has_lone_band_with_bordure, has_lone_figure, has_nothing_else, is_lone_top, may_cross_bordure,
+  move_lone_figure,
+}
 import ./parts { Parts }
 import ./shield { Field, Paint, Piece, Place, Shield, is_as_given, is_part_alike, number_shown }
 import ./vocabulary { Count, Figure, Part }
@@ -50,16 +53,6 @@ spec fn has_row(whole: Group, place: Place, row: Group) -> Bool {
 // Whether a row's part has the color that its group gives it, which is otherwise the row's own.
 spec fn has_part_of(whole: Piece, row: Piece, part: Part) -> Bool {
   row.color_of(part) == if whole.parts.get(part) is some(color) { :plain(color) } else { row.color }
-}
-
-// Whether a piece is over all, with no figure but a bordure that could lie under it.
-spec fn is_lone_top(pieces: Map<Place, Piece>) -> Bool {
-  pieces.has(:over_all) and has_nothing_else(pieces, :over_all)
-}
-
-// Whether a lone piece over all is a band, and has a bordure that it may lie across.
-pub spec fn may_cross_bordure(pieces: Map<Place, Piece>) -> Bool {
-  is_lone_top(pieces) and pieces.has(:bordure) and pieces[:over_all].figure is :band(_)
 }
 
 pub spec fn stays_over_all(pieces: Map<Place, Piece>, is_after_bordure: Bool) -> Bool {
@@ -125,7 +118,7 @@ pub fn simplify(edit shield: Shield, is_after_bordure: Bool) {
   // No figure is lost, added or recolored.
   claim have_same_figures(shield.field, shield.pieces, (old shield).pieces)
 
-  lies_across_bordure = is_after_bordure and has_lone_band_with_bordure(shield.pieces, :over_all)
+  lies_across_bordure = is_after_bordure and has_lone_band_with_bordure(shield.pieces)
   if not lies_across_bordure { lower_lone_top_piece(edit shield.pieces) }
   join_chief_and_base(shield.field, edit shield.pieces)
 }
