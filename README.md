@@ -52,7 +52,7 @@ with 101 if its output can't be written, and otherwise with 0.
   "per pale" down the middle, and "per chevron" in an upside-down V.
 - A **pattern** alternates two colors, as "barry" does in stripes. The stripes are its **pieces**.
 - A **figure** is a band or an emblem. The **main figure** lies in the middle. Others can lie around
-  it, and a figure **bears** those that are "on" it.
+  it, and a figure **bears** those that are "on" it, which are its **load**.
 - An **emblem** is a picture, such as a rose, a martlet (a bird) or a roundel (a disc). A **named
   roundel**, such as a bezant, always has the same color. **Strewn** emblems are scattered all over
   the field.
